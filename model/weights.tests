@@ -1,0 +1,36 @@
+import ./helpers { SmallRows, lists_of, plain_unit, plain_weight, rows_of }
+
+fn worths(texts: [Str], near_identical: Percent = 80) -> List<F64> {
+  family = weigh(rows_of(texts), near_identical)
+  family.examples.map(example => family.worth(example.weight))
+}
+
+test "near copies share one example's influence" {
+  expect worths(["AAAAA", "AAAAC", "GGGGG"]) == [0.5, 0.5, 1.0]
+  expect worths(["AAAAA", "AAAAC", "GGGGG"], near_identical: 81) == [1.0, 1.0, 1.0]
+}
+
+test "an example between two others shares with both" {
+  expect worths(["CAAAA", "AAAAA", "AAAAC"]) == [0.5, 1.0 / 3.0, 0.5]
+}
+
+test "shared gaps don't make examples alike" {
+  expect worths(["A---------", "C---------", "----------"]) == [1.0, 1.0, 1.0]
+}
+
+test "repeats are dropped, and the order is kept" {
+  expect without_repeats(rows_of(["C-", "AB", "C-", "-C", "AB"])) == rows_of(["C-", "AB", "-C"])
+}
+
+test "the common denominator may be too large for an Int" {
+  expect least_common_multiple(List.filled_by(50, i => i + 1)).decimal() == "3099044504245996706400"
+}
+
+test "weights agree with a plain version" (rows: SmallRows, near_identical: Percent) {
+  all = lists_of(rows)
+  family = weigh(without_repeats(all), near_identical)
+  for example in family.examples {
+    expected = plain_weight(example.cells, all, near_identical)
+    expect example.weight.mul_int(plain_unit) == family.unit.mul_int(expected)
+  }
+}
