@@ -20,6 +20,16 @@ pub fn ratio(part: Integer, whole: Integer) -> F64 {
 
 pub fn zero() -> Integer { Integer.from_int(0) }
 
+// Adds up the weights of the examples whose cells pass a test.
+pub fn weight_where<S: Owned>(examples: [Example<S>], passes: fn([S?]) -> Bool) -> Integer {
+  var total = zero()
+  for example in examples {
+    if passes(example.cells) { total = total.add(example.weight) }
+  }
+
+  total
+}
+
 // Keeps the first of each set of equal rows.
 pub fn without_repeats<S: Key + Copy + Owned>(rows: [List<S?>]) -> List<List<S?>> {
   var kept = List<List<S?>>()
