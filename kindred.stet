@@ -2,3 +2,110 @@
 // new members of that family in longer sequences.
 
 pub module
+
+import ./model/columns
+import ./model/moves
+import ./model/positions
+import ./model/symbols
+import ./model/weights
+
+pub type Percent = weights.Percent
+pub type Position<S: Key + Owned> = positions.Position<S>
+pub type SymbolOdds<S: Key + Owned> = symbols.SymbolOdds<S>
+pub type Move = moves.Move
+pub type MoveOdds = moves.MoveOdds
+pub type Moves = moves.Moves
+
+// A model of a family of sequences, whose symbols have the type S.
+pub type Profile<S: Key + Copy + Owned> {
+  pub readonly positions: List<Position<S>>,
+  // The odds of each known symbol outside the family.
+  pub readonly background: Map<S, F64>,
+  // How many independent examples the profile is worth, once near copies have shared their weight.
+  pub readonly effective_examples: F64,
+}
+
+Profile is Equal
+
+// Why some examples can't make a profile.
+pub type Problem =
+  | no_examples
+  | uneven(example: Size, columns: Size, expected: Size)
+  | no_positions
+  | one_symbol
+
+Problem is Shown {
+  fn text(self) -> LogLine {
+    match self {
+      :no_examples => "a profile needs at least one example"
+      :uneven(example, width, expected) => {
+        "the example at index {example} has {width} columns, but the first has {expected}"
+      }
+      :no_positions => "no column's share of gaps is below gap_limit"
+      :one_symbol => "only one symbol is known, so give a background that has others"
+    }
+  }
+}
+
+// Reads an example that's written with a character in each column, such as "AC-GT".
+pub fn example_from_text(text: Str, gap: Char = '-') -> List<Char?> {
+  text.char_list().map(c => if c == gap { none } else { some(c) })
+}
+
+// Builds a profile from examples that are aligned in columns, with none for each gap.
+//
+// - A column becomes a position if its weighted share of gaps is below `gap_limit`.
+// - Two examples share their influence if they agree in at least `near_identical` percent of the
+//   columns where either has a symbol.
+// - `background` is a sample of the material that will be searched. Without one, the examples'
+//   symbols are taken to be equally common.
+pub fn Profile.new(
+  examples: [List<S?>],
+  gap_limit: Percent = 50,
+  near_identical: Percent = 80,
+  background: [S] = [],
+) -> Profile<S> fails Problem {
+  width = common_width(examples)
+  from_distinct(weights.without_repeats(examples), width, gap_limit, near_identical, background)
+}
+
+// Returns the odds that a position is matched by this symbol, given that it's matched at all.
+// Returns none for a symbol that's in neither the examples nor the background.
+pub fn Profile.symbol_odds(self, position: Size, symbol: S) -> F64? {
+  require position < @positions.size
+
+  odds = @positions[position].symbols
+  usual = try @background.get(symbol)
+  odds.seen.get(symbol) else (odds.novelty * usual)
+}
+
+fn common_width<S: Owned>(examples: [List<S?>]) -> Size fails Problem {
+  first = examples.first() else fail :no_examples
+  for i, example in examples {
+    if example.size != first.size { fail :uneven(i, example.size, first.size) }
+  }
+
+  first.size
+}
+
+fn from_distinct<S: Key + Copy + Owned>(
+  rows: [List<S?>],
+  width: Size,
+  gap_limit: Percent,
+  near_identical: Percent,
+  sample: [S],
+) -> Profile<S> fails Problem {
+  family = weights.weigh(rows, near_identical)
+  chosen = columns.choose(family.examples, width, gap_limit)
+  if chosen.is_empty() { fail :no_positions }
+
+  // With one symbol the family looks just like the background, so no search would find anything.
+  background = symbols.background(rows, sample)
+  if background.size < 2 { fail :one_symbol }
+
+  Profile {
+    positions: positions.estimate(family, chosen, background),
+    background,
+    effective_examples: family.worth(weights.weight_where(family.examples, _ => true)),
+  }
+}

@@ -1,0 +1,60 @@
+import sim
+import ./model/helpers { Note, SmallRows, lists_of, rows_of }
+
+test "text becomes an example, a character to a column" {
+  expect example_from_text("é-♪") == [some('é'), none, some('♪')]
+  expect example_from_text("-.", gap: '.') == [some('-'), none]
+}
+
+test "a profile has a position for each column with few gaps" {
+  profile = Profile.new(rows_of(["AC-GT", "AT-G-", "GCAGA"]))
+  expect profile.positions.map(position => position.column) == [0, 1, 3, 4]
+  expect profile.effective_examples == 3.0
+  expect profile.symbol_odds(2, 'G') == 3.25 / 4.0
+  expect profile.symbol_odds(2, 'T') == 0.25 / 4.0
+  expect profile.symbol_odds(2, 'N') is none
+  expect profile.positions[2].moves.after_match.inserted.is_near(1.05 / 4.0, 1e-12)
+  expect profile.positions[3].moves.after_match.omitted.is_near(1.05 / 4.0, 1e-12)
+}
+
+test "the options change which columns are positions" {
+  rows = rows_of(["-AAAAA", "-AAAAC", "GGGGGG"])
+  expect Profile.new(rows).positions.size == 5
+  expect Profile.new(rows, gap_limit: 60).positions.size == 6
+  expect Profile.new(rows, gap_limit: 60, near_identical: 100).positions.size == 5
+}
+
+test "examples that can't make a profile are refused" {
+  expect Profile.new(rows_of([])) fails :no_examples
+  expect Profile.new(rows_of(["AC", "AC", "ACG"])) fails :uneven(2, 3, 2)
+  expect Profile.new(rows_of([""])) fails :no_positions
+  expect Profile.new(rows_of(["--"])) fails :no_positions
+  expect Profile.new(rows_of(["A-", "-C"])) fails :no_positions
+  expect Profile.new(rows_of(["AAA"])) fails :one_symbol
+}
+
+test "a family of one symbol can be told from a background that has others" {
+  expect Profile.new(rows_of(["AAA"]), background: "AC".char_list()).symbol_odds(0, 'A') == 0.75
+}
+
+fn profile_or_none(rows: [List<Note?>], gap_limit: Percent, near: Percent) -> Profile<Note>? {
+  Profile.new(rows, gap_limit, near) catch _ { return none }
+}
+
+test "a repeat changes nothing, wherever it's put" (
+  small: SmallRows,
+  limit: Percent,
+  near: Percent,
+) {
+  rows = lists_of(small)
+  var repeated = copy rows
+  repeated.insert(Sim.below(rows.size + 1), rows[Sim.below(rows.size)])
+  expect profile_or_none(repeated, limit, near) == profile_or_none(rows, limit, near)
+}
+
+test "the examples' order changes nothing" (small: SmallRows, limit: Percent, near: Percent) {
+  rows = lists_of(small)
+  var swapped = copy rows
+  swapped.swap(0, Sim.below(rows.size))
+  expect profile_or_none(swapped, limit, near) == profile_or_none(rows, limit, near)
+}
