@@ -1,5 +1,6 @@
 // The Viterbi recurrence, which reads one symbol at a time.
 
+import ../model/moves { Move }
 import ./scores { MoveScores, Scores }
 
 const impossible = -F64.infinity()
@@ -44,6 +45,22 @@ pub fn Row.follow<S: Key + Owned>(
   // If a hit ends here, the next may begin right after it.
   finished = larger(@matched[last], @omitted[last])
   if finished > @total { @begin_hits(finished, threshold, scores.omitting) }
+}
+
+// Returns the last move of the best hit that ends in this row.
+pub fn Row.finishing_move(self) -> Move {
+  last = @matched.size - 1
+  if @matched[last] >= @omitted[last] { :matched } else { :omitted }
+}
+
+// Returns the move that leads best to the one that `next` scores. A tie goes to a match first, and
+// then to an insertion.
+pub fn Row.move_before(self, next: MoveScores, position: Size) -> Move {
+  by_match = @matched[position] + next.after_match[position]
+  by_insertion = @inserted[position] + next.after_insertion[position]
+  by_omission = @omitted[position] + next.after_omission[position]
+  if by_match >= larger(by_insertion, by_omission) { return :matched }
+  if by_insertion >= by_omission { :inserted } else { :omitted }
 }
 
 // Writes the best score for making one kind of move at each position.

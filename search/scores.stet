@@ -43,6 +43,14 @@ pub fn Scores.new<S: Key + Copy + Owned>(
 
 pub fn Scores.position_count(self) -> Size { @matching.after_match.size }
 
+pub fn Scores.of(self, move: Move) -> read MoveScores {
+  match move {
+    :matched => @matching
+    :inserted => @inserting
+    :omitted => @omitting
+  }
+}
+
 fn move_scores<S: Key + Owned>(positions: [Position<S>], move: Move) -> MoveScores {
   MoveScores {
     after_match: positions.map(position => move_score(position, :matched, move)),

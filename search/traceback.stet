@@ -1,0 +1,46 @@
+// Finds the best set of hits, by following a trellis back from its end.
+
+import ../model/moves { Move }
+import ./hits { Hit }
+import ./scores { Scores, round_down }
+import ./trellis { Trellis, scan }
+
+// Returns the hits whose scores exceed the threshold by the most in total, from left to right.
+pub fn best_hits<S: Key + Owned>(scores: Scores<S>, sequence: [S], threshold: F64) -> List<Hit> {
+  // Scores are rounded in the same way, so this doesn't change which of them are above it.
+  rounded = round_down(threshold)
+  (scanned, ends) = scan(scores, sequence, rounded)
+
+  var rows = scanned, found = List<Hit>(), unclaimed = sequence.size
+  for end in reverse ends {
+    if end > unclaimed { continue }
+    hit = hit_ending_at(end, edit rows, scores, rounded)
+    unclaimed = hit.start
+    found.push(hit)
+  }
+
+  found.reverse()
+  found
+}
+
+fn hit_ending_at<S: Key + Owned>(
+  end: Size,
+  edit rows: Trellis<S>,
+  scores: Scores<S>,
+  threshold: F64,
+) -> Hit {
+  total_after = rows.row(end).total
+  var moves = List<Move>(), move = rows.row(end).finishing_move()
+  var at = end, position = scores.position_count()
+  while position > 0 {
+    decreases at + position
+
+    moves.push(move)
+    if move != :omitted { at -= 1 }
+    if move != :inserted { position -= 1 }
+    move = rows.row(at).move_before(scores.of(move), position)
+  }
+
+  moves.reverse()
+  hits.from_moves(at, moves, total_after - rows.row(at).total + threshold)
+}

@@ -1,0 +1,30 @@
+import ./helpers { whole_scores }
+
+fn found_in(text: Str, threshold: F64) -> List<Text> {
+  sequence = text.char_list()
+  best_hits(whole_scores(), sequence, threshold).map(hit => {
+    "{hit.start}..{hit.end} {hit.alignment_text(sequence, "")} {hit.score}"
+  })
+}
+
+test "each kind of step is traced" {
+  expect found_in("xABxxCxxxxAC", 1.0) == ["1..6 AB[x][x]C 10", "10..12 A-C 6"]
+  expect found_in("BCxAB", 1.0) == ["0..2 -BC 6", "3..5 AB- 6"]
+}
+
+test "a tie goes to a match" {
+  expect found_in("AxC", 1.0) == ["0..3 AxC 5"]  // "A[x]-C" scores 5 too.
+}
+
+test "hits may touch" {
+  expect found_in("ABCABC", 1.0) == ["0..3 ABC 12", "3..6 ABC 12"]
+  expect found_in("ABBC", 0.0) == ["0..2 AB- 6", "2..4 -BC 6"]
+}
+
+test "a hit has to score above the threshold" {
+  expect found_in("ABC", 12.0) == []
+  expect found_in("ABC", 11.999_999_999) == ["0..3 ABC 12"]
+  expect found_in("ABC", each(F64.max_value(), F64.infinity())) == []
+}
+
+test "an empty sequence has no hits" { expect found_in("", 0.0) == [] }
