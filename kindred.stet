@@ -8,6 +8,9 @@ import ./model/moves
 import ./model/positions
 import ./model/symbols
 import ./model/weights
+import ./search/hits
+import ./search/scores { Scores }
+import ./search/traceback
 
 pub type Percent = weights.Percent
 pub type Position<S: Key + Owned> = positions.Position<S>
@@ -15,6 +18,11 @@ pub type SymbolOdds<S: Key + Owned> = symbols.SymbolOdds<S>
 pub type Move = moves.Move
 pub type MoveOdds = moves.MoveOdds
 pub type Moves = moves.Moves
+pub type Hit = hits.Hit
+pub type Step = hits.Step
+
+// A score in bits. Below 0, a stretch would be a hit though the background explains it better.
+pub type Threshold = F64 where it >= 0.0
 
 // A model of a family of sequences, whose symbols have the type S.
 pub type Profile<S: Key + Copy + Owned> {
@@ -23,6 +31,7 @@ pub type Profile<S: Key + Copy + Owned> {
   pub readonly background: Map<S, F64>,
   // How many independent examples the profile is worth, once near copies have shared their weight.
   pub readonly effective_examples: F64,
+  scores: Scores<S>,
 }
 
 Profile is Equal
@@ -79,6 +88,24 @@ pub fn Profile.symbol_odds(self, position: Size, symbol: S) -> F64? {
   odds.seen.get(symbol) else (odds.novelty * usual)
 }
 
+// Finds the stretches of a sequence that belong to the family, from left to right. Each scores
+// above the threshold. Where stretches compete for symbols, the hits are those whose scores exceed
+// the threshold by the most in total.
+//
+// The threshold defaults to `chance_threshold(sequence.size, 1.0)`.
+pub fn Profile.search(self, sequence: [S], threshold: Threshold? = none) -> List<Hit> {
+  traceback.best_hits(@scores, sequence, threshold else chance_threshold(sequence.size, 1.0))
+}
+
+// Returns a threshold at which `size` symbols, drawn independently from the background, give at
+// most `chance_hits` hits on average.
+pub fn chance_threshold(size: Size, chance_hits: F64) -> Threshold {
+  require chance_hits > 0.0
+
+  // A hit of s bits begins at any one symbol with odds of at most 2^-s.
+  if F64(size) <= chance_hits { 0.0 } else { F64(size).log2() - chance_hits.log2() }
+}
+
 fn common_width<S: Owned>(examples: [List<S?>]) -> Size fails Problem {
   first = examples.first() else fail :no_examples
   for i, example in examples {
@@ -103,8 +130,10 @@ fn from_distinct<S: Key + Copy + Owned>(
   background = symbols.background(rows, sample)
   if background.size < 2 { fail :one_symbol }
 
+  estimated = positions.estimate(family, chosen, background)
   Profile {
-    positions: positions.estimate(family, chosen, background),
+    scores: Scores.new(estimated, background),
+    positions: estimated,
     background,
     effective_examples: family.worth(weights.weight_where(family.examples, _ => true)),
   }

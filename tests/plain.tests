@@ -1,0 +1,110 @@
+// Compares the search with one that tries every alignment, using only a profile's public odds.
+
+import kindred { Hit, Move, Profile }
+import ../model/helpers { Note, SmallRows, lists_of }
+
+type ShortTune = List<Note> where it.size <= 7
+type Tenths = Int where 0 <= it <= 15
+
+// The search rounds each step's score down, by less than 2^-19 bits.
+const rounding_per_step = 1.0 / 524_288.0
+
+// This sample makes two of the notes rare, so that short tunes often have hits.
+const mostly_low: List<Note> = List.filled(30, Note.low)
+
+fn symbol_score(profile: Profile<Note>, position: Size, note: Note) -> F64 {
+  usual =
+    profile.background.get(note) else return profile.positions[position].symbols.novelty.log2()
+  odds = profile.symbol_odds(position, note) else panic("the note is known")
+  (odds / usual).log2()
+}
+
+fn move_score(profile: Profile<Note>, position: Size, last: Move, next: Move) -> F64 {
+  profile.positions[position].moves.after(last).of(next).log2()
+}
+
+// Walks a hit's steps, checks that they leave nothing out, and returns what they earn.
+fn earned(profile: Profile<Note>, tune: [Note], hit: Hit) -> F64 {
+  var score = 0.0, at = Int(hit.start), position = 0, last = Move.matched
+  for step in hit.steps {
+    if step == :matched(position, at) {
+      score += move_score(profile, position, last, :matched)
+        + symbol_score(profile, position, tune[at])
+      (at, position, last) = (at + 1, position + 1, Move.matched)
+    } else if step == :inserted(at) {
+      score += move_score(profile, position, last, :inserted)
+      (at, last) = (at + 1, Move.inserted)
+    } else {
+      expect step == :omitted(position)
+      score += move_score(profile, position, last, :omitted)
+      (position, last) = (position + 1, Move.omitted)
+    }
+  }
+
+  expect at == hit.end and position == profile.positions.size
+  score
+}
+
+// The best score of any alignment of all these notes with the positions that are left.
+fn best_alignment(profile: Profile<Note>, notes: [Note], position: Size, last: Move) -> F64 {
+  if position == profile.positions.size {
+    return if notes.is_empty() { 0.0 } else { -F64.infinity() }
+  }
+
+  by_omitting = move_score(profile, position, last, :omitted)
+    + best_alignment(profile, notes, position + 1, :omitted)
+  if notes.is_empty() { return by_omitting }
+
+  by_inserting = move_score(profile, position, last, :inserted)
+    + best_alignment(profile, notes[1..], position, :inserted)
+  by_matching = move_score(profile, position, last, :matched)
+    + symbol_score(profile, position, notes[0])
+    + best_alignment(profile, notes[1..], position + 1, :matched)
+  max(by_matching, max(by_inserting, by_omitting))
+}
+
+// The most that any stretches that don't overlap can exceed the threshold by, in total.
+fn best_gain(profile: Profile<Note>, tune: [Note], threshold: F64) -> F64 {
+  var gains = List.filled(tune.size + 1, 0.0)
+  for end in 1..=tune.size {
+    gains[end] = gains[end - 1]
+    for start in 0..end {
+      score = best_alignment(profile, tune[start..end], 0, :matched)
+      gains[end] = max(gains[end], gains[start] + score - threshold)
+    }
+  }
+
+  gains[tune.size]
+}
+
+// Returns none for the rows that rightly make no profile.
+fn profile_of(rows: SmallRows) -> Profile<Note>? {
+  Profile.new(lists_of(rows), background: mostly_low) catch problem {
+    expect problem is :no_positions | :one_symbol
+    return none
+  }
+}
+
+test "hits are apart, and score what their steps earn" (
+  rows: SmallRows,
+  tune: List<Note>,
+  tenths: Tenths,
+) {
+  profile = profile_of(rows) else return
+  threshold = F64(tenths) / 10.0
+  var free_from = 0
+  for hit in profile.search(tune, threshold) {
+    expect free_from <= hit.start < hit.end <= tune.size
+    expect hit.score > threshold
+    expect (hit.score - earned(profile, tune, hit)).abs() <= F64(hit.steps.size) * rounding_per_step
+    free_from = hit.end
+  }
+}
+
+test "no other choice of hits does better" (rows: SmallRows, tune: ShortTune, tenths: Tenths) {
+  profile = profile_of(rows) else return
+  threshold = F64(tenths) / 10.0
+  gain = profile.search(tune, threshold).sum(hit => hit.score - threshold)
+  most_steps = tune.size * profile.positions.size
+  expect (gain - best_gain(profile, tune, threshold)).abs() <= F64(most_steps) * rounding_per_step
+}

@@ -1,0 +1,78 @@
+// Searches, as a user of the package sees them.
+
+import kindred { Hit, Profile }
+import random
+import ../model/helpers { rows_of }
+
+const gene = ["TTGACAGCTAGC", "TTGACGATTCGC", "TTGACTCATGGC", "TTGACCTGTTGC"]
+
+fn stretches(hits: [Hit]) -> List<(Int, Int)> { hits.map(hit => (Int(hit.start), Int(hit.end))) }
+
+fn score_of(profile: Profile<Char>, text: Str) -> F64 {
+  hits = profile.search(text.char_list(), threshold: 0.0)
+  expect stretches(hits) == [(0, text.size)]
+  hits[0].score
+}
+
+fn random_dna(size: Size, seed: u64) -> List<Char> {
+  var rng = random.new(seed)
+  List.filled_by(size, _ => ['A', 'C', 'G', 'T'][rng.below(4)])
+}
+
+test "a change costs less where the examples varied" {
+  profile = Profile.new(rows_of(gene))
+  original = score_of(profile, "TTGACAGCTAGC")
+  expect score_of(profile, "TTGACTGCTAGC") == original
+  expect score_of(profile, "TTGTCAGCTAGC") < original
+
+  // That goes for a symbol that no example has, too.
+  expect score_of(profile, "TTGNCAGCTAGC") < score_of(profile, "TTGACNGCTAGC") < original
+}
+
+test "a gap costs less where an example has one" {
+  profile = Profile.new(rows_of(["AB-CDEFGH", "ABxCDEFGH", "AB-CDE-GH"]))
+  expect score_of(profile, "ABxCDEFGH") > score_of(profile, "ABCDxEFGH")
+  expect score_of(profile, "ABCDEGH") > score_of(profile, "ABCEFGH")
+}
+
+test "many near copies don't drown out one different example" {
+  crowd = List.filled_by(100, i => kindred.example_from_text("ABCDEFGHI") + [Char.of(u32(256 + i))])
+  profile = Profile.new(crowd + rows_of(["JKLMNOPQRS"]))
+  expect score_of(profile, "JKLMNOPQRS") == score_of(profile, "ABCDEFGHIS")
+}
+
+test "one example is enough to find itself" {
+  expect stretches(Profile.new(rows_of(["ACGT"])).search("TTACGTTT".char_list())) == [(2, 6)]
+}
+
+test "a profile may have just one position" {
+  profile = Profile.new(rows_of(["A"]), background: "ACGT".char_list())
+  expect stretches(profile.search("AACA".char_list(), threshold: 0.0)) == [(0, 1), (1, 2), (3, 4)]
+}
+
+test "nothing is found in an empty sequence, or in unknown symbols" {
+  sequence = each("", "NNNNNNNNNNNNNNNN").char_list()
+  expect Profile.new(rows_of(gene)).search(sequence).is_empty()
+  expect Profile.new(rows_of(gene)).search(sequence, threshold: 0.0).is_empty()
+}
+
+test "members are found in a long sequence, and score the same wherever they are" {
+  member = random_dna(40, 1)
+  profile = Profile.new([member.map(symbol => some(symbol))])
+  sequence = member + random_dna(5000, 2) + member + member + random_dna(5000, 3) + member
+  hits = profile.search(sequence)
+  expect stretches(hits) == [(0, 40), (5040, 5080), (5080, 5120), (10_120, 10_160)]
+  expect hits.all(hit => hit.score == hits[0].score)
+}
+
+test "chance gives no more hits than the threshold was set for" {
+  sequence = random_dna(50_000, 4)
+  threshold = kindred.chance_threshold(sequence.size, 100.0)
+  expect 0 < Profile.new(rows_of(gene)).search(sequence, threshold).size <= 100
+}
+
+test "the threshold grows by a bit each time the sequence doubles" {
+  expect kindred.chance_threshold(1024, 1.0) == 10.0
+  expect kindred.chance_threshold(2048, 0.25) == 13.0
+  expect kindred.chance_threshold(each(0, 1, 5), each(5.0, F64.infinity())) == 0.0
+}
