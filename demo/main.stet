@@ -1,0 +1,71 @@
+// Finds new members of three families: a gene's promoter, a tune and a work routine.
+
+import kindred { Profile }
+
+fn print_hits<S: Key + Copy + Owned + Shown>(title: Str, profile: Profile<S>, sequence: [S]) {
+  Console.print("{title} ({profile.positions.size} positions)")
+  for hit in profile.search(sequence) {
+    stretch = "{hit.start}..{hit.end}".pad_start(8)
+    Console.print(
+      "{stretch}  {hit.score.to_fixed(1).pad_start(4)} bits  {hit.alignment_text(sequence)}"
+    )
+  }
+}
+
+// The examples agree at both ends and vary in the middle, so a new middle is forgiven.
+fn find_promoters() {
+  rows = ["TTGACAGC-TATAAT", "TTGACATAGTATAAT", "TTGACACG-TATGAT", "TTTACAAT-TATAAT"]
+  profile = Profile.new(rows.map(row => kindred.example_from_text(row)))
+  dna = "GCGCCTTGACACCTATAATGGCGGCCGCTTGACAAAATATGATCCG"
+  print_hits("A promoter", profile, dna.char_list())
+}
+
+// The symbols are MIDI pitches. The background names the notes of the scale that we'll search.
+fn find_tunes() {
+  variants: List<List<Int?>> = [
+    [60, 60, 67, 67, 69, none, 69, 67],
+    [60, 64, 67, 67, 69, 71, 72, 67],
+    [60, none, 67, 67, 69, none, 65, 67],
+  ]
+
+  profile = Profile.new(variants, background: [60, 62, 64, 65, 67, 69, 71, 72])
+  medley = [64, 62, 60, 62, 67, 67, 69, 72, 67, 65, 64, 62, 60, 67, 67, 69, 71, 69, 67, 62]
+  print_hits("A tune", profile, medley)
+}
+
+type Chore = grind | weigh | tamp | brew | steam | pour | serve | wipe | chat
+
+fn find_routines() {
+  shifts: List<List<Chore?>> = [
+    [:grind, none, :tamp, :brew, :steam, :pour, :serve],
+    [:grind, :weigh, :tamp, :brew, none, :pour, :serve],
+    [:grind, none, :tamp, :brew, :wipe, :pour, :serve],
+  ]
+
+  profile = Profile.new(shifts, near_identical: 90, background: Chore.all)
+  morning: List<Chore> = [
+    :wipe,
+    :grind,
+    :tamp,
+    :brew,
+    :chat,
+    :steam,
+    :pour,
+    :serve,
+    :chat,
+    :wipe,
+    :grind,
+    :brew,
+    :steam,
+    :pour,
+    :serve,
+  ]
+
+  print_hits("A routine", profile, morning)
+}
+
+fn main() {
+  find_promoters()
+  find_tunes()
+  find_routines()
+}
