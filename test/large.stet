@@ -1,0 +1,48 @@
+// Builds and searches at sizes that are too large for ordinary tests, and prints how long it took.
+
+import kindred { Profile }
+import random { Rng }
+
+type WrongHits { trial: Text }
+
+WrongHits is Shown {
+  fn text(self) -> LogLine { "the hits were wrong for {@trial}" }
+}
+
+fn random_symbols(edit rng: Rng, size: Size, alphabet: Int) -> List<Int> {
+  List.filled_by(size, _ => rng.below(alphabet))
+}
+
+// Each variant has its own rate of change, so that crowds of many sizes come up.
+fn variant_of(edit rng: Rng, ancestor: [Int], alphabet: Int) -> List<Int?> {
+  changes = rng.below(25)
+  ancestor.map(symbol => {
+    if rng.below(100) >= changes { return some(symbol) }
+    if rng.below(10) == 0 { none } else { some(rng.below(alphabet)) }
+  })
+}
+
+// Hides a family's ancestor in the middle of random symbols, and has its profile find it.
+fn run_trial(trial: Str, examples: Size, columns: Size, alphabet: Int, flank: Size) {
+  var rng = random.new(1)
+  ancestor = random_symbols(edit rng, columns, alphabet)
+  variants = List.filled_by(examples, _ => variant_of(edit rng, ancestor, alphabet))
+  sequence =
+    random_symbols(edit rng, flank, alphabet) + ancestor + random_symbols(edit rng, flank, alphabet)
+
+  started = Clock.monotonic()
+  profile = Profile.new(variants)
+  built = Clock.monotonic()
+  hits = profile.search(sequence)
+  Console.print("{trial}: built in {built - started}, searched in {Clock.monotonic() - built}")
+
+  [hit] = hits else fail WrongHits { trial }
+  if hit.start != flank or hit.end != flank + columns { fail WrongHits { trial } }
+}
+
+fn main() {
+  run_trial("a long sequence", examples: 20, columns: 300, alphabet: 4, flank: 500_000)
+  run_trial("many examples", examples: 5000, columns: 300, alphabet: 20, flank: 1000)
+  run_trial("a long profile", examples: 10, columns: 10_000, alphabet: 4, flank: 5000)
+  run_trial("a large alphabet", examples: 200, columns: 2000, alphabet: 1_000_000, flank: 5000)
+}
