@@ -33,6 +33,7 @@ pub type Profile<S: Key + Copy + Owned> {
   pub readonly effective_examples: F64,
   scores: Scores<S>,
 }
+  claim @scores.position_count() == @positions.size
 
 Profile is Equal
 
@@ -94,6 +95,11 @@ pub fn Profile.symbol_odds(self, position: Size, symbol: S) -> F64? {
 //
 // The threshold defaults to `chance_threshold(sequence.size, 1.0)`.
 pub fn Profile.search(self, sequence: [S], threshold: Threshold? = none) -> List<Hit> {
+  claim hits.are_apart(result)
+  claim every hit in result {
+    hit.end <= sequence.size and hit.covers_positions(@positions.size)
+  }
+
   traceback.best_hits(@scores, sequence, threshold else chance_threshold(sequence.size, 1.0))
 }
 

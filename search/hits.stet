@@ -33,13 +33,37 @@ pub type Hit {
   pub readonly score: F64,
   pub readonly steps: List<Step>,
 } where start < end
+  // Every symbol of the stretch is assigned once, in order, and no other symbol is.
+  claim @steps.filter_map(step => step.symbol_index()) == range_list(@start, @end)
 
 Hit is Equal
 
+// Each of a profile's positions is matched or omitted once, in order.
+pub spec fn Hit.covers_positions(self, count: Int) -> Bool {
+  @steps.filter_map(step => step.position_index()) == range_list(0, count)
+}
+
+// Each hit ends before any later one starts.
+pub spec fn are_apart(hits: [Hit]) -> Bool {
+  every i in 0..hits.size {
+    every j in i + 1..hits.size { hits[i].end <= hits[j].start }
+  }
+}
+
+pub spec fn symbols_read(moves: [Move]) -> Int { moves.count(move => move != :omitted) }
+pub spec fn positions_passed(moves: [Move]) -> Int { moves.count(move => move != :inserted) }
+
 // Numbers the moves of an alignment, from the symbol at `start` and the profile's first position.
 pub fn from_moves(start: Size, moves: [Move], score: F64) -> Hit {
+  claim result.start == start and result.end == start + symbols_read(moves)
+  claim result.covers_positions(positions_passed(moves))
+
   var steps = List<Step>(), at = start, position = 0
-  for move in moves {
+  for i, move in moves {
+    invariant at == start + symbols_read(moves[..i]), position == positions_passed(moves[..i])
+    invariant steps.filter_map(step => step.symbol_index()) == range_list(start, at)
+    invariant steps.filter_map(step => step.position_index()) == range_list(0, position)
+
     steps.push(match move {
       :matched => :matched(position, at)
       :inserted => :inserted(at)

@@ -7,12 +7,24 @@ import ./trellis { Trellis, scan }
 
 // Returns the hits whose scores exceed the threshold by the most in total, from left to right.
 pub fn best_hits<S: Key + Owned>(scores: Scores<S>, sequence: [S], threshold: F64) -> List<Hit> {
+  claim hits.are_apart(result)
+  claim every hit in result {
+    hit.end <= sequence.size and hit.covers_positions(scores.position_count())
+  }
+
   // Scores are rounded in the same way, so this doesn't change which of them are above it.
   rounded = round_down(threshold)
   (scanned, ends) = scan(scores, sequence, rounded)
 
   var rows = scanned, found = List<Hit>(), unclaimed = sequence.size
   for end in reverse ends {
+    invariant unclaimed <= sequence.size
+    invariant every later in found { unclaimed <= later.start and later.end <= sequence.size }
+    invariant every later in found { later.covers_positions(scores.position_count()) }
+    invariant every i in 0..found.size {
+      every j in 0..i { found[i].end <= found[j].start }
+    }
+
     if end > unclaimed { continue }
     hit = hit_ending_at(end, edit rows, scores, rounded)
     unclaimed = hit.start
@@ -29,10 +41,14 @@ fn hit_ending_at<S: Key + Owned>(
   scores: Scores<S>,
   threshold: F64,
 ) -> Hit {
+  claim result.end == end and result.covers_positions(scores.position_count())
+
   total_after = rows.row(end).total
   var moves = List<Move>(), move = rows.row(end).finishing_move()
   var at = end, position = scores.position_count()
   while position > 0 {
+    invariant at + hits.symbols_read(moves) == end
+    invariant position >= 0, position + hits.positions_passed(moves) == scores.position_count()
     decreases at + position
 
     moves.push(move)
