@@ -75,6 +75,21 @@ pub fn Profile.new(
   near_identical: Percent = 80,
   background: [S] = [],
 ) -> Profile<S> fails Problem {
+  spec rows = weights.first_occurrences(examples)
+
+  claim (fails :no_examples) == examples.is_empty()
+  claim (fails :uneven(_, _, _)) == any example in examples { example.size != examples[0].size }
+  claim if fails :one_symbol { symbols.are_all_alike(examples, background) }
+  claim if fails :no_positions { columns.are_positions([], rows, gap_limit, near_identical) }
+  claim if succeeds {
+    columns.are_positions(
+      result.positions.map(position => position.column),
+      rows,
+      gap_limit,
+      near_identical,
+    )
+  }
+
   width = common_width(examples)
   from_distinct(weights.without_repeats(examples), width, gap_limit, near_identical, background)
 }
@@ -128,8 +143,22 @@ fn from_distinct<S: Key + Copy + Owned>(
   near_identical: Percent,
   sample: [S],
 ) -> Profile<S> fails Problem {
+  proved require rows.size > 0 and width == rows[0].size
+  claim succeeds or fails :no_positions or fails :one_symbol
+  claim if fails :one_symbol { symbols.are_all_alike(rows, sample) }
+  claim if fails :no_positions { columns.are_positions([], rows, gap_limit, near_identical) }
+  claim if succeeds {
+    columns.are_positions(
+      result.positions.map(position => position.column),
+      rows,
+      gap_limit,
+      near_identical,
+    )
+  }
+
   family = weights.weigh(rows, near_identical)
   chosen = columns.choose(family.examples, width, gap_limit)
+  prove columns.are_positions(chosen, rows, gap_limit, near_identical)
   if chosen.is_empty() { fail :no_positions }
 
   // With one symbol the family looks just like the background, so no search would find anything.

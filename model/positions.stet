@@ -16,6 +16,8 @@ pub fn estimate<S: Key + Copy + Owned>(
   columns: [Size],
   background: Map<S, F64>,
 ) -> List<Position<S>> {
+  claim result.map(position => position.column) == columns
+
   var positions = List<Position<S>>()
   for i, column in columns {
     positions.push(Position {

@@ -8,17 +8,42 @@ import ./weights { Family }
 // it is in the background.
 pub data SymbolOdds<S: Key + Owned> { seen: Map<S, F64>, novelty: F64 }
 
+spec fn is_known<S: Key + Owned>(symbol: S, rows: [List<S?>], sample: [S]) -> Bool {
+  sample.has(symbol) or any row in rows { row.has(some(symbol)) }
+}
+
+// The rows and the sample have no two different symbols between them.
+pub spec fn are_all_alike<S: Key + Owned>(rows: [List<S?>], sample: [S]) -> Bool {
+  every a: S {
+    every b: S {
+      if is_known(a, rows, sample) and is_known(b, rows, sample) { a == b }
+    }
+  }
+}
+
 // Returns the odds of each symbol outside the family. Every known symbol is counted once more than
 // the sample has it, so that none is impossible, and an empty sample makes them all equally likely.
 pub fn background<S: Key + Copy + Owned>(rows: [List<S?>], sample: [S]) -> Map<S, F64> {
+  claim every symbol: S { result.has(symbol) == is_known(symbol, rows, sample) }
+
   var counts = Map<S, Int>()
-  for row in rows {
-    for cell in row {
+  for i, row in rows {
+    invariant every symbol: S { counts.has(symbol) == is_known(symbol, rows[..i], []) }
+
+    for column, cell in row {
+      invariant every symbol: S {
+        counts.has(symbol) == (is_known(symbol, rows[..i], []) or row[..column].has(some(symbol)))
+      }
+
       if cell is some(symbol) { counts[symbol] = 1 }
     }
   }
 
-  for symbol in sample { counts.get_or_insert(symbol, 1) += 1 }
+  for i, symbol in sample {
+    invariant every other: S { counts.has(other) == is_known(other, rows, sample[..i]) }
+
+    counts.get_or_insert(symbol, 1) += 1
+  }
 
   total = F64(counts.size + sample.size)
   Map.of_pairs(counts.map((symbol, count) => (symbol, F64(count) / total)))

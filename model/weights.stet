@@ -22,6 +22,9 @@ pub fn zero() -> Integer { Integer.from_int(0) }
 
 // Adds up the weights of the examples whose cells pass a test.
 pub fn weight_where<S: Owned>(examples: [Example<S>], passes: fn([S?]) -> Bool) -> Integer {
+  claim result.value()
+    == examples.sum(example => if passes(example.cells) { example.weight.value() } else { 0 })
+
   var total = zero()
   for example in examples {
     if passes(example.cells) { total = total.add(example.weight) }
@@ -30,10 +33,23 @@ pub fn weight_where<S: Owned>(examples: [Example<S>], passes: fn([S?]) -> Bool) 
   total
 }
 
+pub spec fn first_occurrences<T: Exact>(items: [T]) -> [T] {
+  claim every item in items { result.has(item) }, every item in result { items.has(item) }
+  claim if items.size > 0 { result.size > 0 and identical(result[0], items[0]) }
+
+  last = items.last() else return []
+  earlier = items[..items.size - 1]
+  if earlier.has(last) { first_occurrences(earlier) } else { first_occurrences(earlier) + [last] }
+}
+
 // Keeps the first of each set of equal rows.
 pub fn without_repeats<S: Key + Copy + Owned>(rows: [List<S?>]) -> List<List<S?>> {
+  claim result == first_occurrences(rows)
+
   var kept = List<List<S?>>()
-  for row in rows {
+  for i, row in rows {
+    invariant kept == first_occurrences(rows[..i])
+
     if not kept.has(row) { kept.push(row) }
   }
 
