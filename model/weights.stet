@@ -47,9 +47,7 @@ pub fn without_repeats<S: Key + Copy + Owned>(rows: [List<S?>]) -> List<List<S?>
   claim result == first_occurrences(rows)
 
   var kept = List<List<S?>>()
-  for i, row in rows {
-    invariant kept == first_occurrences(rows[..i])
-
+  for row in rows {
     if not kept.has(row) { kept.push(row) }
   }
 
@@ -129,13 +127,7 @@ fn symbol_numbers<S: Key + Copy + Owned>(rows: [List<S?>]) -> Map<S, u32> {
   }
 
   var numbers = Map<S, u32>()
-  for i, row in rows {
-    invariant every done in rows[..i] {
-      every cell in done {
-        if cell is some(symbol) { numbers.has(symbol) }
-      }
-    }
-
+  for row in rows {
     invariant every a, x in numbers {
       0 < x <= numbers.size and every b, y in numbers {
         if x == y { a == b }
@@ -143,20 +135,8 @@ fn symbol_numbers<S: Key + Copy + Owned>(rows: [List<S?>]) -> Map<S, u32> {
     }
 
     for column, cell in row {
-      invariant every done in rows[..i] {
-        every cell2 in done {
-          if cell2 is some(symbol) { numbers.has(symbol) }
-        }
-      }
-
-      invariant every cell2 in row[..column] {
-        if cell2 is some(symbol) { numbers.has(symbol) }
-      }
-
-      invariant every a, x in numbers {
-        0 < x <= numbers.size and every b, y in numbers {
-          if x == y { a == b }
-        }
+      invariant every done in row[..column] {
+        if done is some(symbol) { numbers.has(symbol) }
       }
 
       if cell is some(symbol) and not numbers.has(symbol) {
@@ -175,12 +155,13 @@ fn crowd_sizes<S: Key + Copy + Owned>(rows: [List<S?>], percent: Percent) -> Lis
   numbers = numbered(rows)
   var sizes = List<Int>()
   for i in 0..rows.size {
-    invariant sizes.size == i
     invariant every k in 0..i { 1 <= sizes[k] == crowd(rows[k], rows[..i], percent) }
 
     var size = 1
     for j in 0..i {
       invariant sizes.size == i, size == 1 + crowd(rows[i], rows[..j], percent)
+
+      // The rows before j have been compared with row i, and the others haven't yet.
       invariant every k in 0..j { 1 <= sizes[k] == crowd(rows[k], rows[..i + 1], percent) }
       invariant every k in j..i { 1 <= sizes[k] == crowd(rows[k], rows[..i], percent) }
 

@@ -61,6 +61,8 @@ pub fn from_moves(start: Size, moves: [Move], score: F64) -> Hit {
   var steps = List<Step>(), at = start, position = 0
   for i, move in moves {
     invariant at == start + symbols_read(moves[..i]), position == positions_passed(moves[..i])
+
+    // The steps so far account for every symbol and position that has been passed.
     invariant steps.filter_map(step => step.symbol_index()) == range_list(start, at)
     invariant steps.filter_map(step => step.position_index()) == range_list(0, position)
 

@@ -20,10 +20,6 @@ pub fn best_hits<S: Key + Owned>(scores: Scores<S>, sequence: [S], threshold: F6
   for end in reverse ends {
     invariant unclaimed <= sequence.size
     invariant every later in found { unclaimed <= later.start and later.end <= sequence.size }
-    invariant every later in found { later.covers_positions(scores.position_count()) }
-    invariant every i in 0..found.size {
-      every j in 0..i { found[i].end <= found[j].start }
-    }
 
     if end > unclaimed { continue }
     hit = hit_ending_at(end, edit rows, scores, rounded)
