@@ -4,6 +4,7 @@
 pub module
 
 import ./model/columns
+import ./model/crowds
 import ./model/moves
 import ./model/positions
 import ./model/symbols
@@ -12,7 +13,7 @@ import ./search/hits
 import ./search/scores { Scores }
 import ./search/traceback
 
-pub type Percent = weights.Percent
+pub type Percent = crowds.Percent
 pub type Position<S: Key + Owned> = positions.Position<S>
 pub type SymbolOdds<S: Key + Owned> = symbols.SymbolOdds<S>
 pub type Move = moves.Move

@@ -1,7 +1,8 @@
 // Decides which columns of an alignment become positions of its profile.
 
 import big { Integer }
-import ./weights { Example, Family, Percent }
+import ./crowds { Percent }
+import ./weights { Example, Family }
 
 // The column's weighted share of gaps is below the limit.
 pub spec fn has_few_gaps<S: Owned>(examples: [Example<S>], column: Int, gap_limit: Int) -> Bool {
