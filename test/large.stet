@@ -40,9 +40,26 @@ fn run_trial(trial: Str, examples: Size, columns: Size, alphabet: Int, flank: Si
   if hit.start != flank or hit.end != flank + columns { fail WrongHits { trial } }
 }
 
+// Hits that fill the whole sequence are the most work to trace.
+fn run_dense_trial(copies: Size, columns: Size) {
+  var rng = random.new(1)
+  ancestor = random_symbols(edit rng, columns, 4)
+  profile = Profile.new(List.filled_by(10, _ => variant_of(edit rng, ancestor, 4)))
+  sequence = List.filled_by(copies * columns, at => ancestor[at % columns])
+
+  started = Clock.monotonic()
+  hits = profile.search(sequence)
+  Console.print("many hits: searched in {Clock.monotonic() - started}")
+
+  if hits.size != copies or hits.any(hit => hit.end - hit.start != columns) {
+    fail WrongHits { trial: "many hits" }
+  }
+}
+
 fn main() {
   run_trial("a long sequence", examples: 20, columns: 300, alphabet: 4, flank: 500_000)
   run_trial("many examples", examples: 5000, columns: 300, alphabet: 20, flank: 1000)
   run_trial("a long profile", examples: 10, columns: 10_000, alphabet: 4, flank: 5000)
   run_trial("a large alphabet", examples: 200, columns: 2000, alphabet: 1_000_000, flank: 5000)
+  run_dense_trial(copies: 20_000, columns: 50)
 }
