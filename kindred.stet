@@ -125,7 +125,7 @@ pub fn chance_threshold(size: Size, chance_hits: F64) -> Threshold {
   require chance_hits > 0.0
 
   // A hit of s bits begins at any one symbol with odds of at most 2^-s.
-  if F64(size) <= chance_hits { 0.0 } else { F64(size).log2() - chance_hits.log2() }
+  if F64(size) <= chance_hits { 0.0 } else { (F64(size) / chance_hits).log2() }
 }
 
 fn common_width<S: Owned>(examples: [List<S?>]) -> Size fails Problem {

@@ -75,4 +75,5 @@ test "the threshold grows by a bit each time the sequence doubles" {
   expect kindred.chance_threshold(1024, 1.0) == 10.0
   expect kindred.chance_threshold(2048, 0.25) == 13.0
   expect kindred.chance_threshold(each(0, 1, 5), each(5.0, F64.infinity())) == 0.0
+  expect kindred.chance_threshold(1000, F64(1000).nextafter(0.0)).is_near(0.0, 1e-12)
 }
