@@ -14,4 +14,17 @@ SPEC.md leaves these open. Each has the answer that the package gives today.
 4. Every symbol in a hit is assigned once, in order, and so is every position of the profile.
 5. Hits never overlap.
 6. A hit's score is what its alignment earns by the profile's odds, and no other choice of hits does better.
-7. A change costs less at a position where the examples varied than at one where they all agreed.
+7. A new symbol costs less at a position where the examples varied than at one where they all agreed.
+
+## Other rules
+- Symbols before the first position or after the last aren't insertions. They only count toward nearness and the known symbols.
+- A gap at either end of an example is an omission like any other, and an example may be all gaps.
+- A position's symbols are mixed with imaginary examples drawn from the background: one if the examples agree there, and n if they split evenly n ways.
+- The odds of matching, inserting and omitting are mixed with one imaginary example, in which gaps are rare but tend to go on.
+- The background counts each known symbol once more than the sample has it.
+- An inserted symbol is as likely as it is in the background, so only an insertion's place and length affect the score.
+- A symbol that's in neither the examples nor the background can be searched, and scores like any symbol that no example has at that position.
+- Hits may touch. A stretch that scores exactly the threshold isn't a hit.
+- Between alignments that tie, reading from the right, a match wins over an insertion, and an insertion over an omission. Between overlapping hits that tie, the one that ends first wins.
+- Each step's score is rounded down, by less than 2^-19 bits.
+- `example_from_text` takes each Char as a column, and tells upper case from lower.
