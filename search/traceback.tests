@@ -1,8 +1,8 @@
 import ./helpers { whole_scores }
 
-fn found_in(text: Str, threshold: F64) -> List<Text> {
+fn found_in(text: Str, threshold: F64, word: Str = "ABC", wrong_cost: Int = 3) -> List<Text> {
   sequence = text.char_list()
-  best_hits(whole_scores(), sequence, threshold).map(hit => {
+  best_hits(whole_scores(word, wrong_cost), sequence, threshold).map(hit => {
     "{hit.start}..{hit.end} {hit.alignment_text(sequence, "")} {hit.score}"
   })
 }
@@ -14,6 +14,18 @@ test "each kind of step is traced" {
 
 test "a tie goes to a match" {
   expect found_in("AxC", 1.0) == ["0..3 AxC 5"]  // "A[x]-C" scores 5 too.
+}
+
+test "a tie goes to an insertion before an omission, reading from the right" {
+  expect found_in("AxC", 1.0, wrong_cost: 4) == ["0..3 A-[x]C 5"]  // "A[x]-C" scores 5 too.
+}
+
+test "a tie for the last step goes to a match" {
+  expect found_in("AB", 3.0, word: "ABB") == ["0..2 A-B 6"]  // "AB-" scores 6 too.
+}
+
+test "of two overlapping hits that tie, the one that ends first wins" {
+  expect found_in("ABABA", 7.0, word: "ABA") == ["0..3 ABA 12"]
 }
 
 test "hits may touch" {

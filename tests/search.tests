@@ -71,6 +71,16 @@ test "chance gives no more hits than the threshold was set for" {
   expect 0 < Profile.new(rows_of(gene)).search(sequence, threshold).size <= 100
 }
 
+test "the default threshold is log2 of the sequence's size" {
+  profile = Profile.new(rows_of(["ACGT"]))
+  score = score_of(profile, "ACGT")
+  expect F64(32).log2() < score < F64(33).log2()
+
+  // One more symbol tips it.
+  expect stretches(profile.search("ACGT".pad_end(32, 'N').char_list())) == [(0, 4)]
+  expect stretches(profile.search("ACGT".pad_end(33, 'N').char_list())) == []
+}
+
 test "the threshold grows by a bit each time the sequence doubles" {
   expect kindred.chance_threshold(1024, 1.0) == 10.0
   expect kindred.chance_threshold(2048, 0.25) == 13.0
