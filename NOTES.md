@@ -6,6 +6,7 @@ SPEC.md leaves these open. Each has the answer that the package gives today.
 - **What is "near-identical"?** Two examples that agree in at least 80% of the columns where either has a symbol. That's an option too.
 - **May a hit cover only part of the profile?** No. A fragment is aligned with the whole profile, and pays for each position that it omits.
 - **Which of two overlapping stretches wins?** The search returns the set of hits whose scores exceed the threshold by the most in total. So two good hits can displace a better one that overlaps both.
+- **What does a new symbol "cost" (rule 7)?** The less likely it is to fill a position, the more it costs. Gaps aren't variation: they make an omission cheaper, and a column whose symbols are all alike still agrees.
 
 ## Rules that must always hold
 1. A column is a position exactly when its weighted share of gaps is below the limit.
@@ -19,7 +20,7 @@ SPEC.md leaves these open. Each has the answer that the package gives today.
 ## Other rules
 - Symbols before the first position or after the last aren't insertions. They only count toward nearness and the known symbols.
 - A gap at either end of an example is an omission like any other, and an example may be all gaps.
-- A position's symbols are mixed with imaginary examples drawn from the background: one if the examples agree there, and n if they split evenly n ways.
+- A position's symbols are mixed with imaginary examples drawn from the background: one if the examples agree there, and n if they split evenly n ways. The real symbols count for the whole family's weight, however many examples have a gap there.
 - The odds of matching, inserting and omitting are mixed with one imaginary example, in which gaps are rare but tend to go on.
 - The background counts each known symbol once more than the sample has it.
 - An inserted symbol is as likely as it is in the background, so only an insertion's place and length affect the score.

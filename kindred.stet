@@ -171,6 +171,6 @@ fn from_distinct<S: Key + Copy + Owned>(
     scores: Scores.new(estimated, background),
     positions: estimated,
     background,
-    effective_examples: family.worth(weights.weight_where(family.examples, _ => true)),
+    effective_examples: family.worth(family.total),
   }
 }

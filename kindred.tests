@@ -58,3 +58,46 @@ test "the examples' order changes nothing" (small: SmallRows, limit: Percent, ne
   swapped.swap(0, Sim.below(rows.size))
   expect profile_or_none(swapped, limit, near) == profile_or_none(rows, limit, near)
 }
+
+// The odds of a symbol that only the background has.
+fn odds_of_z(profile: Profile<Char>, position: Size) -> F64 {
+  profile.symbol_odds(position, 'Z') else panic("the background has Z")
+}
+
+test "gaps don't make a column that agrees more forgiving than one that varies" {
+  full = ["AABBB", "AACCC", "AADDD", "AAEEE", "AAFFF", "CAKKK"]
+  rows = rows_of(full) + rows_of(["A-GGG", "A-HHH", "A-III", "A-JJJ"])
+  profile = Profile.new(rows, background: ['Z'])
+  expect odds_of_z(profile, 0) > odds_of_z(profile, 1)
+}
+
+// Most rows follow a theme, so that some columns agree and others only just vary.
+type Change = unchanged | gap | letter(Note)
+type Changes = List<[Change; 6]> where 1 <= it.size <= 12
+
+fn variations(all_changes: Changes) -> List<List<Char?>> {
+  all_changes.map(changes => List.filled_by(6, column => match changes[column] {
+    :gap => none
+    :letter(note) if column >= 2 or note == :high => some(['B', 'C', 'D'][Int(note)])
+    else => some('A')
+  }))
+}
+
+test "a new symbol is likelier wherever the examples vary than wherever they agree" (
+  changes: Changes,
+  limit: Percent,
+  near: Percent,
+) {
+  rows = variations(changes)
+  profile = Profile.new(rows, limit, near, background: ['Z']) catch :no_positions { return }
+  kinds =
+    profile.positions.map(position => { Set.of(rows.filter_map(row => row[position.column])).size })
+
+  for varied in 0..kinds.size {
+    for agreed in 0..kinds.size {
+      if kinds[varied] > 1 and kinds[agreed] == 1 {
+        expect odds_of_z(profile, varied) > odds_of_z(profile, agreed)
+      }
+    }
+  }
+}

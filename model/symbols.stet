@@ -64,8 +64,10 @@ pub fn estimate<S: Key + Copy + Owned>(
     total = total.add(example.weight)
   }
 
+  // These are weighed against the whole family, and not just the examples with a symbol here, or
+  // gaps could make a column that agrees more forgiving than one that varies.
   imaginary = variety(counts.values(), total)
-  novelty = imaginary / (family.worth(total) + imaginary)
+  novelty = imaginary / (family.worth(family.total) + imaginary)
   var seen = Map<S, F64>()
   for symbol, count in counts {
     usual = background_odds.get(symbol) else panic("the background has every example's symbols")

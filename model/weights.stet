@@ -8,7 +8,11 @@ pub data Example<S: Owned> { cells: List<S?>, weight: Integer }
 
 // Weights are exact fractions, whose common denominator is `unit`. Floats would put a column that's
 // exactly at the gap limit on either side of it, depending on the order of the examples.
-pub data Family<S: Owned> { examples: List<Example<S>>, unit: Integer }
+pub data Family<S: Owned> {
+  examples: List<Example<S>>,
+  unit: Integer,
+  total: Integer,  // The sum of the weights.
+}
 
 // Returns how many independent examples a weight is worth.
 pub fn Family.worth(self, weight: Integer) -> F64 { ratio(weight, @unit) }
@@ -71,7 +75,7 @@ pub fn weigh<S: Key + Copy + Owned>(rows: [List<S?>], near_identical: Percent) -
     Example { cells: rows[i], weight: divide(unit, sizes[i]).quotient }
   })
 
-  Family { examples, unit }
+  Family { total: weight_where(examples, _ => true), examples, unit }
 }
 
 fn least_common_multiple(numbers: [Int]) -> Integer {
