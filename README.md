@@ -29,7 +29,7 @@ A symbol can be of any type that can be a Map's key and owns its data: a Char, a
 | Option | Default | Meaning |
 |-|-|-|
 | `gap_limit` | 50 | A column becomes a position if its weighted share of gaps is below this percentage. The symbols in other columns are insertions. |
-| `near_identical` | 80 | Two examples are near if they agree in at least this percentage of the columns where either has a symbol. Exact repeats are dropped, and then each example weighs 1/n, where n examples are near it, counting itself. |
+| `near_identical` | 80 | Two examples are near if they agree in at least this percentage of the columns where either has a symbol. Exact repeats are dropped, and then each example weighs 1/n, where n is the size of the largest crowd that it's in. A crowd is an example and all those that are near it. |
 | `background` | `[]` | A sample of the material that you'll search. Without one, the examples' symbols are taken to be equally common. Give one if some symbols are much commoner than others, or the examples lack many. |
 
 It fails with a `Problem` if there are no examples, their lengths differ, no column is below the limit, or only one symbol is known.

@@ -1,11 +1,11 @@
-// Counts how many examples are near-identical to each one.
+// Finds the crowds that examples belong to. A crowd is an example and all those that are near it.
 
 pub type Percent = Int where 1 <= it <= 100
 
 // The rows agree in at least this percentage of the columns where either has a symbol.
 // Shared gaps don't count as agreement, or one example's long insertion would make all the others
 // look alike.
-spec fn is_near<S: Exact>(a: [S?], b: [S?], percent: Int) -> Bool {
+pub spec fn is_near<S: Exact>(a: [S?], b: [S?], percent: Int) -> Bool {
   columns = range_list(0, min(a.size, b.size))
   occupied = columns.count(c => a[c] is not none or b[c] is not none)
   agreeing = columns.count(c => a[c] is not none and identical(a[c], b[c]))
@@ -16,12 +16,93 @@ pub spec fn crowd<S: Exact>(row: [S?], rows: [List<S?>], percent: Int) -> Int {
   rows.count(other => is_near(row, other, percent))
 }
 
+// The size of the largest crowd that the row is in.
+pub spec fn largest_crowd<S: Exact>(row: [S?], rows: [List<S?>], percent: Int) -> Int {
+  largest_around(rows, row, rows, percent)
+}
+
+// The same, for only the crowds around some of the rows.
+spec fn largest_around<S: Exact>(
+  centers: [List<S?>],
+  row: [S?],
+  rows: [List<S?>],
+  percent: Int,
+) -> Int {
+  claim result >= 1
+  claim every center in centers {
+    if is_near(center, row, percent) { crowd(center, rows, percent) <= result }
+  }
+
+  claim result == 1 or any center in centers {
+    is_near(center, row, percent) and crowd(center, rows, percent) == result
+  }
+
+  last = centers.last() else return 1
+  earlier = largest_around(centers[..centers.size - 1], row, rows, percent)
+  if is_near(last, row, percent) { max(earlier, crowd(last, rows, percent)) } else { earlier }
+}
+
+// Returns the size of the largest crowd that each row is in.
+pub fn largest_crowds<S: Key + Copy + Owned>(rows: [List<S?>], percent: Percent) -> List<Int> {
+  claim result.size == rows.size
+  claim every k, size in result { size >= 1 and size == largest_crowd(rows[k], rows, percent) }
+
+  numbers = numbered(rows)
+  sizes = crowd_sizes(rows, numbers, percent)
+  List.filled_by(rows.size, i => largest_with(i, rows, numbers, sizes, percent))
+}
+
+// Only compares the row with those whose crowds are larger than any that it has found.
+fn largest_with<S: Owned>(
+  i: Size,
+  rows: [List<S?>],
+  numbers: [List<u32>],
+  sizes: [Int],
+  percent: Percent,
+) -> Int {
+  proved require i < rows.size == sizes.size and are_numbers_of(numbers, rows)
+  proved require every k, size in sizes { size >= 1 and size == crowd(rows[k], rows, percent) }
+  claim result == largest_crowd(rows[i], rows, percent)
+
+  proof is_near_itself(rows[i], percent)
+  var largest = sizes[i]
+  if largest == 1 {
+    proof alone_is_largest(rows, i, percent)
+    return 1
+  }
+
+  for j, size in sizes {
+    invariant largest == max(sizes[i], largest_around(rows[..j], rows[i], rows, percent))
+
+    proof numbers_are_as_near(numbers[i], numbers[j], rows[i], rows[j], percent)
+    if size > largest and are_near(numbers[i], numbers[j], percent) { largest = size }
+  }
+
+  largest
+}
+
+proof fn alone_is_largest<S: Exact>(rows: [List<S?>], i: Int, percent: Percent) {
+  require 0 <= i < rows.size and crowd(rows[i], rows, percent) == 1
+  claim largest_crowd(rows[i], rows, percent) == 1
+
+  is_near_itself(rows[i], percent)
+  prove every j in 0..rows.size {
+    if j != i { not is_near(rows[j], rows[i], percent) }
+  } by {
+    nearness_is_mutual(rows[i], rows[j], percent)
+  }
+}
+
+proof fn nearness_is_mutual<S: Exact>(a: [S?], b: [S?], percent: Int) {
+  claim is_near(a, b, percent) == is_near(b, a, percent)
+}
+
 // Returns how many rows are near each row, including itself.
-pub fn crowd_sizes<S: Key + Copy + Owned>(rows: [List<S?>], percent: Percent) -> List<Int> {
+fn crowd_sizes<S: Owned>(rows: [List<S?>], numbers: [List<u32>], percent: Percent) -> List<Int> {
+  proved require are_numbers_of(numbers, rows)
   claim result.size == rows.size
   claim every k, size in result { size >= 1 and size == crowd(rows[k], rows, percent) }
 
-  numbers = numbered(rows)
   var sizes = List<Int>()
   for i in 0..rows.size {
     invariant every k in 0..i { 1 <= sizes[k] == crowd(rows[k], rows[..i], percent) }
@@ -55,16 +136,19 @@ const gap: u32 = 0
 
 // Numbers the symbols from 1, so that rows are quick to compare whatever their symbols are.
 fn numbered<S: Key + Copy + Owned>(rows: [List<S?>]) -> List<List<u32>> {
-  claim result.size == rows.size
-  claim every i in 0..rows.size {
-    every j in 0..rows.size { stand_for(result[i], result[j], rows[i], rows[j]) }
-  }
+  claim are_numbers_of(result, rows)
 
   numbers = symbol_numbers(rows)
   rows.map(row => row.map(cell => {
     symbol = cell else return gap
     numbers.get(symbol) else panic("every symbol has a number")
   }))
+}
+
+spec fn are_numbers_of<S: Exact>(numbers: [List<u32>], rows: [List<S?>]) -> Bool {
+  numbers.size == rows.size and every i in 0..rows.size {
+    every j in 0..rows.size { stand_for(numbers[i], numbers[j], rows[i], rows[j]) }
+  }
 }
 
 // The numbers x and y have gaps, and agree, just where the rows a and b do.

@@ -14,16 +14,25 @@ pub fn lists_of(rows: SmallRows) -> List<List<Note?>> { rows.map(row => copy row
 // Every crowd of SmallRows divides this.
 pub const plain_unit = 420
 
-// A row's weight, out of `plain_unit`, worked out from README.md's words alone.
-pub fn plain_weight(row: [Note?], rows: [List<Note?>], near_identical: Int) -> Int {
-  plain_unit / Set.of(rows).count(other => {
-    var agreeing = 0, occupied = 0
-    for column, cell in row {
-      if cell is none and other[column] is none { continue }
-      occupied += 1
-      if cell == other[column] { agreeing += 1 }
-    }
+// These are worked out from README.md's words alone.
+pub fn are_plainly_near(a: [Note?], b: [Note?], near_identical: Int) -> Bool {
+  var agreeing = 0, occupied = 0
+  for column, cell in a {
+    if cell is none and b[column] is none { continue }
+    occupied += 1
+    if cell == b[column] { agreeing += 1 }
+  }
 
-    100 * agreeing >= near_identical * occupied
-  })
+  100 * agreeing >= near_identical * occupied
+}
+
+// A row's weight, out of `plain_unit`.
+pub fn plain_weight(row: [Note?], rows: [List<Note?>], near_identical: Int) -> Int {
+  var largest = 1
+  for center in rows {
+    crowd = Set.of(rows.filter(other => are_plainly_near(center, other, near_identical)))
+    if crowd.has(row) { largest = max(largest, crowd.size) }
+  }
+
+  plain_unit / largest
 }

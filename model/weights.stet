@@ -1,7 +1,7 @@
 // Decides how much influence each example has.
 
 import big { Integer }
-import ./crowds { Percent, crowd, crowd_sizes }
+import ./crowds { Percent, largest_crowd, largest_crowds }
 
 // A cell is none where the example has a gap.
 pub data Example<S: Owned> { cells: List<S?>, weight: Integer }
@@ -57,19 +57,20 @@ pub fn without_repeats<S: Key + Copy + Owned>(rows: [List<S?>]) -> List<List<S?>
   kept
 }
 
-// The family holds these rows, and each one's weight is 1/n, where n rows are near it.
+// The family holds these rows, and each one's weight is 1/n, where its largest crowd has n rows.
 pub spec fn Family.is_weighing_of(self, rows: [List<S?>], percent: Int) -> Bool {
   @unit.value() > 0 and @examples.size == rows.size and every i, example in @examples {
     identical(example.cells, rows[i])
-      and example.weight.value() * crowd(rows[i], rows, percent) == @unit.value()
+      and example.weight.value() * largest_crowd(rows[i], rows, percent) == @unit.value()
   }
 }
 
-// Gives each row the weight 1/n, where n counts the rows that are near it, including itself.
+// Gives each row the weight 1/n, where n is the size of the largest crowd that it's in. Its own
+// crowd wouldn't do, since an original's copies needn't be near each other.
 pub fn weigh<S: Key + Copy + Owned>(rows: [List<S?>], near_identical: Percent) -> Family<S> {
   claim result.is_weighing_of(rows, near_identical)
 
-  sizes = crowd_sizes(rows, near_identical)
+  sizes = largest_crowds(rows, near_identical)
   unit = least_common_multiple(sizes)
   examples = List.filled_by(rows.size, i => {
     Example { cells: rows[i], weight: divide(unit, sizes[i]).quotient }

@@ -1,4 +1,4 @@
-import ./helpers { SmallRows, lists_of, plain_unit, plain_weight, rows_of }
+import ./helpers { SmallRows, are_plainly_near, lists_of, plain_unit, plain_weight, rows_of }
 
 fn worths(texts: [Str], near_identical: Percent = 80) -> List<F64> {
   family = weigh(rows_of(texts), near_identical)
@@ -11,7 +11,20 @@ test "near copies share one example's influence" {
 }
 
 test "an example between two others shares with both" {
-  expect worths(["CAAAA", "AAAAA", "AAAAC"]) == [0.5, 1.0 / 3.0, 0.5]
+  expect worths(["CAAAA", "AAAAA", "AAAAC"]) == [1.0 / 3.0, 1.0 / 3.0, 1.0 / 3.0]
+}
+
+test "a long chain of near copies is worth more than one example" {
+  chain = ["AAAAA", "BAAAA", "BBAAA", "BBBAA", "BBBBA", "BBBBB"]
+  expect worths(chain) == List.filled(6, 1.0 / 3.0)
+}
+
+test "no example and its near copies outweigh a lone one" (rows: SmallRows, near: Percent) {
+  family = weigh(without_repeats(lists_of(rows)), near)
+  for example in family.examples {
+    shared = weight_where(family.examples, cells => are_plainly_near(example.cells, cells, near))
+    expect shared.compare(family.unit) <= 0
+  }
 }
 
 test "shared gaps don't make examples alike" {

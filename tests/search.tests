@@ -41,6 +41,23 @@ test "many near copies don't drown out one different example" {
   expect score_of(profile, "JKLMNOPQRS") == score_of(profile, "ABCDEFGHIS")
 }
 
+test "nor do copies that are near their original, but not near each other" {
+  original = kindred.example_from_text("ABCDEFGHIJ")
+  var rows = rows_of(["KLMNOPQRST"]) + [original]
+  for first in 1..10 {
+    for second in first + 1..10 {
+      var changed = copy original
+      changed[first] = Char.of(u32(256 + rows.size))
+      changed[second] = Char.of(u32(512 + rows.size))
+      rows.push(changed)
+    }
+  }
+
+  profile = Profile.new(rows)
+  expect rows.size == 38 and profile.effective_examples == 2.0
+  expect profile.symbol_odds(0, 'A') == profile.symbol_odds(0, 'K')
+}
+
 test "one example is enough to find itself" {
   expect stretches(Profile.new(rows_of(["ACGT"])).search("TTACGTTT".char_list())) == [(2, 6)]
 }
