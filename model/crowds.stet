@@ -81,7 +81,7 @@ fn largest_with<S: Owned>(
   largest
 }
 
-proof fn alone_is_largest<S: Exact>(rows: [List<S?>], i: Int, percent: Percent) {
+pub proof fn alone_is_largest<S: Exact>(rows: [List<S?>], i: Int, percent: Percent) {
   require 0 <= i < rows.size and crowd(rows[i], rows, percent) == 1
   claim largest_crowd(rows[i], rows, percent) == 1
 
@@ -129,7 +129,9 @@ fn crowd_sizes<S: Owned>(rows: [List<S?>], numbers: [List<u32>], percent: Percen
   sizes
 }
 
-proof fn is_near_itself<S: Exact>(row: [S?], percent: Percent) { claim is_near(row, row, percent) }
+pub proof fn is_near_itself<S: Exact>(row: [S?], percent: Percent) {
+  claim is_near(row, row, percent)
+}
 
 // Stands for a gap among numbered symbols.
 const gap: u32 = 0

@@ -1,7 +1,7 @@
 // Decides how much influence each example has.
 
 import big { Integer }
-import ./crowds { Percent, largest_crowd, largest_crowds }
+import ./crowds { Percent, crowd, is_near, largest_crowd, largest_crowds }
 
 // A cell is none where the example has a gap.
 pub data Example<S: Owned> { cells: List<S?>, weight: Integer }
@@ -59,10 +59,13 @@ pub fn without_repeats<S: Key + Copy + Owned>(rows: [List<S?>]) -> List<List<S?>
 
 // The family holds these rows, and each one's weight is 1/n, where its largest crowd has n rows.
 pub spec fn Family.is_weighing_of(self, rows: [List<S?>], percent: Int) -> Bool {
-  @unit.value() > 0 and @examples.size == rows.size and every i, example in @examples {
-    identical(example.cells, rows[i])
-      and example.weight.value() * largest_crowd(rows[i], rows, percent) == @unit.value()
-  }
+  @total.value() == @examples.sum(example => example.weight.value())
+    and @unit.value() > 0
+    and @examples.size == rows.size
+    and every i, example in @examples {
+      identical(example.cells, rows[i])
+        and example.weight.value() * largest_crowd(rows[i], rows, percent) == @unit.value()
+    }
 }
 
 // Gives each row the weight 1/n, where n is the size of the largest crowd that it's in. Its own
@@ -77,6 +80,44 @@ pub fn weigh<S: Key + Copy + Owned>(rows: [List<S?>], near_identical: Percent) -
   })
 
   Family { total: weight_where(examples, _ => true), examples, unit }
+}
+
+// A row that has no near copy weighs one unit, and no row and its near copies together weigh more.
+// Nor is any row left without a say.
+pub proof fn no_crowd_outweighs_a_lone_row<S: Owned>(
+  family: Family<S>,
+  rows: [List<S?>],
+  percent: Percent,
+  i: Size,
+) {
+  require family.is_weighing_of(rows, percent) and i < rows.size
+
+  spec weight = family.examples[i].weight.value()
+  spec copies = family.examples.filter(example => is_near(rows[i], example.cells, percent))
+
+  claim copies.sum(example => example.weight.value()) <= family.unit.value()
+  claim if copies.size == 1 { weight == family.unit.value() }
+  claim weight > 0
+
+  spec size = crowd(rows[i], rows, percent)
+  crowds.is_near_itself(rows[i], percent)
+  prove family.examples.map(example => example.cells) == rows
+  prove copies.size == size >= 1
+  if size == 1 { crowds.alone_is_largest(rows, i, percent) }
+  prove every example in family.examples {
+    if is_near(rows[i], example.cells, percent) {
+      example.weight.value() * size <= family.unit.value()
+    }
+  }
+
+  shares_add_up(copies, size, family.unit.value())
+}
+
+proof fn shares_add_up<S: Owned>(examples: [Example<S>], parts: Int, whole: Int) {
+  require every example in examples { example.weight.value() * parts <= whole }
+  claim examples.sum(example => example.weight.value()) * parts <= whole * examples.size
+
+  if examples.size > 0 { shares_add_up(examples[..examples.size - 1], parts, whole) }
 }
 
 fn least_common_multiple(numbers: [Int]) -> Integer {
