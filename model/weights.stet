@@ -17,7 +17,19 @@ pub data Family<S: Owned> {
 // Returns how many independent examples a weight is worth.
 pub fn Family.worth(self, weight: Integer) -> F64 { ratio(weight, @unit) }
 
+// The float is this exact fraction, as `big` rounds it.
+pub spec fn is_rounded(float: F64, part: Int, whole: Int) -> Bool {
+  opaque
+  any a: Integer {
+    any b: Integer {
+      a.value() == part and b.value() == whole and identical(a.divide_to_float(b), some(float))
+    }
+  }
+}
+
 pub fn ratio(part: Integer, whole: Integer) -> F64 {
+  claim is_rounded(result, part.value(), whole.value())
+
   part.divide_to_float(whole) else panic("weights are positive")
 }
 
