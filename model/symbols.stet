@@ -1,6 +1,9 @@
 // Estimates the odds of each symbol, both at a position and in the background.
 
+part proofs/symbols
+
 import big { Integer }
+import ./crowds { Percent }
 import ./weights { Example, Family, is_rounded }
 
 // Only the symbols that the examples have at this position are listed, so that a large alphabet
