@@ -91,8 +91,24 @@ pub fn Profile.new(
     )
   }
 
+  claim if succeeds { is_learned_from(result, rows, near_identical, background) }
+
   width = common_width(examples)
   from_distinct(weights.without_repeats(examples), width, gap_limit, near_identical, background)
+}
+
+// All of the profile's odds come from these rows, with their weights, and from the sample.
+spec fn is_learned_from<S: Key + Copy + Owned>(
+  profile: Profile<S>,
+  rows: [List<S?>],
+  near_identical: Int,
+  sample: [S],
+) -> Bool {
+  symbols.is_background(profile.background, rows, sample) and any family: weights.Family<S> {
+    family.is_weighing_of(rows, near_identical)
+      and weights.is_rounded(profile.effective_examples, family.total.value(), family.unit.value())
+      and positions.are_estimates(profile.positions, family, profile.background)
+  }
 }
 
 // Returns the odds that a position is matched by this symbol, given that it's matched at all.
@@ -156,6 +172,8 @@ fn from_distinct<S: Key + Copy + Owned>(
       near_identical,
     )
   }
+
+  claim if succeeds { is_learned_from(result, rows, near_identical, sample) }
 
   family = weights.weigh(rows, near_identical)
   chosen = columns.choose(family.examples, width, gap_limit)

@@ -1,7 +1,7 @@
 // Estimates the odds of matching a position, of inserting a symbol before it, and of omitting it.
 
 import big { Integer }
-import ./weights { Family }
+import ./weights { Example, Family, is_rounded }
 
 pub type Move = matched | inserted | omitted
 
@@ -38,29 +38,132 @@ const usual_prior = Moves {
 // Whatever comes before the first position is outside the hit, and so isn't an insertion.
 const opening_prior = MoveOdds { matched: 0.95, inserted: 0.0, omitted: 0.05 }
 
+// The move that a cell in a position's column stands for.
+spec fn move_of<S: Exact>(cell: S?) -> Move {
+  if cell is not none { :matched } else { :omitted }
+}
+
+// How many times a row makes one move right after another, on its way from the position at column
+// `from` to the one at column `to`. Each symbol between the two is an insertion.
+spec fn times_made<S: Exact>(cells: [S?], from: Int, to: Int, last: Move, next: Move) -> Int {
+  if not 0 <= from < to < cells.size { return 0 }
+  (first, final) = (move_of(cells[from]), move_of(cells[to]))
+  insertions = cells[from + 1..to].count(cell => cell is not none)
+  times_so_far(first, insertions, last, next)
+    + Int(last == (if insertions == 0 { first } else { :inserted }) and next == final)
+}
+
+spec fn times_so_far(first: Move, insertions: Int, last: Move, next: Move) -> Int {
+  if next != :inserted or insertions == 0 { return 0 }
+  if last == :inserted { insertions - 1 } else { Int(last == first) }
+}
+
+spec fn weight_making<S: Owned>(
+  examples: [Example<S>],
+  from: Int,
+  to: Int,
+  last: Move,
+  next: Move,
+) -> Int {
+  examples.sum(example => times_made(example.cells, from, to, last, next) * example.weight.value())
+}
+
+spec fn weight_opening<S: Owned>(examples: [Example<S>], column: Int, move: Move) -> Int {
+  examples.sum(example => if example.cells.get(column) is some(cell) and move_of(cell) == move {
+    example.weight.value()
+  } else {
+    0
+  })
+}
+
+// The odds are in proportion to these weights, out of `unit`, once the prior is added to them.
+spec fn are_shares(
+  odds: MoveOdds,
+  matched: Int,
+  inserted: Int,
+  omitted: Int,
+  unit: Int,
+  prior: MoveOdds,
+) -> Bool {
+  opaque
+  any seen: MoveOdds {
+    is_rounded(seen.matched, matched, unit)
+      and is_rounded(seen.inserted, inserted, unit)
+      and is_rounded(seen.omitted, omitted, unit)
+      and is_mixture(odds, seen, prior)
+  }
+}
+
+spec fn is_mixture(odds: MoveOdds, seen: MoveOdds, prior: MoveOdds) -> Bool {
+  total = (seen.matched + prior.matched)
+    + (seen.inserted + prior.inserted)
+    + (seen.omitted + prior.omitted)
+  every move: Move {
+    identical(odds.of(move), (seen.of(move) + prior.of(move)) / total)
+  }
+}
+
+// These are the odds of the family's moves to its first position.
+pub spec fn is_opening<S: Owned>(moves: Moves, family: Family<S>, column: Int) -> Bool {
+  opaque
+  every last: Move {
+    are_shares(
+      moves.after(last),
+      weight_opening(family.examples, column, :matched),
+      0,
+      weight_opening(family.examples, column, :omitted),
+      family.unit.value(),
+      opening_prior,
+    )
+  }
+}
+
+// These are the odds of the family's moves from one position's column to the next one's.
+pub spec fn is_between<S: Owned>(moves: Moves, family: Family<S>, from: Int, to: Int) -> Bool {
+  opaque
+  every last: Move {
+    are_shares(
+      moves.after(last),
+      weight_making(family.examples, from, to, last, :matched),
+      weight_making(family.examples, from, to, last, :inserted),
+      weight_making(family.examples, from, to, last, :omitted),
+      family.unit.value(),
+      usual_prior.after(last),
+    )
+  }
+}
+
 // Returns the moves to the first position. No move comes before these, so all three are the same.
 pub fn opening<S: Owned>(family: Family<S>, column: Size) -> Moves {
+  claim is_opening(result, family, column)
+
   var counts = Counts()
-  for example in family.examples { counts.add(move_at(example.cells, column), example.weight) }
+  for i, example in family.examples {
+    invariant counts.of(:matched) == weight_opening(family.examples[..i], column, :matched)
+    invariant counts.of(:omitted) == weight_opening(family.examples[..i], column, :omitted)
+    invariant counts.of(:inserted) == 0
+
+    counts.add(move_at(example.cells[column]), example.weight)
+  }
 
   odds = counts.odds(family, opening_prior)
   Moves { after_match: odds, after_insertion: odds, after_omission: odds }
 }
 
 // Returns the moves from one position's column to the next one's.
-pub fn between<S: Owned>(family: Family<S>, previous_column: Size, column: Size) -> Moves {
-  require previous_column < column
+pub fn between<S: Owned>(family: Family<S>, from: Size, to: Size) -> Moves {
+  require from < to
+  claim is_between(result, family, from, to)
 
-  var counts = Move.all.map(_ => Counts())
-  for example in family.examples {
-    var last = move_at(example.cells, previous_column)
-    for cell in example.cells[previous_column + 1..column] {
-      if cell is none { continue }
-      counts[Int(last)].add(:inserted, example.weight)
-      last = :inserted
+  var counts = [Counts(), Counts(), Counts()]
+  for i, example in family.examples {
+    invariant every last: Move {
+      every next: Move {
+        counts[Int(last)].of(next) == weight_making(family.examples[..i], from, to, last, next)
+      }
     }
 
-    counts[Int(last)].add(move_at(example.cells, column), example.weight)
+    count_moves(edit counts, example, from, to)
   }
 
   Moves {
@@ -70,8 +173,43 @@ pub fn between<S: Owned>(family: Family<S>, previous_column: Size, column: Size)
   }
 }
 
-fn move_at<S>(cells: [S?], column: Size) -> Move {
-  if cells[column] is none { :omitted } else { :matched }
+// Adds one example's moves to the counts, which are indexed by the move before.
+fn count_moves<S: Owned>(edit counts: [Counts; 3], example: Example<S>, from: Size, to: Size) {
+  require from < to
+  claim every last: Move {
+    every next: Move {
+      counts[Int(last)].of(next)
+        == (old counts)[Int(last)].of(next)
+          + times_made(example.cells, from, to, last, next) * example.weight.value()
+    }
+  }
+
+  first = move_at(example.cells[from])
+  cells = example.cells[from + 1..to]
+  var latest = first
+  spec var insertions = 0
+  for i, cell in cells {
+    invariant insertions == cells[..i].count(each => each is not none)
+    invariant latest == if insertions == 0 { first } else { :inserted }
+    invariant every last: Move {
+      every next: Move {
+        counts[Int(last)].of(next)
+          == (old counts)[Int(last)].of(next)
+            + times_so_far(first, insertions, last, next) * example.weight.value()
+      }
+    }
+
+    if cell is none { continue }
+    counts[Int(latest)].add(:inserted, example.weight)
+    latest = :inserted
+    spec insertions += 1
+  }
+
+  counts[Int(latest)].add(move_at(example.cells[to]), example.weight)
+}
+
+fn move_at<S>(cell: S?) -> Move {
+  if cell is none { :omitted } else { :matched }
 }
 
 // The weight of the examples that made each move.
@@ -81,14 +219,24 @@ fn Counts.new() -> Counts {
   Counts { by_move: [weights.zero(), weights.zero(), weights.zero()] }
 }
 
+spec fn Counts.of(self, move: Move) -> Int { @by_move[Int(move)].value() }
+
 fn Counts.add(edit self, move: Move, weight: Integer) {
   @by_move[Int(move)] = @by_move[Int(move)].add(weight)
 }
 
 fn Counts.odds<S: Owned>(self, family: Family<S>, prior: MoveOdds) -> MoveOdds {
-  matched = family.worth(@by_move[Int(Move.matched)]) + prior.matched
-  inserted = family.worth(@by_move[Int(Move.inserted)]) + prior.inserted
-  omitted = family.worth(@by_move[Int(Move.omitted)]) + prior.omitted
+  claim are_shares(result, @of(:matched), @of(:inserted), @of(:omitted), family.unit.value(), prior)
+
+  seen = MoveOdds {
+    matched: family.worth(@by_move[Int(Move.matched)]),
+    inserted: family.worth(@by_move[Int(Move.inserted)]),
+    omitted: family.worth(@by_move[Int(Move.omitted)]),
+  }
+
+  matched = seen.matched + prior.matched
+  inserted = seen.inserted + prior.inserted
+  omitted = seen.omitted + prior.omitted
   total = matched + inserted + omitted
   MoveOdds { matched: matched / total, inserted: inserted / total, omitted: omitted / total }
 }

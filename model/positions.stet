@@ -10,6 +10,22 @@ pub data Position<S: Key + Owned> {
   moves: Moves,
 }
 
+// Each position's odds are those that the family's weights give.
+pub spec fn are_estimates<S: Key + Copy + Owned>(
+  positions: [Position<S>],
+  family: Family<S>,
+  background: Map<S, F64>,
+) -> Bool {
+  every i, position in positions {
+    symbols.is_estimate(position.symbols, family, position.column, background)
+      and if i == 0 {
+        moves.is_opening(position.moves, family, position.column)
+      } else {
+        moves.is_between(position.moves, family, positions[i - 1].column, position.column)
+      }
+  }
+}
+
 // Returns a position for each of the columns, which have to be in order.
 pub fn estimate<S: Key + Copy + Owned>(
   family: Family<S>,
@@ -17,9 +33,13 @@ pub fn estimate<S: Key + Copy + Owned>(
   background: Map<S, F64>,
 ) -> List<Position<S>> {
   claim result.map(position => position.column) == columns
+  claim are_estimates(result, family, background)
 
   var positions = List<Position<S>>()
   for i, column in columns {
+    invariant positions.map(position => position.column) == columns[..i]
+    invariant are_estimates(positions, family, background)
+
     positions.push(Position {
       column,
       symbols: symbols.estimate(family, column, background),

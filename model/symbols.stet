@@ -111,6 +111,7 @@ pub spec fn is_estimate<S: Key + Copy + Owned>(
   column: Int,
   usual: Map<S, F64>,
 ) -> Bool {
+  opaque
   tallies = tallies_of(odds, family, column)
   novelty = exact_novelty(tallies, family)
   is_rounded(odds.novelty, novelty.part, novelty.whole)

@@ -24,6 +24,8 @@ pub fn Scores.new<S: Key + Copy + Owned>(
   positions: [Position<S>],
   background: Map<S, F64>,
 ) -> Scores<S> {
+  claim result.position_count() == positions.size
+
   var bonuses = Map<S, List<Bonus>>()
   for i, position in positions {
     for symbol, odds in position.symbols.seen {
