@@ -1,49 +1,14 @@
 // Compares the search with one that tries every alignment, using only a profile's public odds.
 
-import kindred { Hit, Move, Profile }
+import kindred { Move, Percent, Profile }
+import ./scoring { earned, move_score, rounding_per_step, symbol_score }
 import ../model/helpers { Note, SmallRows, lists_of }
 
 type ShortTune = List<Note> where it.size <= 7
 type Tenths = Int where 0 <= it <= 15
 
-// The search rounds each step's score down, by less than 2^-19 bits.
-const rounding_per_step = 1.0 / 524_288.0
-
 // This sample makes two of the notes rare, so that short tunes often have hits.
 const mostly_low: List<Note> = List.filled(30, Note.low)
-
-fn symbol_score(profile: Profile<Note>, position: Size, note: Note) -> F64 {
-  usual =
-    profile.background.get(note) else return profile.positions[position].symbols.novelty.log2()
-  odds = profile.symbol_odds(position, note) else panic("the note is known")
-  (odds / usual).log2()
-}
-
-fn move_score(profile: Profile<Note>, position: Size, last: Move, next: Move) -> F64 {
-  profile.positions[position].moves.after(last).of(next).log2()
-}
-
-// Walks a hit's steps, checks that they leave nothing out, and returns what they earn.
-fn earned(profile: Profile<Note>, tune: [Note], hit: Hit) -> F64 {
-  var score = 0.0, at = Int(hit.start), position = 0, last = Move.matched
-  for step in hit.steps {
-    if step == :matched(position, at) {
-      score += move_score(profile, position, last, :matched)
-        + symbol_score(profile, position, tune[at])
-      (at, position, last) = (at + 1, position + 1, Move.matched)
-    } else if step == :inserted(at) {
-      score += move_score(profile, position, last, :inserted)
-      (at, last) = (at + 1, Move.inserted)
-    } else {
-      expect step == :omitted(position)
-      score += move_score(profile, position, last, :omitted)
-      (position, last) = (position + 1, Move.omitted)
-    }
-  }
-
-  expect at == hit.end and position == profile.positions.size
-  score
-}
 
 // The best score of any alignment of all these notes with the positions that are left.
 fn best_alignment(profile: Profile<Note>, notes: [Note], position: Size, last: Move) -> F64 {
@@ -78,8 +43,8 @@ fn best_gain(profile: Profile<Note>, tune: [Note], threshold: F64) -> F64 {
 }
 
 // Returns none for the rows that rightly make no profile.
-fn profile_of(rows: SmallRows) -> Profile<Note>? {
-  Profile.new(lists_of(rows), background: mostly_low) catch problem {
+fn profile_of(rows: SmallRows, limit: Percent, near: Percent) -> Profile<Note>? {
+  Profile.new(lists_of(rows), limit, near, background: mostly_low) catch problem {
     expect problem is :no_positions | :one_symbol
     return none
   }
@@ -89,8 +54,10 @@ test "hits are apart, and score what their steps earn" (
   rows: SmallRows,
   tune: List<Note>,
   tenths: Tenths,
+  limit: Percent,
+  near: Percent,
 ) {
-  profile = profile_of(rows) else return
+  profile = profile_of(rows, limit, near) else return
   threshold = F64(tenths) / 10.0
   var free_from = 0
   for hit in profile.search(tune, threshold) {
@@ -101,8 +68,14 @@ test "hits are apart, and score what their steps earn" (
   }
 }
 
-test "no other choice of hits does better" (rows: SmallRows, tune: ShortTune, tenths: Tenths) {
-  profile = profile_of(rows) else return
+test "no other choice of hits does better" (
+  rows: SmallRows,
+  tune: ShortTune,
+  tenths: Tenths,
+  limit: Percent,
+  near: Percent,
+) {
+  profile = profile_of(rows, limit, near) else return
   threshold = F64(tenths) / 10.0
   gain = profile.search(tune, threshold).sum(hit => hit.score - threshold)
   most_steps = tune.size * profile.positions.size

@@ -1,0 +1,92 @@
+// Compares the search with a plain table, on families that are too large to try every alignment.
+
+import kindred { Move, Percent, Profile }
+import random { Rng }
+import ./scoring { earned, move_score, rounding_per_step, symbol_score }
+
+// The best score of each stretch that begins with the first symbol, by its size.
+fn best_scores(profile: Profile<Int>, symbols: [Int]) -> List<F64> {
+  count = profile.positions.size
+  impossible = [-F64.infinity(); 3]
+  var best = List.filled(symbols.size + 1, List.filled(count + 1, impossible))
+  best[0][0][Int(Move.matched)] = 0.0
+  for at in 0..=symbols.size {
+    for position in 0..count {
+      for last in Move.all {
+        for move in Move.all {
+          (next_at, next) = (at + Int(move != :omitted), position + Int(move != :inserted))
+          if next_at > symbols.size { continue }
+
+          var score = best[at][position][Int(last)] + move_score(profile, position, last, move)
+          if move == :matched { score += symbol_score(profile, position, symbols[at]) }
+          best[next_at][next][Int(move)] = max(best[next_at][next][Int(move)], score)
+        }
+      }
+    }
+  }
+
+  best.map(row => max(row[count][Int(Move.matched)], row[count][Int(Move.omitted)]))
+}
+
+// The most that any stretches that don't overlap can exceed the threshold by, in total.
+fn best_gain(profile: Profile<Int>, sequence: [Int], threshold: F64) -> F64 {
+  var gains = List.filled(sequence.size + 1, 0.0)
+  for start in 0..sequence.size {
+    gains[start + 1] = max(gains[start + 1], gains[start])
+    for size, score in best_scores(profile, sequence[start..]) {
+      if size > 0 {
+        gains[start + size] = max(gains[start + size], gains[start] + score - threshold)
+      }
+    }
+  }
+
+  gains[sequence.size]
+}
+
+// Some columns always agree, some vary, and some are mostly gaps.
+fn random_family(edit rng: Rng, alphabet: Int) -> List<List<Int?>> {
+  columns = List.filled_by(1 + rng.below(20), _ => {
+    (rng.below(alphabet), [0, 0, 20, 60][rng.below(4)], [0, 0, 20, 70][rng.below(4)])
+  })
+
+  List.filled_by(1 + rng.below(12), _ => columns.map(((usual, changes, gaps)) => {
+    if rng.below(100) < gaps { return none }
+    some(if rng.below(100) < changes { rng.below(alphabet) } else { usual })
+  }))
+}
+
+// Runs examples together, and damages them. One of the new symbols is unknown to the profile.
+fn random_sequence(edit rng: Rng, family: [List<Int?>], alphabet: Int) -> List<Int> {
+  var sequence = List<Int>()
+  for _ in 0..4 {
+    for cell in family[rng.below(family.size)] {
+      while rng.below(8) == 0 { sequence.push(rng.below(alphabet + 1)) }
+      if rng.below(8) > 0 and cell is some(symbol) { sequence.push(symbol) }
+    }
+  }
+
+  sequence
+}
+
+test "hits score what they earn, and none do better, whatever the options" (seed: u64) {
+  var rng = random.new(seed)
+  alphabet = 2 + rng.below(20)
+  family = random_family(edit rng, alphabet)
+  sample = List.filled_by(2 + rng.below(30), i => if i < 2 { i } else { rng.below(alphabet) })
+  (gap_limit, near_identical) = (Percent(1 + rng.below(100)), Percent(1 + rng.below(100)))
+  profile = Profile.new(family, gap_limit, near_identical, sample) catch :no_positions { return }
+
+  sequence = random_sequence(edit rng, family, alphabet)
+  threshold = 6.0 * rng.float() * F64(rng.below(2))
+  hits = profile.search(sequence, threshold)
+  for hit in hits {
+    expect hit.score > threshold
+    loss = earned(profile, sequence, hit) - hit.score
+    expect -1e-9 <= loss <= F64(hit.steps.size) * rounding_per_step
+  }
+
+  gain = hits.sum(hit => hit.score - threshold)
+  most_steps = sequence.size * (profile.positions.size + 1)
+  expect (gain - best_gain(profile, sequence, threshold)).abs()
+    <= F64(most_steps) * rounding_per_step
+}
