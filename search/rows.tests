@@ -1,6 +1,8 @@
 import ./helpers { whole_scores }
+import ./scores { in_bits, threshold_score }
 
-fn total_of(text: Str, threshold: F64) -> F64 {
+fn total_of(text: Str, bits: F64) -> F64 {
+  threshold = threshold_score(bits)
   scores = whole_scores()
   var row = Row.first(scores, threshold), next = Row.first(scores, threshold)
   for symbol in text.chars {
@@ -8,7 +10,7 @@ fn total_of(text: Str, threshold: F64) -> F64 {
     swap(edit row, edit next)
   }
 
-  row.total
+  in_bits(row.total)
 }
 
 test "a hit gains its score less the threshold" {

@@ -1,17 +1,32 @@
-// Turns a profile's odds into scores in bits, which are laid out for the search's inner loops.
+// Turns a profile's odds into scores, which are laid out for the search's inner loops.
+//
+// A score is a whole number of units, so that scores add up exactly, and a hit's score doesn't
+// depend on what came before it in the sequence.
 
 import ../model/moves { Move }
 import ../model/positions { Position }
 
+const units_per_bit = 1_048_576.0
+
+// The logarithm of any positive F64 is within 2^11 bits of 0.
+pub const log_limit = 1 << 31
+pub type LogOdds = Int where -log_limit <= it <= log_limit
+
+// These keep the search's sums within an Int. A profile of that length would take about 50 GB, and
+// none of its hits could reach that threshold.
+pub const max_positions = 1 << 27
+pub const max_threshold = 1 << 60
+pub type ThresholdScore = Int where 0 <= it <= max_threshold
+
 // The score of one kind of move at each position, by the move that came before it.
 pub data MoveScores {
-  after_match: List<F64>,
-  after_insertion: List<F64>,
-  after_omission: List<F64>,
+  after_match: List<LogOdds>,
+  after_insertion: List<LogOdds>,
+  after_omission: List<LogOdds>,
 }
 
 // How much more a symbol scores at a position than one that no example has there.
-pub data Bonus { position: Size, score: F64 }
+pub data Bonus { position: Size, score: LogOdds }
 
 pub data Scores<S: Key + Owned> {
   matching: MoveScores,   // These include the score of a symbol that has no bonus.
@@ -26,11 +41,13 @@ pub fn Scores.new<S: Key + Copy + Owned>(
 ) -> Scores<S> {
   claim result.position_count() == positions.size
 
+  if positions.size > max_positions { panic("a profile can have at most 2^27 positions") }
+
   var bonuses = Map<S, List<Bonus>>()
   for i, position in positions {
     for symbol, odds in position.symbols.seen {
       usual = background.get(symbol) else panic("the background has every example's symbols")
-      score = bits(odds / (position.symbols.novelty * usual))
+      score = log_odds(odds / (position.symbols.novelty * usual))
       bonuses.get_or_insert(symbol, []).push(Bonus { position: i, score })
     }
   }
@@ -61,16 +78,22 @@ fn move_scores<S: Key + Owned>(positions: [Position<S>], move: Move) -> MoveScor
   }
 }
 
-fn move_score<S: Key + Owned>(position: Position<S>, last: Move, move: Move) -> F64 {
+fn move_score<S: Key + Owned>(position: Position<S>, last: Move, move: Move) -> LogOdds {
   odds = position.moves.after(last).of(move)
-  bits(if move == :matched { odds * position.symbols.novelty } else { odds })
+  if move == :matched { return log_odds(odds * position.symbols.novelty) }
+
+  // A gap's odds are below 1, so it costs something, however its logarithm is rounded.
+  min(log_odds(odds), -1)
 }
 
-// Odds of 0 score minus infinity.
-fn bits(odds: F64) -> F64 { round_down(odds.log2()) }
+// Rounds down. Odds of 0 get the lowest score.
+fn log_odds(odds: F64) -> LogOdds {
+  (odds.log2() * units_per_bit).floor().to_int_clamped(-log_limit, log_limit)
+}
 
-const steps_per_bit = 1_048_576.0
+// Rounds down, which doesn't change which scores are above it.
+pub fn threshold_score(bits: F64) -> ThresholdScore {
+  (bits * units_per_bit).floor().to_int_clamped(0, max_threshold)
+}
 
-// Rounds to a multiple of 2^-20. Floats add those exactly, up to 2^33 bits, so a hit's score
-// doesn't depend on what came before it in the sequence.
-pub fn round_down(score: F64) -> F64 { (score * steps_per_bit).floor() / steps_per_bit }
+pub fn in_bits(score: Int) -> F64 { F64(score) / units_per_bit }

@@ -2,7 +2,7 @@
 
 import ../model/moves { Move }
 import ./hits { Hit }
-import ./scores { Scores, round_down }
+import ./scores { Scores, ThresholdScore, in_bits, threshold_score }
 import ./trellis { Trellis, scan }
 
 // Returns the hits whose scores exceed the threshold by the most in total, from left to right.
@@ -12,8 +12,7 @@ pub fn best_hits<S: Key + Owned>(scores: Scores<S>, sequence: [S], threshold: F6
     hit.end <= sequence.size and hit.covers_positions(scores.position_count())
   }
 
-  // Scores are rounded in the same way, so this doesn't change which of them are above it.
-  rounded = round_down(threshold)
+  rounded = threshold_score(threshold)
   (scanned, ends) = scan(scores, sequence, rounded)
 
   var rows = scanned, found = List<Hit>(), unclaimed = sequence.size
@@ -35,7 +34,7 @@ fn hit_ending_at<S: Key + Owned>(
   end: Size,
   edit rows: Trellis<S>,
   scores: Scores<S>,
-  threshold: F64,
+  threshold: ThresholdScore,
 ) -> Hit {
   claim result.end == end and result.covers_positions(scores.position_count())
 
@@ -54,5 +53,5 @@ fn hit_ending_at<S: Key + Owned>(
   }
 
   moves.reverse()
-  hits.from_moves(at, moves, total_after - rows.row(at).total + threshold)
+  hits.from_moves(at, moves, in_bits(total_after - rows.row(at).total + threshold))
 }

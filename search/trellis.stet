@@ -4,12 +4,12 @@
 // Blocks are as long as the square root of the sequence's size, which takes the least memory.
 
 import ./rows { Row }
-import ./scores { Scores }
+import ./scores { Scores, ThresholdScore }
 
 pub type Trellis<S: Key + Owned> {
   scores: read Scores<S>,
   sequence: [S],
-  threshold: F64,
+  threshold: ThresholdScore,
   block_size: Size,
   block_starts: List<Row>,
   loaded: List<Row>,  // The rows of one block.
@@ -21,7 +21,7 @@ pub type Trellis<S: Key + Owned> {
 pub fn scan<S: Key + Owned>(
   scores: Scores<S>,
   sequence: [S],
-  threshold: F64,
+  threshold: ThresholdScore,
 ) -> (Trellis<S>, List<Size>) {
   block_size = sequence.size.isqrt() + 1
   var row = Row.first(scores, threshold), previous = Row.first(scores, threshold)
