@@ -34,7 +34,7 @@ pub type Profile<S: Key + Copy + Owned> {
   pub readonly effective_examples: F64,
   scores: Scores<S>,
 }
-  claim @scores.position_count() == @positions.size
+  claim @scores.are_logs_of(@positions, @background)
 
 Profile is Equal
 

@@ -28,28 +28,105 @@ pub data MoveScores {
 // How much more a symbol scores at a position than one that no example has there.
 pub data Bonus { position: Size, score: LogOdds }
 
-pub data Scores<S: Key + Owned> {
-  matching: MoveScores,   // These include the score of a symbol that has no bonus.
-  inserting: MoveScores,  // An inserted symbol is as likely as in the background, and so adds 0.
-  omitting: MoveScores,
-  bonuses: Map<S, List<Bonus>>,
+pub type Scores<S: Key + Owned> {
+  pub readonly matching: MoveScores,   // These include the score of a symbol that has no bonus.
+  pub readonly inserting: MoveScores,  // An inserted symbol is as likely as in the background.
+  pub readonly omitting: MoveScores,
+  pub readonly bonuses: Map<S, List<Bonus>>,
+}
+  claim 1 <= @matching.after_match.size <= max_positions
+  claim @matching.has_size(@matching.after_match.size)
+  claim @inserting.has_size(@matching.after_match.size) and @inserting.are_costs()
+  claim @omitting.has_size(@matching.after_match.size) and @omitting.are_costs()
+  claim every _, list in @bonuses { are_in_order(list, @matching.after_match.size) }
+
+pub spec fn MoveScores.has_size(self, size: Int) -> Bool {
+  @after_match.size == size and @after_insertion.size == size and @after_omission.size == size
+}
+
+spec fn MoveScores.are_costs(self) -> Bool {
+  (every score in @after_match { score < 0 })
+    and (every score in @after_insertion { score < 0 })
+    and (every score in @after_omission { score < 0 })
+}
+
+pub spec fn MoveScores.at(self, position: Int, last: Move) -> Int {
+  match last {
+    :matched => @after_match.get(position) else 0
+    :inserted => @after_insertion.get(position) else 0
+    :omitted => @after_omission.get(position) else 0
+  }
+}
+
+// Each bonus is for a later position than the one before it, and all are below `end`.
+pub spec fn are_in_order(bonuses: [Bonus], end: Int) -> Bool {
+  every j in 0..bonuses.size {
+    bonuses[j].position < end and every i in 0..j { bonuses[i].position < bonuses[j].position }
+  }
+}
+
+pub spec fn bonus_at(bonuses: [Bonus], position: Int) -> Int {
+  claim -log_limit <= result <= log_limit
+  claim if every bonus in bonuses { bonus.position != position } { result == 0 }
+
+  last = bonuses.last() else return 0
+  if last.position == position {
+    last.score
+  } else {
+    bonus_at(bonuses[..bonuses.size - 1], position)
+  }
+}
+
+pub spec fn Scores.bonus(self, symbol: S, position: Int) -> Int {
+  bonus_in(@bonuses, symbol, position)
+}
+
+spec fn bonus_in<S: Key + Owned>(bonuses: Map<S, List<Bonus>>, symbol: S, position: Int) -> Int {
+  if bonuses.get(symbol) is some(list) { bonus_at(list, position) } else { 0 }
+}
+
+// Each score is the logarithm of its odds at these positions. A match is scored in two parts: what
+// a symbol that no example has there would earn, and how much likelier this symbol is.
+pub spec fn Scores.are_logs_of(self, positions: [Position<S>], background: Map<S, F64>) -> Bool {
+  @position_count() == positions.size and every i, position in positions {
+    (every last: Move {
+      @matching.at(i, last)
+          == log_odds(position.moves.after(last).matched * position.symbols.novelty)
+        and @inserting.at(i, last) == min(log_odds(position.moves.after(last).inserted), -1)
+        and @omitting.at(i, last) == min(log_odds(position.moves.after(last).omitted), -1)
+    }) and every symbol: S { @bonus(symbol, i) == bonus_for(symbol, position, background) }
+  }
+}
+
+spec fn bonus_for<S: Key + Owned>(
+  symbol: S,
+  position: Position<S>,
+  background: Map<S, F64>,
+) -> Int {
+  odds = position.symbols.seen.get(symbol) else return 0
+  usual = background.get(symbol) else return 0
+  log_odds(odds / (position.symbols.novelty * usual))
 }
 
 pub fn Scores.new<S: Key + Copy + Owned>(
   positions: [Position<S>],
   background: Map<S, F64>,
 ) -> Scores<S> {
-  claim result.position_count() == positions.size
+  proved require positions.size > 0
+  claim result.are_logs_of(positions, background)
 
   if positions.size > max_positions { panic("a profile can have at most 2^27 positions") }
 
   var bonuses = Map<S, List<Bonus>>()
   for i, position in positions {
-    for symbol, odds in position.symbols.seen {
-      usual = background.get(symbol) else panic("the background has every example's symbols")
-      score = log_odds(odds / (position.symbols.novelty * usual))
-      bonuses.get_or_insert(symbol, []).push(Bonus { position: i, score })
+    invariant every _, list in bonuses { are_in_order(list, i) }
+    invariant every done in 0..i {
+      every symbol: S {
+        bonus_in(bonuses, symbol, done) == bonus_for(symbol, positions[done], background)
+      }
     }
+
+    add_bonuses(edit bonuses, i, position, background)
   }
 
   Scores {
@@ -57,6 +134,46 @@ pub fn Scores.new<S: Key + Copy + Owned>(
     inserting: move_scores(positions, :inserted),
     omitting: move_scores(positions, :omitted),
     bonuses,
+  }
+}
+
+fn add_bonuses<S: Key + Copy + Owned>(
+  edit bonuses: Map<S, List<Bonus>>,
+  i: Size,
+  position: Position<S>,
+  background: Map<S, F64>,
+) {
+  proved require every _, list in bonuses { are_in_order(list, i) }
+  claim every _, list in bonuses { are_in_order(list, i + 1) }
+  claim every symbol: S {
+    bonus_in(bonuses, symbol, i) == bonus_for(symbol, position, background)
+  }
+
+  claim every symbol: S {
+    every done in 0..i {
+      bonus_in(bonuses, symbol, done) == bonus_in(old bonuses, symbol, done)
+    }
+  }
+
+  for symbol, odds in position.symbols.seen {
+    invariant every other, list in bonuses {
+      are_in_order(list, if _rest.has(other) { i } else { i + 1 })
+    }
+
+    invariant every other: S {
+      bonus_in(bonuses, other, i)
+        == if _rest.has(other) { 0 } else { bonus_for(other, position, background) }
+    }
+
+    invariant every other: S {
+      every done in 0..i {
+        bonus_in(bonuses, other, done) == bonus_in(old bonuses, other, done)
+      }
+    }
+
+    usual = background.get(symbol) else panic("the background has every example's symbols")
+    score = log_odds(odds / (position.symbols.novelty * usual))
+    bonuses.get_or_insert(symbol, []).push(Bonus { position: i, score })
   }
 }
 
