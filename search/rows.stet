@@ -1,11 +1,17 @@
 // The Viterbi recurrence, which reads one symbol at a time.
 
+part proofs/rows
+
 import ../model/moves { Move }
-import ./scores { LogOdds, MoveScores, Scores, ThresholdScore }
+import ./scores { Bonus, LogOdds, MoveScores, Scores, ThresholdScore }
+import ./scores { are_in_order, bonus_at, log_limit, max_positions, max_threshold }
 
 // This is far below the score of any alignment, and leaves room to add a step to it.
-const impossible = -(1 << 62)
+pub const impossible = -(1 << 62)
 const max_total = 1 << 61
+
+// The most that passing one position can add to a score, or take from it.
+pub const max_step = 2 * log_limit
 
 // The best scores once part of a sequence has been read.
 //
@@ -18,12 +24,85 @@ pub type Row {
   inserted: List<Int>,
   omitted: List<Int>,
 }
+  claim 2 <= @matched.size <= max_positions + 1, @matched.size == @inserted.size == @omitted.size
+  claim @omitted[0] == impossible and @inserted[@inserted.size - 1] == impossible
+
+pub spec fn Row.position_count(self) -> Int { @matched.size - 1 }
+
+pub spec fn Row.at(self, position: Int, last: Move) -> Int {
+  match last {
+    :matched => @matched.get(position) else impossible
+    :inserted => @inserted.get(position) else impossible
+    :omitted => @omitted.get(position) else impossible
+  }
+}
+
+// The best score for making the move that `next` scores.
+pub spec fn Row.best_way(self, next: MoveScores, position: Int) -> Int {
+  max(
+    max(
+      @at(position, :matched) + next.at(position, :matched),
+      @at(position, :inserted) + next.at(position, :inserted),
+    ),
+    @at(position, :omitted) + next.at(position, :omitted),
+  )
+}
+
+// A hit can begin in this row, and omit positions without leaving it.
+pub spec fn Row.is_settled<S: Key + Owned>(self, scores: Scores<S>, threshold: Int) -> Bool {
+  @position_count() == scores.position_count()
+    and @matched[0] == @total - threshold
+    and @inserted[0] == impossible
+    and @is_in_range()
+    and every p in 0..@position_count() { @omitted[p + 1] == @best_way(scores.omitting, p) }
+}
+
+spec fn Row.is_in_range(self) -> Bool {
+  0 <= @total <= max_total and every p in 0..@matched.size {
+    is_in_range(@matched[p], @total, p)
+      and is_in_range(@inserted[p], @total, p)
+      and is_in_range(@omitted[p], @total, p)
+      and (p == 0 or @omitted[p] >= -max_threshold - p * log_limit)
+  }
+}
+
+spec fn is_in_range(score: Int, total: Int, position: Int) -> Bool {
+  impossible <= score <= total + position * max_step
+}
+
+pub spec fn Row.is_first<S: Key + Owned>(self, scores: Scores<S>, threshold: Int) -> Bool {
+  @is_settled(scores, threshold)
+    and @total == 0
+    and every p in 1..@matched.size { @matched[p] == impossible and @inserted[p] == impossible }
+}
+
+pub spec fn Row.follows<S: Key + Owned>(
+  self,
+  previous: Row,
+  symbol: S,
+  scores: Scores<S>,
+  threshold: Int,
+) -> Bool {
+  last = @position_count()
+  @is_settled(scores, threshold)
+    and @has_read(previous, symbol, scores)
+    and @total == max(previous.total, max(@matched[last], @omitted[last]))
+}
+
+spec fn Row.has_read<S: Key + Owned>(self, previous: Row, symbol: S, scores: Scores<S>) -> Bool {
+  every p in 0..@position_count() {
+    @matched[p + 1] == previous.best_way(scores.matching, p) + scores.bonus(symbol, p)
+      and @inserted[p] == if p == 0 { impossible } else { previous.best_way(scores.inserting, p) }
+  }
+}
 
 // Returns the row before any symbol has been read.
 pub fn Row.first<S: Key + Owned>(scores: Scores<S>, threshold: ThresholdScore) -> Row {
+  claim result.is_first(scores, threshold)
+
   blank = List.filled(scores.position_count() + 1, impossible)
   var row = Row { total: 0, matched: blank, inserted: blank, omitted: blank }
-  row.begin_hits(0, threshold, scores.omitting)
+  row.begin_hits(0, threshold, scores)
   row
 }
 
@@ -35,34 +114,52 @@ pub fn Row.follow<S: Key + Owned>(
   scores: Scores<S>,
   threshold: ThresholdScore,
 ) {
-  last = scores.position_count()
-  previous.extend_hits(scores.matching, edit @matched[1..])
-  previous.extend_hits(scores.inserting, edit @inserted[..last])
-  @inserted[0] = impossible  // What comes before the first position is outside the hit.
-  if scores.bonuses.get(symbol) is some(bonuses) {
-    for bonus in bonuses { @matched[bonus.position + 1] += bonus.score }
-  }
+  proved require @position_count() == scores.position_count()
+  proved require previous.is_settled(scores, threshold)
+  claim @follows(previous, symbol, scores, threshold)
 
-  @begin_hits(previous.total, threshold, scores.omitting)
+  @read_symbol(previous, symbol, scores, threshold)
+  @begin_hits(previous.total, threshold, scores)
 
   // If a hit ends here, the next may begin right after it.
+  last = scores.position_count()
   finished = max(@matched[last], @omitted[last])
   if finished > max_total {
     panic("the hits of one search can score at most 2^41 bits in all")
   }
 
-  if finished > @total { @begin_hits(finished, threshold, scores.omitting) }
+  if finished > @total {
+    spec before = self
+    @begin_hits(finished, threshold, scores)
+    proof omissions_stay_below_total(before, self, scores, threshold, last)
+  }
 }
 
 // Returns the last move of the best hit that ends in this row.
 pub fn Row.finishing_move(self) -> Move {
+  spec count = @position_count()
+
+  // A tie goes to a match.
+  claim result == if @at(count, :omitted) > @at(count, :matched) { :omitted } else { :matched }
+
   last = @matched.size - 1
   if @matched[last] >= @omitted[last] { :matched } else { :omitted }
 }
 
-// Returns the move that leads best to the one that `next` scores. A tie goes to a match first, and
-// then to an insertion.
+// Returns the move that leads best to the one that `next` scores.
 pub fn Row.move_before(self, next: MoveScores, position: Size) -> Move {
+  proved require @is_in_range()
+    and next.has_size(@position_count())
+    and position < @position_count()
+  claim @at(position, result) + next.at(position, result) == @best_way(next, position)
+
+  // A tie goes to a match first, and then to an insertion.
+  claim every other: Move {
+    if Int(other) < Int(result) {
+      @at(position, other) + next.at(position, other) < @best_way(next, position)
+    }
+  }
+
   by_match = @matched[position] + next.after_match[position]
   by_insertion = @inserted[position] + next.after_insertion[position]
   by_omission = @omitted[position] + next.after_omission[position]
@@ -70,26 +167,99 @@ pub fn Row.move_before(self, next: MoveScores, position: Size) -> Move {
   if by_insertion >= by_omission { :inserted } else { :omitted }
 }
 
+// Works out the matches and insertions, which read the symbol.
+fn Row.read_symbol<S: Key + Owned>(
+  edit self,
+  previous: Row,
+  symbol: S,
+  scores: Scores<S>,
+  threshold: ThresholdScore,
+) {
+  proved require @position_count() == scores.position_count()
+  proved require previous.is_settled(scores, threshold)
+  claim @position_count() == scores.position_count() and @has_read(previous, symbol, scores)
+  claim @is_ready(previous.total)
+
+  last = scores.position_count()
+  previous.extend_hits(scores.matching, edit @matched[1..])
+  previous.extend_hits(scores.inserting, edit @inserted[..last])
+  @inserted[0] = impossible  // What comes before the first position is outside the hit.
+  if scores.bonuses.get(symbol) is some(bonuses) { add_bonuses(edit @matched[1..], bonuses) }
+
+  prove @has_read(previous, symbol, scores)
+  proof reading_stays_in_range(self, previous, symbol, scores, threshold)
+}
+
+// Only the total, `matched[0]` and the omissions are left to work out.
+spec fn Row.is_ready(self, total: Int) -> Bool {
+  @inserted[0] == impossible and every p in 1..@matched.size {
+    is_in_range(@matched[p], total, p) and is_in_range(@inserted[p], total, p)
+  }
+}
+
 // Writes the best score for making one kind of move at each position.
 simd fn Row.extend_hits(self, move: MoveScores, edit best: [Int]) {
+  proved require @is_in_range() and move.has_size(best.size) and best.size == @position_count()
+  claim every p, score in best { score == @best_way(move, p) and is_far_from_overflow(score) }
+
   size = best.size
   (matched, inserted, omitted) = (@matched[..size], @inserted[..size], @omitted[..size])
   after_match = move.after_match[..size]
   after_insertion = move.after_insertion[..size]
   after_omission = move.after_omission[..size]
   for i in 0..size {
+    invariant every p in 0..i {
+      best[p] == @best_way(move, p) and is_far_from_overflow(best[p])
+    }
+
     after_symbol = max(plus(matched[i], after_match[i]), plus(inserted[i], after_insertion[i]))
     best[i] = max(after_symbol, plus(omitted[i], after_omission[i]))
   }
 }
 
+fn add_bonuses(edit matched: [Int], bonuses: [Bonus]) {
+  proved require are_in_order(bonuses, matched.size)
+  proved require every score in matched { is_far_from_overflow(score) }
+  claim every p, score in matched { score == (old matched)[p] + bonus_at(bonuses, p) }
+
+  for i, bonus in bonuses {
+    invariant every p, score in matched { score == (old matched)[p] + bonus_at(bonuses[..i], p) }
+
+    prove bonus_at(bonuses[..i], bonus.position) == 0
+    matched[bonus.position] = plus(matched[bonus.position], bonus.score)
+  }
+}
+
 // Lets a hit begin in this row, and works out the omissions, which read no symbol.
-fn Row.begin_hits(edit self, total: Int, threshold: ThresholdScore, omitting: MoveScores) {
+fn Row.begin_hits<S: Key + Owned>(
+  edit self,
+  total: Int,
+  threshold: ThresholdScore,
+  scores: Scores<S>,
+) {
+  proved require @position_count() == scores.position_count()
+  proved require 0 <= total <= max_total and @is_ready(total)
+  claim @is_settled(scores, threshold) and @total == total
+  claim @matched[1..] == (old @matched)[1..] and @inserted == old @inserted
+
+  omitting = scores.omitting
   @total = total
   @matched[0] = total - threshold
 
   var best = impossible
   for i, after_omission in omitting.after_omission {
+    invariant @omitted.size == @matched.size and @omitted[0] == impossible and best == @omitted[i]
+    invariant every p in 0..i {
+      @omitted[p + 1] == max(
+        max(@matched[p] + omitting.after_match[p], @inserted[p] + omitting.after_insertion[p]),
+        @omitted[p] + omitting.after_omission[p],
+      )
+    }
+
+    invariant every p in 1..i + 1 {
+      is_in_range(@omitted[p], total, p) and @omitted[p] >= -max_threshold - p * log_limit
+    }
+
     after_match = plus(@matched[i], omitting.after_match[i])
     after_insertion = plus(@inserted[i], omitting.after_insertion[i])
     best = max(max(after_match, after_insertion), plus(best, after_omission))
@@ -97,5 +267,12 @@ fn Row.begin_hits(edit self, total: Int, threshold: ThresholdScore, omitting: Mo
   }
 }
 
-// A test for overflow would slow the inner loops, and the limits on scores rule it out.
-inline fn plus(score: Int, step: LogOdds) -> Int { score +% step }
+spec fn is_far_from_overflow(score: Int) -> Bool { impossible - max_step <= score <= -impossible }
+
+// A test for overflow would slow the inner loops, so each caller proves that there's none.
+inline fn plus(score: Int, step: LogOdds) -> Int {
+  proved require is_far_from_overflow(score)
+  claim result == score + step
+
+  score +% step
+}

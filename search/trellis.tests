@@ -14,7 +14,10 @@ test "each row is the one that reading straight through gives" {
   }
 
   var trellis = scan(scores, sequence, one_bit).0
-  for at, row in reverse plain { expect trellis.row(at) == row }
+  for at, row in reverse plain {
+    trellis.seek(at)
+    expect trellis.row(at) == row
+  }
 }
 
 test "a scan notes where the total rises" {
