@@ -9,8 +9,9 @@ import ./model/moves
 import ./model/positions
 import ./model/symbols
 import ./model/weights
+import ./search/alignments
 import ./search/hits
-import ./search/scores { Scores }
+import ./search/scores { Scores, threshold_score }
 import ./search/traceback
 
 pub type Percent = crowds.Percent
@@ -127,10 +128,14 @@ pub fn Profile.symbol_odds(self, position: Size, symbol: S) -> F64? {
 //
 // The threshold defaults to `chance_threshold(sequence.size, 1.0)`.
 pub fn Profile.search(self, sequence: [S], threshold: Threshold? = none) -> List<Hit> {
+  spec to_beat = threshold_score(threshold else chance_threshold(sequence.size, 1.0))
+
   claim hits.are_apart(result)
   claim every hit in result {
     hit.end <= sequence.size and hit.covers_positions(@positions.size)
   }
+
+  claim every hit in result { alignments.is_scored(hit, @scores, sequence, to_beat) }
 
   traceback.best_hits(@scores, sequence, threshold else chance_threshold(sequence.size, 1.0))
 }

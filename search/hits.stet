@@ -50,17 +50,30 @@ pub spec fn are_apart(hits: [Hit]) -> Bool {
   }
 }
 
+pub spec fn moves_of(hit: Hit) -> [Move] { hit.steps.map(step => move_of(step)) }
+
+spec fn move_of(step: Step) -> Move {
+  match step {
+    :matched(_, _) => :matched
+    :inserted(_) => :inserted
+    :omitted(_) => :omitted
+  }
+}
+
 pub spec fn symbols_read(moves: [Move]) -> Int { moves.count(move => move != :omitted) }
 pub spec fn positions_passed(moves: [Move]) -> Int { moves.count(move => move != :inserted) }
 
 // Numbers the moves of an alignment, from the symbol at `start` and the profile's first position.
 pub fn from_moves(start: Size, moves: [Move], score: F64) -> Hit {
+  proved require symbols_read(moves) > 0
+  claim moves_of(result) == moves and identical(result.score, score)
   claim result.start == start and result.end == start + symbols_read(moves)
   claim result.covers_positions(positions_passed(moves))
 
   var steps = List<Step>(), at = start, position = 0
   for i, move in moves {
     invariant at == start + symbols_read(moves[..i]), position == positions_passed(moves[..i])
+    invariant steps.map(step => move_of(step)) == moves[..i]
 
     // The steps so far account for every symbol and position that has been passed.
     invariant steps.filter_map(step => step.symbol_index()) == range_list(start, at)

@@ -1,9 +1,13 @@
 // Finds the best set of hits, by following a trellis back from its end.
 
+part proofs/traceback
+
 import ../model/moves { Move }
+import ./alignments { alignment_of, earned, is_path, is_scored, score_of, step_score }
 import ./hits { Hit }
+import ./rows as recurrence { Row, max_step }
 import ./scores { Scores, ThresholdScore, in_bits, threshold_score }
-import ./trellis { Trellis, scan }
+import ./trellis { Trellis, are_rows, scan }
 
 // Returns the hits whose scores exceed the threshold by the most in total, from left to right.
 pub fn best_hits<S: Key + Owned>(scores: Scores<S>, sequence: [S], threshold: F64) -> List<Hit> {
@@ -11,6 +15,8 @@ pub fn best_hits<S: Key + Owned>(scores: Scores<S>, sequence: [S], threshold: F6
   claim every hit in result {
     hit.end <= sequence.size and hit.covers_positions(scores.position_count())
   }
+
+  claim every hit in result { is_scored(hit, scores, sequence, threshold_score(threshold)) }
 
   rounded = threshold_score(threshold)
   (scanned, ends) = scan(scores, sequence, rounded)
@@ -21,9 +27,10 @@ pub fn best_hits<S: Key + Owned>(scores: Scores<S>, sequence: [S], threshold: F6
     invariant rows.is_like(whole)
     invariant unclaimed <= sequence.size
     invariant every later in found { unclaimed <= later.start and later.end <= sequence.size }
+    invariant every later in found { is_scored(later, scores, sequence, rounded) }
 
     if end > unclaimed { continue }
-    hit = hit_ending_at(end, edit rows, scores, rounded)
+    hit = hit_ending_at(end, edit rows, scores)
     unclaimed = hit.start
     found.push(hit)
   }
@@ -32,35 +39,84 @@ pub fn best_hits<S: Key + Owned>(scores: Scores<S>, sequence: [S], threshold: F6
   found
 }
 
-fn hit_ending_at<S: Key + Owned>(
-  end: Size,
-  edit rows: Trellis<S>,
-  scores: Scores<S>,
-  threshold: ThresholdScore,
-) -> Hit {
+fn hit_ending_at<S: Key + Owned>(end: Size, edit rows: Trellis<S>, scores: Scores<S>) -> Hit {
+  spec all = (old rows).all
+  spec sequence = (old rows).sequence
+
   proved require identical(rows.scores, scores)
+  proved require 0 < end <= sequence.size and all[end - 1].total < all[end].total
   claim rows.is_like(old rows)
   claim result.end == end and result.covers_positions(scores.position_count())
+  claim is_scored(result, scores, sequence, rows.threshold)
+  claim score_of(alignment_of(result), scores, sequence) - rows.threshold
+    == all[end].total - all[result.start].total
 
   rows.seek(end)
   total_after = rows.row(end).total
+  (start, moves) = trace_back(end, edit rows, scores)
+  proof totals_rise(all, scores, sequence, rows.threshold, start, end - 1)
+  hits.from_moves(start, moves, in_bits(total_after - rows.row(start).total + rows.threshold))
+}
+
+// Returns the start and the moves of the best alignment that ends here.
+fn trace_back<S: Key + Owned>(
+  end: Size,
+  edit rows: Trellis<S>,
+  scores: Scores<S>,
+) -> (Size, List<Move>) {
+  spec all = (old rows).all
+  spec sequence = (old rows).sequence
+  spec count = scores.position_count()
+
+  proved require identical(rows.scores, scores) and rows.has_loaded(end)
+  proved require 0 < end and all[end - 1].total < all[end].total
+  claim rows.is_like(old rows) and rows.has_loaded(result.0)
+  claim result.0 < end and result.0 + hits.symbols_read(result.1) == end
+  claim is_path(result.1, 0, count) and hits.positions_passed(result.1) == count
+  claim earned(scores, sequence, result.1, result.0, 0, :matched) - rows.threshold
+    == all[end].total - all[result.0].total
+
+  prove all[end].follows(all[end - 1], sequence[end - 1], scores, rows.threshold)
+  prove all[end - 1].is_settled(scores, rows.threshold)
   var moves = List<Move>(), move = rows.row(end).finishing_move()
   var at = end, position = scores.position_count()
+  spec var ahead: List<Move> = []
   while position > 0 {
-    invariant at + hits.symbols_read(moves) == end
-    invariant position >= 0, position + hits.positions_passed(moves) == scores.position_count()
     invariant rows.is_like(old rows) and rows.has_loaded(at)
-    invariant position <= scores.position_count(),
-      position < scores.position_count() or move != :inserted
+    invariant ahead == moves.reversed()
+    invariant at + hits.symbols_read(ahead) == end
+    invariant 0 <= position <= count, position + hits.positions_passed(ahead) == count
+    invariant is_path(ahead, position, count)
+
+    // The cell that we're in and the moves ahead of it make up the total.
+    invariant all[at].at(position, move) + earned(scores, sequence, ahead, at, position, move)
+      == all[end].total
+    invariant is_in_reach(all[at].at(position, move), position, count)
+
+    // Omissions alone only lose, so the hit can't be empty.
+    invariant if at == end and position < count {
+      earned(scores, sequence, ahead, at, position, move) < 0
+    }
+
     decreases at + position
 
+    proof step_back(all, scores, sequence, rows.threshold, at, position, move)
+    spec next = move
+    spec later = ahead
+    spec ahead = [move] + ahead
+    prove ahead[1..] == later
     moves.push(move)
     if move != :omitted { at -= 1 }
     if move != :inserted { position -= 1 }
     rows.seek(at)
+    prove all[at].is_settled(scores, rows.threshold)
     move = rows.row(at).move_before(scores.of(move), position)
+    prove -max_step <= step_score(scores, sequence, next, at, position, move) <= max_step
+    prove if next != :matched { step_score(scores, sequence, next, at, position, move) < 0 }
   }
 
+  prove all[at].is_settled(scores, rows.threshold)
+  prove move == :matched
   moves.reverse()
-  hits.from_moves(at, moves, in_bits(total_after - rows.row(at).total + threshold))
+  (at, moves)
 }
