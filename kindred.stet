@@ -136,6 +136,7 @@ pub fn Profile.search(self, sequence: [S], threshold: Threshold? = none) -> List
   }
 
   claim every hit in result { alignments.is_scored(hit, @scores, sequence, to_beat) }
+  claim alignments.are_best(result, @scores, sequence, to_beat)
 
   traceback.best_hits(@scores, sequence, threshold else chance_threshold(sequence.size, 1.0))
 }

@@ -2,7 +2,7 @@
 // and says nothing of how the search works.
 
 import ../model/moves { Move }
-import ./hits { Hit, moves_of }
+import ./hits { Hit, moves_of, symbols_read }
 import ./scores { Scores }
 
 // A stretch that begins at `start`, and the moves that align it with a profile.
@@ -74,5 +74,38 @@ pub spec fn is_scored<S: Key + Owned>(
   units = score_of(alignment_of(hit), scores, sequence)
   is_path(moves_of(hit), 0, scores.position_count()) and units > threshold and any whole: Int {
     whole == units and identical(hit.score, F64(whole) / 1_048_576.0)
+  }
+}
+
+// Each alignment is with the whole profile. They come in order, don't overlap, and end by `end`.
+pub spec fn are_possible(alignments: [Alignment], count: Int, end: Int) -> Bool {
+  last = alignments.last() else return end >= 0
+  is_path(last.moves, 0, count)
+    and last.start + symbols_read(last.moves) <= end
+    and are_possible(alignments[..alignments.size - 1], count, last.start)
+}
+
+// How much the alignments exceed the threshold by, in total.
+pub spec fn gain_of<S: Key + Owned>(
+  alignments: [Alignment],
+  scores: Scores<S>,
+  sequence: [S],
+  threshold: Int,
+) -> Int {
+  alignments.sum(alignment => score_of(alignment, scores, sequence) - threshold)
+}
+
+// No other choice of stretches, however they're aligned, gains more than these hits.
+pub spec fn are_best<S: Key + Owned>(
+  hits: [Hit],
+  scores: Scores<S>,
+  sequence: [S],
+  threshold: Int,
+) -> Bool {
+  gain = hits.sum(hit => score_of(alignment_of(hit), scores, sequence) - threshold)
+  every rivals: List<Alignment> {
+    if are_possible(rivals, scores.position_count(), sequence.size) {
+      gain_of(rivals, scores, sequence, threshold) <= gain
+    }
   }
 }

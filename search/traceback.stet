@@ -4,10 +4,11 @@ part proofs/traceback
 
 import ../model/moves { Move }
 import ./alignments { alignment_of, earned, is_path, is_scored, score_of, step_score }
+import ./alignments { Alignment, are_best, are_possible, gain_of }
 import ./hits { Hit }
 import ./rows as recurrence { Row, max_step }
 import ./scores { Scores, ThresholdScore, in_bits, threshold_score }
-import ./trellis { Trellis, are_rows, scan }
+import ./trellis { Trellis, are_rows, latest, scan }
 
 // Returns the hits whose scores exceed the threshold by the most in total, from left to right.
 pub fn best_hits<S: Key + Owned>(scores: Scores<S>, sequence: [S], threshold: F64) -> List<Hit> {
@@ -17,22 +18,49 @@ pub fn best_hits<S: Key + Owned>(scores: Scores<S>, sequence: [S], threshold: F6
   }
 
   claim every hit in result { is_scored(hit, scores, sequence, threshold_score(threshold)) }
+  claim are_best(result, scores, sequence, threshold_score(threshold))
 
   rounded = threshold_score(threshold)
   (scanned, ends) = scan(scores, sequence, rounded)
 
   spec whole = scanned
   var rows = scanned, found = List<Hit>(), unclaimed = sequence.size
-  for end in reverse ends {
+  for k, end in reverse ends {
     invariant rows.is_like(whole)
     invariant unclaimed <= sequence.size
     invariant every later in found { unclaimed <= later.start and later.end <= sequence.size }
+    invariant every i in 0..found.size {
+      every j in 0..i { found[i].end <= found[j].start }
+    }
+
     invariant every later in found { is_scored(later, scores, sequence, rounded) }
 
-    if end > unclaimed { continue }
+    // The hits that are left to find gain the total at the last end that's still free.
+    invariant found.sum(later => score_of(alignment_of(later), scores, sequence) - rounded)
+        + whole.all[unclaimed].total
+      == whole.all[sequence.size].total
+    invariant whole.all[unclaimed].total <= whole.all[latest(ends[..k])].total
+
+    prove latest(ends[..k + 1]) == end
+    if end > unclaimed {
+      proof totals_rise(whole.all, scores, sequence, rounded, unclaimed, end - 1)
+      continue
+    }
+
+    proof totals_rise(whole.all, scores, sequence, rounded, end, unclaimed)
     hit = hit_ending_at(end, edit rows, scores)
+    proof totals_rise(whole.all, scores, sequence, rounded, hit.start, end - 1)
     unclaimed = hit.start
     found.push(hit)
+  }
+
+  proof totals_rise(whole.all, scores, sequence, rounded, 0, unclaimed)
+  prove every rivals: List<Alignment> {
+    if are_possible(rivals, scores.position_count(), sequence.size) {
+      gain_of(rivals, scores, sequence, rounded) <= whole.all[sequence.size].total
+    }
+  } by {
+    no_choice_beats_the_total(whole.all, scores, sequence, rounded, rivals, sequence.size)
   }
 
   found.reverse()

@@ -76,3 +76,25 @@ pub proof fn one_row_follows<S: Key + Owned>(
   prove a.matched == b.matched
   prove a.omitted == b.omitted
 }
+
+pub proof fn nothing_ends_in_the_first_row<S: Key + Owned>(
+  row: Row,
+  scores: Scores<S>,
+  threshold: ThresholdScore,
+  position: Int,
+) {
+  require row.is_first(scores, threshold) and 0 <= position <= scores.position_count()
+  claim every last: Move { row.at(position, last) <= 0 }
+  decreases position
+
+  if position > 0 {
+    nothing_ends_in_the_first_row(row, scores, threshold, position - 1)
+    prove every last: Move {
+      row.at(position - 1, last) + scores.omitting.at(position - 1, last) <= 0
+    }
+
+    prove row.at(position - 1, :matched) <= 0
+      and row.at(position - 1, :inserted) <= 0
+      and row.at(position - 1, :omitted) <= 0
+  }
+}

@@ -53,3 +53,80 @@ proof fn totals_rise<S: Key + Owned>(
     prove all[to].follows(all[to - 1], sequence[to - 1], scores, threshold)
   }
 }
+
+// However a hit goes on from a cell, the total where it ends is at least as high.
+proof fn no_path_beats_the_total<S: Key + Owned>(
+  all: [Row],
+  scores: Scores<S>,
+  sequence: [S],
+  threshold: ThresholdScore,
+  moves: [Move],
+  at: Int,
+  position: Int,
+  last: Move,
+) {
+  require are_rows(all, scores, sequence, threshold)
+  require is_path(moves, position, scores.position_count())
+  require 0 <= at and at + hits.symbols_read(moves) <= sequence.size
+  claim all[at].at(position, last) + earned(scores, sequence, moves, at, position, last)
+    <= all[at + hits.symbols_read(moves)].total
+  decreases moves.size
+
+  prove all[at].is_settled(scores, threshold)
+
+  if moves.first() is some(move) {
+    spec next_at = at + Int(move != :omitted)
+    spec next_position = position + Int(move != :inserted)
+    prove hits.symbols_read(moves) == Int(move != :omitted) + hits.symbols_read(moves[1..])
+    if move != :omitted {
+      prove all[at + 1].follows(all[at], sequence[at], scores, threshold)
+    }
+
+    prove all[at].at(position, last) + step_score(scores, sequence, move, at, position, last)
+      <= all[next_at].at(next_position, move)
+    no_path_beats_the_total(
+      all,
+      scores,
+      sequence,
+      threshold,
+      moves[1..],
+      next_at,
+      next_position,
+      move,
+    )
+  } else if at > 0 {
+    prove all[at].follows(all[at - 1], sequence[at - 1], scores, threshold)
+  } else {
+    recurrence.nothing_ends_in_the_first_row(all[0], scores, threshold, position)
+  }
+}
+
+proof fn no_choice_beats_the_total<S: Key + Owned>(
+  all: [Row],
+  scores: Scores<S>,
+  sequence: [S],
+  threshold: ThresholdScore,
+  rivals: [Alignment],
+  end: Int,
+) {
+  require are_rows(all, scores, sequence, threshold)
+  require are_possible(rivals, scores.position_count(), end) and end <= sequence.size
+  claim end >= 0 and gain_of(rivals, scores, sequence, threshold) <= all[end].total
+  decreases rivals.size
+
+  if rivals.last() is some(last) {
+    no_choice_beats_the_total(
+      all,
+      scores,
+      sequence,
+      threshold,
+      rivals[..rivals.size - 1],
+      last.start,
+    )
+    prove all[last.start].is_settled(scores, threshold)
+    no_path_beats_the_total(all, scores, sequence, threshold, last.moves, last.start, 0, :matched)
+    totals_rise(all, scores, sequence, threshold, last.start + hits.symbols_read(last.moves), end)
+  } else {
+    totals_rise(all, scores, sequence, threshold, 0, end)
+  }
+}
