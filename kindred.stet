@@ -3,6 +3,8 @@
 
 pub module
 
+must only panic explicitly
+
 import ./model/columns
 import ./model/crowds
 import ./model/moves
@@ -147,7 +149,8 @@ pub fn chance_threshold(size: Size, chance_hits: F64) -> Threshold {
   require chance_hits > 0.0
 
   // A hit of s bits begins at any one symbol with odds of at most 2^-s.
-  if F64(size) <= chance_hits { 0.0 } else { (F64(size) / chance_hits).log2() }
+  bits = (F64(size) / chance_hits).log2()
+  if bits > 0.0 { bits } else { 0.0 }
 }
 
 fn common_width<S: Owned>(examples: [List<S?>]) -> Size fails Problem {
@@ -166,7 +169,7 @@ fn from_distinct<S: Key + Copy + Owned>(
   near_identical: Percent,
   sample: [S],
 ) -> Profile<S> fails Problem {
-  proved require rows.size > 0 and width == rows[0].size
+  proved require rows.size > 0 and every row in rows { row.size == width }
   claim succeeds or fails :no_positions or fails :one_symbol
   claim if fails :one_symbol { symbols.are_all_alike(rows, sample) }
   claim if fails :no_positions { columns.are_positions([], rows, gap_limit, near_identical) }

@@ -42,8 +42,13 @@ spec fn largest_around<S: Exact>(
   if is_near(last, row, percent) { max(earlier, crowd(last, rows, percent)) } else { earlier }
 }
 
+pub spec fn are_even<S: Exact>(rows: [List<S?>]) -> Bool {
+  every row in rows { row.size == rows[0].size }
+}
+
 // Returns the size of the largest crowd that each row is in.
 pub fn largest_crowds<S: Key + Copy + Owned>(rows: [List<S?>], percent: Percent) -> List<Int> {
+  proved require are_even(rows)
   claim result.size == rows.size
   claim every k, size in result { size >= 1 and size == largest_crowd(rows[k], rows, percent) }
 
@@ -60,7 +65,7 @@ fn largest_with<S: Owned>(
   sizes: [Int],
   percent: Percent,
 ) -> Int {
-  proved require i < rows.size == sizes.size and are_numbers_of(numbers, rows)
+  proved require i < rows.size == sizes.size and are_even(rows) and are_numbers_of(numbers, rows)
   proved require every k, size in sizes { size >= 1 and size == crowd(rows[k], rows, percent) }
   claim result == largest_crowd(rows[i], rows, percent)
 
@@ -99,7 +104,7 @@ proof fn nearness_is_mutual<S: Exact>(a: [S?], b: [S?], percent: Int) {
 
 // Returns how many rows are near each row, including itself.
 fn crowd_sizes<S: Owned>(rows: [List<S?>], numbers: [List<u32>], percent: Percent) -> List<Int> {
-  proved require are_numbers_of(numbers, rows)
+  proved require are_even(rows) and are_numbers_of(numbers, rows)
   claim result.size == rows.size
   claim every k, size in result { size >= 1 and size == crowd(rows[k], rows, percent) }
 
@@ -143,7 +148,7 @@ fn numbered<S: Key + Copy + Owned>(rows: [List<S?>]) -> List<List<u32>> {
   numbers = symbol_numbers(rows)
   rows.map(row => row.map(cell => {
     symbol = cell else return gap
-    numbers.get(symbol) else panic("every symbol has a number")
+    numbers.get(symbol) else never
   }))
 }
 
@@ -189,7 +194,7 @@ fn symbol_numbers<S: Key + Copy + Owned>(rows: [List<S?>]) -> Map<S, u32> {
       }
 
       if cell is some(symbol) and not numbers.has(symbol) {
-        numbers[symbol] = u32(numbers.size + 1)
+        numbers[symbol] = u32.of(numbers.size + 1) else panic("there are fewer than 2^32 symbols")
       }
     }
   }

@@ -1,7 +1,7 @@
 // Estimates the odds of matching a position, of inserting a symbol before it, and of omitting it.
 
 import big { Integer }
-import ./weights { Example, Family, is_rounded }
+import ./weights { Example, Family, have_column, is_rounded }
 
 pub type Move = matched | inserted | omitted
 
@@ -135,6 +135,7 @@ pub spec fn is_between<S: Owned>(moves: Moves, family: Family<S>, from: Int, to:
 
 // Returns the moves to the first position. No move comes before these, so all three are the same.
 pub fn opening<S: Owned>(family: Family<S>, column: Size) -> Moves {
+  proved require have_column(family.examples, column)
   claim is_opening(result, family, column)
 
   var counts = Counts()
@@ -153,6 +154,7 @@ pub fn opening<S: Owned>(family: Family<S>, column: Size) -> Moves {
 // Returns the moves from one position's column to the next one's.
 pub fn between<S: Owned>(family: Family<S>, from: Size, to: Size) -> Moves {
   require from < to
+  proved require have_column(family.examples, to)
   claim is_between(result, family, from, to)
 
   var counts = [Counts(), Counts(), Counts()]
@@ -175,7 +177,7 @@ pub fn between<S: Owned>(family: Family<S>, from: Size, to: Size) -> Moves {
 
 // Adds one example's moves to the counts, which are indexed by the move before.
 fn count_moves<S: Owned>(edit counts: [Counts; 3], example: Example<S>, from: Size, to: Size) {
-  require from < to
+  require from < to < example.cells.size
   claim every last: Move {
     every next: Move {
       counts[Int(last)].of(next)

@@ -26,12 +26,15 @@ pub spec fn are_estimates<S: Key + Copy + Owned>(
   }
 }
 
-// Returns a position for each of the columns, which have to be in order.
+// Returns a position for each of the columns.
 pub fn estimate<S: Key + Copy + Owned>(
   family: Family<S>,
   columns: [Size],
   background: Map<S, F64>,
 ) -> List<Position<S>> {
+  proved require every i in 1..columns.size { columns[i - 1] < columns[i] }
+  proved require every column in columns { weights.have_column(family.examples, column) }
+  proved require symbols.knows_all(background, family.examples)
   claim result.map(position => position.column) == columns
   claim are_estimates(result, family, background)
 

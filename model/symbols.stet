@@ -4,7 +4,7 @@ part proofs/symbols
 
 import big { Integer }
 import ./crowds { Percent }
-import ./weights { Example, Family, is_rounded }
+import ./weights { Example, Family, have_column, is_rounded }
 
 // Only the symbols that the examples have at this position are listed, so that a large alphabet
 // costs no more memory than its examples do. Any other symbol is `novelty` times as likely here as
@@ -138,6 +138,17 @@ spec fn is_mixture(odds: F64, tally: Int, total: Int, novelty: F64, usual: F64) 
   }
 }
 
+pub spec fn knows_all<S: Key + Owned>(
+  background_odds: Map<S, F64>,
+  examples: [Example<S>],
+) -> Bool {
+  every example in examples {
+    every cell in example.cells {
+      if cell is some(symbol) { background_odds.has(symbol) }
+    }
+  }
+}
+
 // Mixes a column's symbols with imaginary examples that are drawn from the background. The more
 // the column varies, the more of those there are, and so the more it forgives a new symbol.
 pub fn estimate<S: Key + Copy + Owned>(
@@ -145,6 +156,8 @@ pub fn estimate<S: Key + Copy + Owned>(
   column: Size,
   background_odds: Map<S, F64>,
 ) -> SymbolOdds<S> {
+  proved require have_column(family.examples, column)
+    and knows_all(background_odds, family.examples)
   claim is_estimate(result, family, column, background_odds)
 
   (symbols, counts) = count_symbols(family.examples, column)
@@ -163,7 +176,7 @@ pub fn estimate<S: Key + Copy + Owned>(
         )
     }
 
-    usual = background_odds.get(symbol) else panic("the background has every example's symbols")
+    usual = background_odds.get(symbol) else never
     prove not seen.has(symbol)
     seen[symbol] = mix(counts[i], total, novelty, usual)
   }
@@ -184,6 +197,7 @@ fn count_symbols<S: Key + Copy + Owned>(
   examples: [Example<S>],
   column: Size,
 ) -> (List<S>, List<Integer>) {
+  proved require have_column(examples, column)
   claim every symbol: S {
     result.0.has(symbol) == any example in examples { has_symbol(example, column, symbol) }
   }

@@ -14,6 +14,10 @@ pub data Family<S: Owned> {
   total: Integer,  // The sum of the weights.
 }
 
+pub spec fn have_column<S: Owned>(examples: [Example<S>], column: Int) -> Bool {
+  every example in examples { column < example.cells.size }
+}
+
 // Returns how many independent examples a weight is worth.
 pub fn Family.worth(self, weight: Integer) -> F64 { ratio(weight, @unit) }
 
@@ -83,6 +87,7 @@ pub spec fn Family.is_weighing_of(self, rows: [List<S?>], percent: Int) -> Bool 
 // Gives each row the weight 1/n, where n is the size of the largest crowd that it's in. Its own
 // crowd wouldn't do, since an original's copies needn't be near each other.
 pub fn weigh<S: Key + Copy + Owned>(rows: [List<S?>], near_identical: Percent) -> Family<S> {
+  proved require crowds.are_even(rows)
   claim result.is_weighing_of(rows, near_identical)
 
   sizes = largest_crowds(rows, near_identical)
@@ -133,14 +138,14 @@ proof fn shares_add_up<S: Owned>(examples: [Example<S>], parts: Int, whole: Int)
 }
 
 fn least_common_multiple(numbers: [Int]) -> Integer {
-  require every number in numbers { number > 0 }
+  proved require every number in numbers { number > 0 }
   claim result.value() > 0, every number in numbers { result.value() % number == 0 }
 
   var multiple = Integer.from_int(1)
   for i, number in numbers {
     invariant multiple.value() > 0, every done in numbers[..i] { multiple.value() % done == 0 }
 
-    remainder = divide(multiple, number).remainder.to_int() else panic("it's below an Int")
+    remainder = divide(multiple, number).remainder.to_int() else never
     multiple = multiple.mul_int(number / number.gcd(remainder))
   }
 
@@ -148,5 +153,7 @@ fn least_common_multiple(numbers: [Int]) -> Integer {
 }
 
 fn divide(dividend: Integer, divisor: Int) -> big.Division {
-  dividend.div_rem_floor(Integer.from_int(divisor)) else panic("a crowd is never empty")
+  proved require divisor > 0
+
+  dividend.div_rem_floor(Integer.from_int(divisor)) else never
 }

@@ -108,11 +108,16 @@ spec fn bonus_for<S: Key + Owned>(
   log_odds(odds / (position.symbols.novelty * usual))
 }
 
+spec fn is_known_to<S: Key + Owned>(background: Map<S, F64>, position: Position<S>) -> Bool {
+  every symbol, _ in position.symbols.seen { background.has(symbol) }
+}
+
 pub fn Scores.new<S: Key + Copy + Owned>(
   positions: [Position<S>],
   background: Map<S, F64>,
 ) -> Scores<S> {
   proved require positions.size > 0
+  proved require every position in positions { is_known_to(background, position) }
   claim result.are_logs_of(positions, background)
 
   if positions.size > max_positions { panic("a profile can have at most 2^27 positions") }
@@ -143,6 +148,7 @@ fn add_bonuses<S: Key + Copy + Owned>(
   position: Position<S>,
   background: Map<S, F64>,
 ) {
+  proved require is_known_to(background, position)
   proved require every _, list in bonuses { are_in_order(list, i) }
   claim every _, list in bonuses { are_in_order(list, i + 1) }
   claim every symbol: S {
@@ -171,7 +177,7 @@ fn add_bonuses<S: Key + Copy + Owned>(
       }
     }
 
-    usual = background.get(symbol) else panic("the background has every example's symbols")
+    usual = background.get(symbol) else never
     score = log_odds(odds / (position.symbols.novelty * usual))
     bonuses.get_or_insert(symbol, []).push(Bonus { position: i, score })
   }
