@@ -13,6 +13,7 @@ import ./model/symbols
 import ./model/weights
 import ./search/alignments
 import ./search/hits
+import ./search/rows as recurrence
 import ./search/scores { Scores, threshold_score }
 import ./search/traceback
 
@@ -95,6 +96,7 @@ pub fn Profile.new(
   }
 
   claim if succeeds { is_learned_from(result, rows, near_identical, background) }
+  claim terminates
 
   width = common_width(examples)
   from_distinct(weights.without_repeats(examples), width, gap_limit, near_identical, background)
@@ -139,6 +141,8 @@ pub fn Profile.search(self, sequence: [S], threshold: Threshold? = none) -> List
 
   claim every hit in result { alignments.is_scored(hit, @scores, sequence, to_beat) }
   claim alignments.are_best(result, @scores, sequence, to_beat)
+  claim terminates
+  claim never panics except [recurrence.total_is_too_high]
 
   traceback.best_hits(@scores, sequence, threshold else chance_threshold(sequence.size, 1.0))
 }

@@ -124,15 +124,16 @@ pub fn Row.follow<S: Key + Owned>(
   // If a hit ends here, the next may begin right after it.
   last = scores.position_count()
   finished = max(@matched[last], @omitted[last])
-  if finished > max_total {
-    panic("the hits of one search can score at most 2^41 bits in all")
-  }
-
+  if finished > max_total { total_is_too_high() }
   if finished > @total {
     spec before = self
     @begin_hits(finished, threshold, scores)
     proof omissions_stay_below_total(before, self, scores, threshold, last)
   }
+}
+
+pub fn total_is_too_high() -> never {
+  panic("one search's hits can score at most 2^41 bits in all")
 }
 
 // Returns the last move of the best hit that ends in this row.
