@@ -3,8 +3,6 @@
 
 pub module
 
-must only panic explicitly
-
 import ./model/columns
 import ./model/crowds
 import ./model/moves

@@ -1,5 +1,8 @@
 // Finds new members of three families: a gene's promoter, a tune and a work routine.
 
+// This covers the package too. In kindred.stet, it would have each user prove the guards again.
+must only panic explicitly
+
 import kindred { Profile }
 
 fn print_hits<S: Key + Copy + Owned + Shown>(title: Str, profile: Profile<S>, sequence: [S]) {

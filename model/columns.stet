@@ -33,7 +33,6 @@ pub spec fn are_positions<S: Owned>(
 
 // Returns the columns whose weighted share of gaps is below the limit, from left to right.
 pub fn choose<S: Owned>(examples: [Example<S>], width: Size, gap_limit: Percent) -> List<Size> {
-  proved require weights.have_column(examples, width - 1)
   claim result == range_list(0, width).filter(column => has_few_gaps(examples, column, gap_limit))
 
   total = weights.weight_where(examples, _ => true)
@@ -42,7 +41,7 @@ pub fn choose<S: Owned>(examples: [Example<S>], width: Size, gap_limit: Percent)
     invariant chosen
       == range_list(0, column).filter(each => has_few_gaps(examples, each, gap_limit))
 
-    gaps = weights.weight_where(examples, cells => cells[column] is none)
+    gaps = weights.weight_where(examples, cells => cells.get(column) is some(none))
     if is_below(gaps, total, gap_limit) { chosen.push(column) }
   }
 

@@ -42,12 +42,12 @@ spec fn largest_around<S: Exact>(
   if is_near(last, row, percent) { max(earlier, crowd(last, rows, percent)) } else { earlier }
 }
 
-pub spec fn are_even<S: Exact>(rows: [List<S?>]) -> Bool {
+spec fn are_even<S: Exact>(rows: [List<S?>]) -> Bool {
   every row in rows { row.size == rows[0].size }
 }
 
 // Returns the size of the largest crowd that each row is in.
-pub fn largest_crowds<S: Key + Copy + Owned>(rows: [List<S?>], percent: Percent) -> List<Int> {
+internal fn largest_crowds<S: Key + Copy + Owned>(rows: [List<S?>], percent: Percent) -> List<Int> {
   proved require are_even(rows)
   claim result.size == rows.size
   claim every k, size in result { size >= 1 and size == largest_crowd(rows[k], rows, percent) }

@@ -134,7 +134,7 @@ pub spec fn is_between<S: Owned>(moves: Moves, family: Family<S>, from: Int, to:
 }
 
 // Returns the moves to the first position. No move comes before these, so all three are the same.
-pub fn opening<S: Owned>(family: Family<S>, column: Size) -> Moves {
+internal fn opening<S: Owned>(family: Family<S>, column: Size) -> Moves {
   proved require have_column(family.examples, column)
   claim is_opening(result, family, column)
 
@@ -152,7 +152,7 @@ pub fn opening<S: Owned>(family: Family<S>, column: Size) -> Moves {
 }
 
 // Returns the moves from one position's column to the next one's.
-pub fn between<S: Owned>(family: Family<S>, from: Size, to: Size) -> Moves {
+internal fn between<S: Owned>(family: Family<S>, from: Size, to: Size) -> Moves {
   require from < to
   proved require have_column(family.examples, to)
   claim is_between(result, family, from, to)

@@ -27,14 +27,18 @@ pub spec fn are_estimates<S: Key + Copy + Owned>(
 }
 
 // Returns a position for each of the columns.
+// allow(slow-guard): it goes through the same lists anyway
 pub fn estimate<S: Key + Copy + Owned>(
   family: Family<S>,
   columns: [Size],
   background: Map<S, F64>,
 ) -> List<Position<S>> {
-  proved require every i in 1..columns.size { columns[i - 1] < columns[i] }
-  proved require every column in columns { weights.have_column(family.examples, column) }
-  proved require symbols.knows_all(background, family.examples)
+  require every i in 1..columns.size { columns[i - 1] < columns[i] }
+  require family.examples.all(example => columns.all(column => column < example.cells.size))
+  require family.examples.all(example => {
+    example.cells.all(cell => if cell is some(symbol) { background.has(symbol) } else { true })
+  })
+
   claim result.map(position => position.column) == columns
   claim are_estimates(result, family, background)
 

@@ -151,7 +151,7 @@ pub spec fn knows_all<S: Key + Owned>(
 
 // Mixes a column's symbols with imaginary examples that are drawn from the background. The more
 // the column varies, the more of those there are, and so the more it forgives a new symbol.
-pub fn estimate<S: Key + Copy + Owned>(
+internal fn estimate<S: Key + Copy + Owned>(
   family: Family<S>,
   column: Size,
   background_odds: Map<S, F64>,

@@ -86,8 +86,9 @@ pub spec fn Family.is_weighing_of(self, rows: [List<S?>], percent: Int) -> Bool 
 
 // Gives each row the weight 1/n, where n is the size of the largest crowd that it's in. Its own
 // crowd wouldn't do, since an original's copies needn't be near each other.
+// allow(slow-guard): it goes through the same lists anyway
 pub fn weigh<S: Key + Copy + Owned>(rows: [List<S?>], near_identical: Percent) -> Family<S> {
-  proved require crowds.are_even(rows)
+  require rows.all(row => row.size == rows[0].size)
   claim result.is_weighing_of(rows, near_identical)
 
   sizes = largest_crowds(rows, near_identical)

@@ -64,7 +64,7 @@ pub spec fn symbols_read(moves: [Move]) -> Int { moves.count(move => move != :om
 pub spec fn positions_passed(moves: [Move]) -> Int { moves.count(move => move != :inserted) }
 
 // Numbers the moves of an alignment, from the symbol at `start` and the profile's first position.
-pub fn from_moves(start: Size, moves: [Move], score: F64) -> Hit {
+internal fn from_moves(start: Size, moves: [Move], score: F64) -> Hit {
   proved require symbols_read(moves) > 0
   claim moves_of(result) == moves and identical(result.score, score)
   claim result.start == start and result.end == start + symbols_read(moves)

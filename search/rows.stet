@@ -107,7 +107,7 @@ pub fn Row.first<S: Key + Owned>(scores: Scores<S>, threshold: ThresholdScore) -
 }
 
 // Overwrites this row with the one that follows `previous` when the symbol is read.
-pub fn Row.follow<S: Key + Owned>(
+internal fn Row.follow<S: Key + Owned>(
   edit self,
   previous: Row,
   symbol: S,
@@ -148,7 +148,7 @@ pub fn Row.finishing_move(self) -> Move {
 }
 
 // Returns the move that leads best to the one that `next` scores.
-pub fn Row.move_before(self, next: MoveScores, position: Size) -> Move {
+internal fn Row.move_before(self, next: MoveScores, position: Size) -> Move {
   proved require @is_in_range()
     and next.has_size(@position_count())
     and position < @position_count()

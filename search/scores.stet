@@ -112,12 +112,15 @@ spec fn is_known_to<S: Key + Owned>(background: Map<S, F64>, position: Position<
   every symbol, _ in position.symbols.seen { background.has(symbol) }
 }
 
+// allow(slow-guard): it goes through the same lists anyway
 pub fn Scores.new<S: Key + Copy + Owned>(
   positions: [Position<S>],
   background: Map<S, F64>,
 ) -> Scores<S> {
-  proved require positions.size > 0
-  proved require every position in positions { is_known_to(background, position) }
+  require positions.size > 0
+  require positions.all(
+    position => position.symbols.seen.all((symbol, _) => background.has(symbol))
+  )
   claim result.are_logs_of(positions, background)
 
   if positions.size > max_positions { panic("a profile can have at most 2^27 positions") }
@@ -194,6 +197,11 @@ pub fn Scores.of(self, move: Move) -> read MoveScores {
 }
 
 fn move_scores<S: Key + Owned>(positions: [Position<S>], move: Move) -> MoveScores {
+  claim result.has_size(positions.size) and (move == :matched or result.are_costs())
+  claim every i, position in positions {
+    every last: Move { result.at(i, last) == move_score(position, last, move) }
+  }
+
   MoveScores {
     after_match: positions.map(position => move_score(position, :matched, move)),
     after_insertion: positions.map(position => move_score(position, :inserted, move)),

@@ -115,7 +115,7 @@ pub fn Trellis.seek(edit self, at: Size) {
 }
 
 // Returns the row that `seek` has loaded.
-pub fn Trellis.row(self, at: Size) -> read Row {
+internal fn Trellis.row(self, at: Size) -> read Row {
   proved require @has_loaded(at)
   claim identical(result, @all[at])
 

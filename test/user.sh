@@ -1,0 +1,32 @@
+#!/bin/sh
+# Adds the package to a new project, and releases a program that has its own type of symbol.
+#
+# That release mustn't need any of this package's proofs. They'd be made again for the user's type,
+# which is slow and can fail. A `must` line in kindred.stet would do that, and so would a
+# `proved require` on a `pub` function.
+set -eu
+
+package=$PWD
+project=$(mktemp -d)
+trap 'rm -rf "$project"' EXIT
+
+cd "$project"
+stet new . tool empty > /dev/null
+stet add "$package" local/kindred
+rm -f src/*.tests
+cat > src/main.stet <<'PROGRAM'
+import local/kindred { Profile }
+
+type Order = go(Int) | say(Text) | stop
+
+fn main() {
+  examples: List<List<Order?>> = [[:go(1), :say("hi"), :stop], [:go(2), :say("hi"), :stop]]
+  for hit in Profile.new(examples).search([:stop, :go(2), :say("hi"), :stop]) {
+    Console.print("{hit.start}..{hit.end}")
+  }
+}
+PROGRAM
+
+stet release
+[ "$(out/main)" = "1..4" ]
+if grep -E '^Proved +[0-9]+ claim' out/main.report; then exit 1; fi
