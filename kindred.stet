@@ -188,7 +188,6 @@ fn from_distinct<S: Key + Copy + Owned>(
 
   family = weights.weigh(rows, near_identical)
   chosen = columns.choose(family.examples, width, gap_limit)
-  prove columns.are_positions(chosen, rows, gap_limit, near_identical)
   if chosen.is_empty() { fail :no_positions }
 
   // With one symbol the family looks just like the background, so no search would find anything.

@@ -90,7 +90,6 @@ pub proof fn alone_is_largest<S: Exact>(rows: [List<S?>], i: Int, percent: Perce
   require 0 <= i < rows.size and crowd(rows[i], rows, percent) == 1
   claim largest_crowd(rows[i], rows, percent) == 1
 
-  is_near_itself(rows[i], percent)
   prove every j in 0..rows.size {
     if j != i { not is_near(rows[j], rows[i], percent) }
   } by {
@@ -188,11 +187,7 @@ fn symbol_numbers<S: Key + Copy + Owned>(rows: [List<S?>]) -> Map<S, u32> {
       }
     }
 
-    for column, cell in row {
-      invariant every done in row[..column] {
-        if done is some(symbol) { numbers.has(symbol) }
-      }
-
+    for cell in row {
       if cell is some(symbol) and not numbers.has(symbol) {
         numbers[symbol] = u32.of(numbers.size + 1) else panic("there are fewer than 2^32 symbols")
       }

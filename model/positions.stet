@@ -44,9 +44,6 @@ pub fn estimate<S: Key + Copy + Owned>(
 
   var positions = List<Position<S>>()
   for i, column in columns {
-    invariant positions.map(position => position.column) == columns[..i]
-    invariant are_estimates(positions, family, background)
-
     positions.push(Position {
       column,
       symbols: symbols.estimate(family, column, background),

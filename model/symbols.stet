@@ -233,7 +233,6 @@ fn total_and_novelty<S: Owned>(counts: [Integer], family: Family<S>) -> (Integer
 
   var total = weights.zero(), squares = weights.zero()
   for i, count in counts {
-    invariant total.value() == tallies[..i].sum()
     invariant squares.value() == tallies[..i].sum(tally => tally * tally)
 
     total = total.add(count)

@@ -118,10 +118,11 @@ pub proof fn no_crowd_outweighs_a_lone_row<S: Owned>(
   claim weight > 0
 
   spec size = crowd(rows[i], rows, percent)
-  crowds.is_near_itself(rows[i], percent)
   prove family.examples.map(example => example.cells) == rows
-  prove copies.size == size >= 1
   if size == 1 { crowds.alone_is_largest(rows, i, percent) }
+
+  // Each of the crowd is in a crowd of at least this size, and so weighs at most its share of it.
+  prove copies.size == size >= 1 by { crowds.is_near_itself(rows[i], percent) }
   prove every example in family.examples {
     if is_near(rows[i], example.cells, percent) {
       example.weight.value() * size <= family.unit.value()
@@ -143,9 +144,7 @@ fn least_common_multiple(numbers: [Int]) -> Integer {
   claim result.value() > 0, every number in numbers { result.value() % number == 0 }
 
   var multiple = Integer.from_int(1)
-  for i, number in numbers {
-    invariant multiple.value() > 0, every done in numbers[..i] { multiple.value() % done == 0 }
-
+  for number in numbers {
     remainder = divide(multiple, number).remainder.to_int() else never
     multiple = multiple.mul_int(number / number.gcd(remainder))
   }

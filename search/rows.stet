@@ -186,9 +186,6 @@ fn Row.read_symbol<S: Key + Owned>(
   previous.extend_hits(scores.inserting, edit @inserted[..last])
   @inserted[0] = impossible  // What comes before the first position is outside the hit.
   if scores.bonuses.get(symbol) is some(bonuses) { add_bonuses(edit @matched[1..], bonuses) }
-
-  prove @has_read(previous, symbol, scores)
-  proof reading_stays_in_range(self, previous, symbol, scores, threshold)
 }
 
 // Only the total, `matched[0]` and the omissions are left to work out.
@@ -209,10 +206,6 @@ simd fn Row.extend_hits(self, move: MoveScores, edit best: [Int]) {
   after_insertion = move.after_insertion[..size]
   after_omission = move.after_omission[..size]
   for i in 0..size {
-    invariant every p in 0..i {
-      best[p] == @best_way(move, p) and is_far_from_overflow(best[p])
-    }
-
     after_symbol = max(plus(matched[i], after_match[i]), plus(inserted[i], after_insertion[i]))
     best[i] = max(after_symbol, plus(omitted[i], after_omission[i]))
   }
@@ -223,10 +216,7 @@ fn add_bonuses(edit matched: [Int], bonuses: [Bonus]) {
   proved require every score in matched { is_far_from_overflow(score) }
   claim every p, score in matched { score == (old matched)[p] + bonus_at(bonuses, p) }
 
-  for i, bonus in bonuses {
-    invariant every p, score in matched { score == (old matched)[p] + bonus_at(bonuses[..i], p) }
-
-    prove bonus_at(bonuses[..i], bonus.position) == 0
+  for bonus in bonuses {
     matched[bonus.position] = plus(matched[bonus.position], bonus.score)
   }
 }
@@ -250,16 +240,6 @@ fn Row.begin_hits<S: Key + Owned>(
   var best = impossible
   for i, after_omission in omitting.after_omission {
     invariant @omitted.size == @matched.size and @omitted[0] == impossible and best == @omitted[i]
-    invariant every p in 0..i {
-      @omitted[p + 1] == max(
-        max(@matched[p] + omitting.after_match[p], @inserted[p] + omitting.after_insertion[p]),
-        @omitted[p] + omitting.after_omission[p],
-      )
-    }
-
-    invariant every p in 1..i + 1 {
-      is_in_range(@omitted[p], total, p) and @omitted[p] >= -max_threshold - p * log_limit
-    }
 
     after_match = plus(@matched[i], omitting.after_match[i])
     after_insertion = plus(@inserted[i], omitting.after_insertion[i])

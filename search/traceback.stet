@@ -26,8 +26,6 @@ pub fn best_hits<S: Key + Owned>(scores: Scores<S>, sequence: [S], threshold: F6
   spec whole = scanned
   var rows = scanned, found = List<Hit>(), unclaimed = sequence.size
   for k, end in reverse ends {
-    invariant rows.is_like(whole)
-    invariant unclaimed <= sequence.size
     invariant every later in found { unclaimed <= later.start and later.end <= sequence.size }
     invariant every i in 0..found.size {
       every j in 0..i { found[i].end <= found[j].start }

@@ -78,9 +78,9 @@ pub fn scan<S: Key + Owned>(
   spec var all: List<Row> = [row]
   for at, symbol in sequence {
     invariant are_rows(all, scores, sequence[..at], threshold) and identical(row, all[at])
-    invariant previous.position_count() == scores.position_count()
-    invariant are_block_starts(block_starts, all, block_size)
-    invariant are_rises(ends, all)
+
+    // What's kept stands for all the rows so far.
+    invariant are_block_starts(block_starts, all, block_size) and are_rises(ends, all)
 
     swap(edit row, edit previous)
     row.follow(previous, symbol, scores, threshold)
@@ -139,7 +139,6 @@ fn Trellis.load(edit self, block: Size) {
   claim @loaded_block == block and @block_size == old @block_size and @is_like(old self)
 
   start = block * @block_size
-  prove block < @block_starts.size
   @loaded[0] = @block_starts[block]
   for i, symbol in @sequence[start..].first_items(@block_size - 1) {
     invariant @loaded.size == @block_size and are_from(@loaded[..i + 1], @all, start)

@@ -23,6 +23,7 @@ pub proof fn variety_is_forgiven<S: Key + Copy + Owned>(
 
   claim more.whole > 0 and less.whole > 0 and more.part * less.whole > less.part * more.whole
 
+  // Every example has some weight, so each of a column's symbols does too.
   prove every i in 0..rows.size { family.examples[i].weight.value() > 0 } by {
     weights.no_crowd_outweighs_a_lone_row(family, rows, percent, i)
   }
@@ -52,23 +53,6 @@ proof fn tallies_are_positive<S: Key + Copy + Owned>(
   require is_estimate(odds, family, column, usual)
   require every example in family.examples { example.weight.value() > 0 }
   claim every tally in tallies_of(odds, family, column) { tally > 0 }
-
-  prove every symbol in odds.seen.keys() { weight_of(symbol, family.examples, column) > 0 } by {
-    prove odds.seen.has(symbol)
-    weight_is_positive(symbol, family.examples, column)
-  }
-}
-
-proof fn weight_is_positive<S: Owned>(symbol: S, examples: [Example<S>], column: Int) {
-  require every example in examples { example.weight.value() > 0 }
-  claim weight_of(symbol, examples, column) >= 0
-  claim if any example in examples { has_symbol(example, column, symbol) } {
-    weight_of(symbol, examples, column) > 0
-  }
-
-  if examples.size > 0 {
-    weight_is_positive(symbol, examples[..examples.size - 1], column)
-  }
 }
 
 proof fn squares_fall_short(tallies: [Int]) {

@@ -29,13 +29,9 @@ proof fn step_back<S: Key + Owned>(
   claim all[at].at(position, move)
     == all[earlier].best_way(scores.of(move), passed)
       + if move == :matched { scores.bonus(sequence[earlier], passed) } else { 0 }
-
-  prove all[at].is_settled(scores, threshold)
-  if at > 0 {
-    prove all[at].follows(all[at - 1], sequence[at - 1], scores, threshold)
-  }
 }
 
+// A later row's total is never lower.
 proof fn totals_rise<S: Key + Owned>(
   all: [Row],
   scores: Scores<S>,
@@ -48,10 +44,7 @@ proof fn totals_rise<S: Key + Owned>(
   claim all[from].total <= all[to].total
   decreases to
 
-  if from < to {
-    totals_rise(all, scores, sequence, threshold, from, to - 1)
-    prove all[to].follows(all[to - 1], sequence[to - 1], scores, threshold)
-  }
+  if from < to { totals_rise(all, scores, sequence, threshold, from, to - 1) }
 }
 
 // However a hit goes on from a cell, the total where it ends is at least as high.
@@ -72,8 +65,6 @@ proof fn no_path_beats_the_total<S: Key + Owned>(
     <= all[at + hits.symbols_read(moves)].total
   decreases moves.size
 
-  prove all[at].is_settled(scores, threshold)
-
   if moves.first() is some(move) {
     spec next_at = at + Int(move != :omitted)
     spec next_position = position + Int(move != :inserted)
@@ -82,8 +73,6 @@ proof fn no_path_beats_the_total<S: Key + Owned>(
       prove all[at + 1].follows(all[at], sequence[at], scores, threshold)
     }
 
-    prove all[at].at(position, last) + step_score(scores, sequence, move, at, position, last)
-      <= all[next_at].at(next_position, move)
     no_path_beats_the_total(
       all,
       scores,
@@ -94,13 +83,10 @@ proof fn no_path_beats_the_total<S: Key + Owned>(
       next_position,
       move,
     )
-  } else if at > 0 {
-    prove all[at].follows(all[at - 1], sequence[at - 1], scores, threshold)
-  } else {
-    recurrence.nothing_ends_in_the_first_row(all[0], scores, threshold, position)
   }
 }
 
+// No stretches that end by `end` gain more than the total there.
 proof fn no_choice_beats_the_total<S: Key + Owned>(
   all: [Row],
   scores: Scores<S>,
@@ -123,10 +109,7 @@ proof fn no_choice_beats_the_total<S: Key + Owned>(
       rivals[..rivals.size - 1],
       last.start,
     )
-    prove all[last.start].is_settled(scores, threshold)
     no_path_beats_the_total(all, scores, sequence, threshold, last.moves, last.start, 0, :matched)
     totals_rise(all, scores, sequence, threshold, last.start + hits.symbols_read(last.moves), end)
-  } else {
-    totals_rise(all, scores, sequence, threshold, 0, end)
   }
 }
