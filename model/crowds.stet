@@ -211,18 +211,56 @@ proof fn numbers_are_as_near<S: Exact>(x: [u32], y: [u32], a: [S?], b: [S?], per
   claim numbers_agree(x, y, percent) == is_near(b, a, percent)
 }
 
+// A block's counts are narrow, so that more of them fit in a vector.
+const block_size = 128
+
 simd fn are_near(a: [u32], b: [u32], near_identical: Percent) -> Bool {
   require a.size == b.size
   claim result == numbers_agree(a, b, near_identical)
 
-  var different = 0, occupied = 0
-  for column in 0..a.size {
-    invariant occupied == range_list(0, column).count(c => a[c] != gap or b[c] != gap)
-    invariant occupied - different == range_list(0, column).count(c => a[c] != gap and a[c] == b[c])
+  var different = 0, occupied = 0, done: Size = 0
+  while done < a.size {
+    invariant done <= a.size and 0 <= different <= occupied <= done
+    invariant occupied == range_list(0, done).count(c => a[c] != gap or b[c] != gap)
+    invariant occupied - different == range_list(0, done).count(c => a[c] != gap and a[c] == b[c])
 
-    different += Int(a[column] != b[column])
-    occupied += Int((a[column] | b[column]) != gap)
+    end = min(done + block_size, a.size)
+    var newly_different: u32 = 0, newly_occupied: u32 = 0
+    for column in done..end {
+      invariant newly_different <= newly_occupied <= column - done
+      invariant occupied + newly_occupied
+        == range_list(0, column).count(c => a[c] != gap or b[c] != gap)
+      invariant occupied + newly_occupied - different - newly_different
+        == range_list(0, column).count(c => a[c] != gap and a[c] == b[c])
+
+      newly_different += u32(a[column] != b[column])
+      newly_occupied += u32((a[column] | b[column]) != gap)
+    }
+
+    (different, occupied, done) =
+      (different + Int(newly_different), occupied + Int(newly_occupied), end)
+
+    // Give up if they wouldn't be near even if all the other columns agreed.
+    most = occupied + a.size - done
+    if 100 * (most - different) < near_identical * most {
+      proof stay_apart(a, b, done, near_identical)
+      return false
+    }
   }
 
   100 * (occupied - different) >= near_identical * occupied
+}
+
+proof fn stay_apart(a: [u32], b: [u32], done: Int, percent: Percent) {
+  spec occupied = range_list(0, done).count(c => a[c] != gap or b[c] != gap)
+  spec agreeing = range_list(0, done).count(c => a[c] != gap and a[c] == b[c])
+
+  require 0 <= done <= a.size == b.size
+  require 100 * (agreeing + a.size - done) < percent * (occupied + a.size - done)
+
+  claim not numbers_agree(a, b, percent)
+
+  decreases a.size - done
+
+  if done < a.size { stay_apart(a, b, done + 1, percent) }
 }

@@ -27,6 +27,16 @@ test "no example and its near copies outweigh a lone one" (rows: SmallRows, near
   }
 }
 
+test "long examples are near by all their columns, wherever they differ" {
+  (width, is_at_start) = (each(125, 130, 255, 260, 1000), each(true, false))
+  for changes in [width / 5, width / 5 + 1] {
+    (changed, kept) = ("C".repeat(changes), "A".repeat(width - changes))
+    (original, other) =
+      ("A".repeat(width), if is_at_start { changed + kept } else { kept + changed })
+    expect worths([original, other])[0] == if changes * 5 <= width { 0.5 } else { 1.0 }
+  }
+}
+
 test "shared gaps don't make examples alike" {
   expect worths(["A---------", "C---------", "----------"]) == [1.0, 1.0, 1.0]
 }
