@@ -47,19 +47,41 @@ A hit has to score above a threshold, which you can set in bits, as in `search(s
 A search takes about 3 ns for each pair of a symbol and a position, so a second for a million symbols and 300 positions, and up to three times that where hits are dense. Building compares every pair of examples: with 300 columns, 5,000 examples took 1.5 s and 20,000 took 44 s.
 
 ## What's proved
-These hold for every call that returns. They're checked for Int symbols and for the demo's.
-- Each distinct example weighs exactly 1/n, as described above.
-- The positions are exactly the columns whose weighted share of gaps is below the limit, in order. Nothing is rounded.
-- Examples are only refused for the four reasons above.
-- Repeating an example, anywhere after the original, gives the very same profile (checked for Int symbols).
-- A hit's steps assign each symbol of its stretch once, in order, and match or omit each position once, in order.
-- Hits lie within the sequence, come in order and never overlap.
+These hold for every call that returns. They're proved for Int symbols and for the demo's.
 
-That no hit is empty is checked on every call, as are the options' ranges.
+**Building**
+- Each distinct example weighs exactly 1/n, as described above. So one that has no near copy weighs 1, and no example and its near copies together weigh more than 1.
+- The positions are exactly the columns whose weighted share of gaps is below the limit, in order. Nothing is rounded.
+- `effective_examples`, and each position's odds of symbols and moves, come from those weights by the rules in NOTES.md. The background comes from the known symbols and the sample.
+- A column with several symbols gives a new symbol a larger share than a column with just one, whatever gaps either has. That's proved of the exact fractions, before they're rounded to floats.
+- Examples are only refused for the four reasons above.
+- Repeating an example, anywhere after the original, gives the very same profile (proved for Int symbols).
+
+**Searching**
+- A hit's steps assign each symbol of its stretch once, in order, and match or omit each position once, in order.
+- Hits aren't empty, lie within the sequence, come in order and never overlap.
+- A hit's score is the sum of its steps' scores, and that sum is above the threshold. The steps are scored from the profile's own odds, in whole units of 2^-20 bits.
+- No other choice of stretches and alignments exceeds the threshold by more in total, in those units. So a search only finds nothing if no stretch scores above the threshold.
+
+**Finishing**
+- Building and searching always come to an end.
+- A search doesn't panic, unless it passes the limit on its total below.
+- In the package's own code for building, no index, lookup or sum can fail, leaving aside counts that go up by one. That doesn't cover the insides of `big` and std, which it calls.
+
+`stet add` still counts some 60 unproved guards, since it doesn't use the claims that prove them. This project's `stet prove` does, and your own release needn't repeat that.
+
+## What's checked as it runs
+These panic if they don't hold. Running out of memory isn't covered either.
+- The options are in range, and so are the arguments of `symbol_odds`, `alignment_text` and `chance_threshold`.
+- The examples have fewer than 2^32 different symbols, and a profile has at most 2^27 positions.
+- One search's hits exceed the threshold by at most 2^41 bits in total.
+- Each ratio of weights is a finite float.
 
 ## What's only tested
-- The odds: they match cases worked by hand, and add up to 1.
+- The proofs take the arithmetic on floats as it comes. Tests show that the odds match cases worked by hand, add up to 1, and favor a new symbol where the examples varied once they're rounded too. They also cover `symbol_odds`, which reads them.
+- Turning odds and thresholds into units. The tests compare scores with plain logarithms, and the hits with those of two plain searches, on families of up to 20 columns and with any options.
+- The default threshold is log2 of the sequence's size, and chance hits are as rare as stated.
+- Which of two tied alignments or hits wins.
 - The order of the examples doesn't change the profile.
-- A hit scores what its steps earn and is above the threshold, and no other choice of hits does better. The tests compare the search with one that tries every alignment. The proofs alone would allow a search that finds nothing.
-- A change costs less where the examples varied, and chance hits are as rare as stated.
-- Calls finish without a panic, including at large sizes (test/large.stet).
+- `example_from_text` and `alignment_text` read and write what they should.
+- Large sizes finish (test/large.stet), and another project can add the package and be released (test/user.sh).
