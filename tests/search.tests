@@ -104,3 +104,10 @@ test "the threshold grows by a bit each time the sequence doubles" {
   expect kindred.chance_threshold(each(0, 1, 5), each(5.0, F64.infinity())) == 0.0
   expect kindred.chance_threshold(1000, F64(1000).nextafter(0.0)).is_near(0.0, 1e-12)
 }
+
+test "a strong member is found, however few chance hits are allowed" {
+  member = random_dna(2000, 5)
+  profile = Profile.new([member.map(symbol => some(symbol))])
+  threshold = kindred.chance_threshold(member.size, each(1e-300, 1e-306, 5e-324))
+  expect stretches(profile.search(member, threshold)) == [(0, 2000)]
+}
