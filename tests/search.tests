@@ -111,3 +111,19 @@ test "a strong member is found, however few chance hits are allowed" {
   threshold = kindred.chance_threshold(member.size, each(1e-300, 1e-306, 5e-324))
   expect stretches(profile.search(member, threshold)) == [(0, 2000)]
 }
+
+// The bits of any float that's positive and finite.
+type PositiveBits = u64 where 0 < it < 0x7ff0_0000_0000_0000
+
+test "a threshold allows just the chance hits that were asked for" (
+  size: Size,
+  bits: PositiveBits,
+) {
+  chance_hits = F64.from_bits(bits)
+  threshold = kindred.chance_threshold(size, chance_hits)
+
+  // Each bit halves the hits. It's undone in two steps, since 2^threshold may not fit in a float.
+  half_way = (threshold / 2.0).exp2()
+  allowed = chance_hits * half_way * half_way
+  expect (allowed / max(F64(size), chance_hits)).is_near(1.0, 1e-9)
+}
