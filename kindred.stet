@@ -150,8 +150,9 @@ pub fn Profile.search(self, sequence: [S], threshold: Threshold? = none) -> List
 pub fn chance_threshold(size: Size, chance_hits: F64) -> Threshold {
   require chance_hits > 0.0
 
-  // A hit of s bits begins at any one symbol with odds of at most 2^-s.
-  bits = (F64(size) / chance_hits).log2()
+  // A hit of s bits begins at any one symbol with odds of at most 2^-s. The logarithms are taken
+  // first, since the quotient can be too large for a float.
+  bits = F64(size).log2() - chance_hits.log2()
   if bits > 0.0 { bits } else { 0.0 }
 }
 
