@@ -9,6 +9,12 @@ WrongHits is Shown {
   fn text(self) -> LogLine { "the hits were wrong for {@trial}" }
 }
 
+type SlowRepeats {}
+
+SlowRepeats is Shown {
+  fn text(self) -> LogLine { "repeats took far longer than the examples that they repeat" }
+}
+
 fn random_symbols(edit rng: Rng, size: Size, alphabet: Int) -> List<Int> {
   List.filled_by(size, _ => rng.below(alphabet))
 }
@@ -56,10 +62,26 @@ fn run_dense_trial(copies: Size, columns: Size) {
   }
 }
 
+// Repeats change nothing, so they should take little time, even if the examples begin alike.
+fn run_repeats_trial(examples: Size, times: Size, columns: Size) {
+  distinct = List.filled_by(examples, i => List.filled(columns - 1, some(0)) + [some(i)])
+  repeated = List.filled_by(examples * times, i => distinct[i % examples])
+
+  started = Clock.monotonic()
+  _ = Profile.new(distinct)
+  built = Clock.monotonic()
+  _ = Profile.new(repeated)
+  (once, often) = (built - started, Clock.monotonic() - built)
+  Console.print("many repeats: built in {often}, and without them in {once}")
+
+  if often > once * 10 + 1s { fail SlowRepeats {} }
+}
+
 fn main() {
   run_trial("a long sequence", examples: 20, columns: 300, alphabet: 4, flank: 500_000)
   run_trial("many examples", examples: 5000, columns: 300, alphabet: 20, flank: 1000)
   run_trial("a long profile", examples: 10, columns: 10_000, alphabet: 4, flank: 5000)
   run_trial("a large alphabet", examples: 200, columns: 2000, alphabet: 1_000_000, flank: 5000)
   run_dense_trial(copies: 20_000, columns: 50)
+  run_repeats_trial(examples: 2000, times: 50, columns: 100)
 }
