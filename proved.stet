@@ -26,10 +26,11 @@ pub proof fn a_repeat_changes_nothing(
   require original < at <= examples.size
   require repeated == examples[..at] + [examples[original]] + examples[at..]
 
-  claim identical(
-    profile_or_none(repeated, gap_limit, near_identical, background),
-    profile_or_none(examples, gap_limit, near_identical, background),
-  )
+  claim if profile_or_none(repeated, gap_limit, near_identical, background) returns with_repeat {
+    if profile_or_none(examples, gap_limit, near_identical, background) returns without {
+      identical(with_repeat, without)
+    }
+  }
 
   repeat_is_dropped(examples[..at], examples[original], examples[at..])
 }

@@ -65,12 +65,14 @@ pub spec fn first_occurrences<T: Exact>(items: [T]) -> [T] {
 pub fn without_repeats<S: Key + Copy + Owned>(rows: [List<S?>]) -> List<List<S?>> {
   claim result == first_occurrences(rows)
 
-  var kept = List<List<S?>>()
-  for row in rows {
-    if not kept.has(row) { kept.push(row) }
+  var kept = Set<List<S?>>()
+  for i, row in rows {
+    invariant kept.keys() == first_occurrences(rows[..i])
+
+    kept.add(row)
   }
 
-  kept
+  kept.into_list()
 }
 
 // The family holds these rows, and each one's weight is 1/n, where its largest crowd has n rows.
