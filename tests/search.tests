@@ -58,6 +58,15 @@ test "nor do copies that are near their original, but not near each other" {
   expect profile.symbol_odds(0, 'A') == profile.symbol_odds(0, 'K')
 }
 
+test "nor do they when one more example lies between them and the different one" {
+  crowd = List.filled_by(100, i => kindred.example_from_text("ABCDEFGHI") + [Char.of(u32(256 + i))])
+  (between, different) = ("JBCDEFGHIM", "JKLDEFGHIM")
+  profile = Profile.new(crowd + rows_of([between, different]))
+
+  // Only the different example has K, and it shares its influence with just one other.
+  expect (profile.symbol_odds(1, 'K') else 0.0) > (profile.symbol_odds(1, 'B') else 1.0) / 3.0
+}
+
 test "one example is enough to find itself" {
   expect stretches(Profile.new(rows_of(["ACGT"])).search("TTACGTTT".char_list())) == [(2, 6)]
 }
