@@ -15,7 +15,7 @@ pub fn lists_of(rows: SmallRows) -> List<List<Note?>> { rows.map(row => copy row
 pub const plain_unit = 420
 
 // These are worked out from README.md's words alone.
-pub fn are_plainly_near(a: [Note?], b: [Note?], near_identical: Int) -> Bool {
+pub fn are_plainly_near<S: Equal>(a: [S?], b: [S?], near_identical: Int) -> Bool {
   var agreeing = 0, occupied = 0
   for column, cell in a {
     if cell is none and b[column] is none { continue }

@@ -134,6 +134,37 @@ pub proof fn no_crowd_outweighs_a_lone_row<S: Owned>(
   shares_add_up(copies, size, family.unit.value())
 }
 
+// Near copies count as one against any other row, however many there are. If the rows around a row
+// fall into k groups of near copies, and its own crowd has n rows, it weighs more than 1/2nk.
+pub proof fn no_crowd_drowns_out_a_row<S: Key + Owned>(
+  family: Family<S>,
+  rows: [List<S?>],
+  percent: Percent,
+  i: Size,
+  groups: [List<List<S?>>],
+) {
+  require family.is_weighing_of(rows, percent) and i < rows.size
+  require every group in groups { are_all_near(group, percent) }
+
+  // The groups only have to hold the rows that are in a crowd with this one.
+  require every center in rows {
+    every row in rows {
+      if is_near(center, rows[i], percent) and is_near(center, row, percent) {
+        groups.any(group => group.has(row))
+      }
+    }
+  }
+
+  claim family.examples[i].weight.value() * 2 * crowd(rows[i], rows, percent) * groups.size
+    > family.unit.value()
+}
+
+spec fn are_all_near<S: Exact>(rows: [List<S?>], percent: Int) -> Bool {
+  every a in rows {
+    every b in rows { is_near(a, b, percent) }
+  }
+}
+
 proof fn shares_add_up<S: Owned>(examples: [Example<S>], parts: Int, whole: Int) {
   require every example in examples { example.weight.value() * parts <= whole }
   claim examples.sum(example => example.weight.value()) * parts <= whole * examples.size

@@ -1,4 +1,4 @@
-import ./helpers { SmallRows, are_plainly_near, lists_of, plain_unit, plain_weight, rows_of }
+import ./helpers { Note, SmallRows, are_plainly_near, lists_of, plain_unit, plain_weight, rows_of }
 
 fn worths(texts: [Str], near_identical: Percent = 80) -> List<F64> {
   family = weigh(rows_of(texts), near_identical)
@@ -24,6 +24,33 @@ test "no example and its near copies outweigh a lone one" (rows: SmallRows, near
   for example in family.examples {
     shared = weight_where(family.examples, cells => are_plainly_near(example.cells, cells, near))
     expect shared.compare(family.unit) <= 0
+  }
+}
+
+// Each theme has its own number of copies, which only differ in the last of 21 columns.
+type Copies = Int where 1 <= it <= 40
+type Themes = List<([Note; 5], Copies)> where 1 <= it.size <= 4
+type PercentForCopies = Int where 1 <= it <= 95
+
+fn copies_of(themes: Themes) -> List<List<Int?>> {
+  var rows = List<List<Int?>>()
+  for (notes, copies) in themes {
+    cells = List.filled_by(20, column => some(Int(notes[column / 4])))
+    for _ in 0..copies { rows.push(cells + [some(rows.size)]) }
+  }
+
+  rows
+}
+
+test "a theme's copies take no more from an example than one would" (
+  themes: Themes,
+  near: PercentForCopies,
+) {
+  rows = copies_of(themes)
+  family = weigh(rows, near)
+  for example in family.examples {
+    own_crowd = rows.count(row => are_plainly_near(example.cells, row, near))
+    expect family.worth(example.weight) * F64(own_crowd * themes.size) > 0.999_999
   }
 }
 
