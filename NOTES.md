@@ -4,7 +4,7 @@
 SPEC.md leaves these open. Each has the answer that the package gives today.
 - **What is "the limit" on gaps?** It's an option, 50% by default. A column that's exactly at the limit isn't a position.
 - **What is "near-identical"?** Two examples that agree in at least 80% of the columns where either has a symbol. That's an option too.
-- **Who shares influence with whom (rule 3)?** An example and all those that are near it, even if they aren't near each other. So an example that's near just one member of a large crowd may weigh as little as its members do. Sharing doesn't spread any further along a chain of near copies.
+- **Who shares influence with whom (rule 3)?** An example and all those that are near it, even if they aren't near each other. Within such a crowd, an example with fewer near copies of its own gets a larger share. So an original weighs less than each of its copies, if they aren't near each other.
 - **May a hit cover only part of the profile?** No. A fragment is aligned with the whole profile, and pays for each position that it omits.
 - **Which of two overlapping stretches wins?** The search returns the set of hits whose scores exceed the threshold by the most in total. So two good hits can displace a better one that overlaps both.
 - **What does a new symbol "cost" (rule 7)?** The less likely it is to fill a position, the more it costs. Gaps aren't variation: they make an omission cheaper, and a column whose symbols are all alike still agrees.
@@ -12,7 +12,7 @@ SPEC.md leaves these open. Each has the answer that the package gives today.
 ## Rules that must always hold
 1. A column is a position exactly when its weighted share of gaps is below the limit.
 2. Repeating an example exactly doesn't change the profile.
-3. Near-identical examples share their influence, so a crowd of near copies can't drown out a different example: an example and all its near copies together weigh no more than one example that has none.
+3. Near-identical examples share their influence, so a crowd of near copies can't drown out a different example: an example and all its near copies together weigh no more than one example that has none, and however many examples are all near each other, they count as one against any other.
 4. Every symbol in a hit is assigned once, in order, and so is every position of the profile.
 5. Hits never overlap.
 6. A hit's score is what its alignment earns by the profile's odds, and no other choice of hits does better.

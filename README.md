@@ -29,8 +29,10 @@ A symbol can be of any type that can be a Map's key and owns its data: a Char, a
 | Option | Default | Meaning |
 |-|-|-|
 | `gap_limit` | 50 | A column becomes a position if its weighted share of gaps is below this percentage. The symbols in other columns are insertions. |
-| `near_identical` | 80 | Two examples are near if they agree in at least this percentage of the columns where either has a symbol. Exact repeats are dropped, and then each example weighs 1/n, where n is the size of the largest crowd that it's in. A crowd is an example and all those that are near it. |
+| `near_identical` | 80 | Two examples are near if they agree in at least this percentage of the columns where either has a symbol. Near examples share their weight, as described below. |
 | `background` | `[]` | A sample of the material that you'll search. Without one, the examples' symbols are taken to be equally common. Give one if some symbols are much commoner than others, or the examples lack many. |
+
+Exact repeats are dropped, and then the examples are weighed. A crowd is an example and all those that are near it. An example whose own crowd has n members has a stake of 1/n, and a crowd's pot is the sum of its members' stakes. Each example weighs its stake's share of the largest pot that it's in. So n examples that are all near each other, and near no others, weigh 1/n each.
 
 It fails with a `Problem` if there are no examples, their lengths differ, no column is below the limit, or only one symbol is known.
 
@@ -44,14 +46,15 @@ To inspect the model, read `profile.positions[i].column`, `profile.symbol_odds(i
 
 A hit has to score above a threshold, which you can set in bits, as in `search(sequence, threshold: 12.0)`. It can't be negative. The default is log2 of the sequence's size, at which random background symbols give at most one hit on average. For at most one in 100 searches, pass `kindred.chance_threshold(sequence.size, 0.01)`.
 
-A search takes about 3 ns for each pair of a symbol and a position, so a second for a million symbols and 300 positions, and up to three times that where hits are dense. Building compares every pair of examples: with 300 columns, 5,000 examples took 1.5 s and 20,000 took 44 s.
+A search takes about 3 ns for each pair of a symbol and a position, so a second for a million symbols and 300 positions, and up to three times that where hits are dense. Building compares every pair of examples: with 300 columns, 5,000 examples took 1 to 3 s. 20,000 took 40 s, or 100 s with an alphabet of a million symbols. Exact repeats add next to nothing.
 
 ## What's proved
 These hold for every call that returns. They're proved for Int symbols and for the demo's.
 
 **Building**
-- Each distinct example weighs exactly 1/n, as described above. So one that has no near copy weighs 1, and no example and its near copies together weigh more than 1.
-- The positions are exactly the columns whose weighted share of gaps is below the limit, in order. Nothing is rounded.
+- Each distinct example has just the weight that's described above, with stakes rounded down to whole 232,792,560ths. So one that has no near copy weighs 1, and no example and its near copies together weigh more than 1.
+- However many near copies there are, they can't drown out another example. If an example's own crowd has n members, and those who are in any crowd with it fall into k groups whose members are all near each other, it weighs more than 1/(2nk).
+- The positions are exactly the columns whose weighted share of gaps is below the limit, in order. The shares are compared exactly.
 - `effective_examples`, and each position's odds of symbols and moves, come from those weights by the rules in NOTES.md. The background comes from the known symbols and the sample.
 - A column with several symbols gives a new symbol a larger share than a column with just one, whatever gaps either has. That's proved of the exact fractions, before they're rounded to floats.
 - Examples are only refused for the four reasons above.
@@ -73,15 +76,15 @@ These hold for every call that returns. They're proved for Int symbols and for t
 ## What's checked as it runs
 These panic if they don't hold. Running out of memory isn't covered either.
 - The options are in range, and so are the arguments of `symbol_odds`, `alignment_text` and `chance_threshold`.
-- The examples have fewer than 2^32 different symbols, and a profile has at most 2^27 positions.
+- There are at most 232,792,560 different examples, with fewer than 2^32 different symbols, and a profile has at most 2^27 positions.
 - One search's hits exceed the threshold by at most 2^41 bits in total.
 - Each ratio of weights is a finite float.
 
 ## What's only tested
 - The proofs take the arithmetic on floats as it comes. Tests show that the odds match cases worked by hand, add up to 1, and favor a new symbol where the examples varied once they're rounded too. They also cover `symbol_odds`, which reads them.
 - Turning odds and thresholds into units. The tests compare scores with plain logarithms, and the hits with those of two plain searches, on families of up to 20 columns and with any options.
-- The default threshold is log2 of the sequence's size, and chance hits are as rare as stated.
+- The default threshold is log2 of the sequence's size, `chance_threshold` is right for any size and number of hits, and chance hits are as rare as stated.
 - Which of two tied alignments or hits wins.
 - The order of the examples doesn't change the profile.
 - `example_from_text` and `alignment_text` read and write what they should.
-- Large sizes finish (test/large.stet), and another project can add the package and be released (test/user.sh).
+- Large sizes finish and repeats take little time (test/large.stet), and another project can add the package and be released (test/user.sh).

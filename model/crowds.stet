@@ -1,6 +1,14 @@
 // Finds the crowds that examples belong to. A crowd is an example and all those that are near it.
+//
+// An example whose own crowd has n members has a stake of 1/n. A crowd's pot is the sum of its
+// members' stakes, so any that are all near each other add at most 1 to it between them.
 
 pub type Percent = Int where 1 <= it <= 100
+
+// Stakes are whole numbers out of this, rounded down. Every number up to 22 divides it.
+pub const full_stake = 232_792_560
+
+pub data Share { stake: Int, pot: Int }
 
 // The rows agree in at least this percentage of the columns where either has a symbol.
 // Shared gaps don't count as agreement, or one example's long insertion would make all the others
@@ -16,8 +24,28 @@ pub spec fn crowd<S: Exact>(row: [S?], rows: [List<S?>], percent: Int) -> Int {
   rows.count(other => is_near(row, other, percent))
 }
 
-// The size of the largest crowd that the row is in.
-pub spec fn largest_crowd<S: Exact>(row: [S?], rows: [List<S?>], percent: Int) -> Int {
+pub spec fn stake<S: Exact>(row: [S?], rows: [List<S?>], percent: Int) -> Int {
+  claim 0 <= result <= full_stake
+
+  full_stake / max(crowd(row, rows, percent), 1)
+}
+
+pub spec fn pot<S: Exact>(center: [S?], rows: [List<S?>], percent: Int) -> Int {
+  pot_from(rows, center, rows, percent)
+}
+
+// The same, for only the stakes of some of the rows.
+pub spec fn pot_from<S: Exact>(
+  members: [List<S?>],
+  center: [S?],
+  rows: [List<S?>],
+  percent: Int,
+) -> Int {
+  members.sum(row => if is_near(center, row, percent) { stake(row, rows, percent) } else { 0 })
+}
+
+// The largest pot of any crowd that the row is in.
+pub spec fn largest_pot<S: Exact>(row: [S?], rows: [List<S?>], percent: Int) -> Int {
   largest_around(rows, row, rows, percent)
 }
 
@@ -30,70 +58,148 @@ spec fn largest_around<S: Exact>(
 ) -> Int {
   claim result >= 1
   claim every center in centers {
-    if is_near(center, row, percent) { crowd(center, rows, percent) <= result }
+    if is_near(center, row, percent) { pot(center, rows, percent) <= result }
   }
 
   claim result == 1 or any center in centers {
-    is_near(center, row, percent) and crowd(center, rows, percent) == result
+    is_near(center, row, percent) and pot(center, rows, percent) == result
   }
 
   last = centers.last() else return 1
   earlier = largest_around(centers[..centers.size - 1], row, rows, percent)
-  if is_near(last, row, percent) { max(earlier, crowd(last, rows, percent)) } else { earlier }
+  if is_near(last, row, percent) { max(earlier, pot(last, rows, percent)) } else { earlier }
 }
 
 spec fn are_even<S: Exact>(rows: [List<S?>]) -> Bool {
   every row in rows { row.size == rows[0].size }
 }
 
-// Returns the size of the largest crowd that each row is in.
-internal fn largest_crowds<S: Key + Copy + Owned>(rows: [List<S?>], percent: Percent) -> List<Int> {
-  proved require are_even(rows)
+// Returns each row's stake, and the largest pot that it's in.
+internal fn shares<S: Key + Copy + Owned>(rows: [List<S?>], percent: Percent) -> List<Share> {
+  proved require are_even(rows) and rows.size <= full_stake
   claim result.size == rows.size
-  claim every k, size in result { size >= 1 and size == largest_crowd(rows[k], rows, percent) }
-
-  numbers = numbered(rows)
-  sizes = crowd_sizes(rows, numbers, percent)
-  List.filled_by(rows.size, i => largest_with(i, rows, numbers, sizes, percent))
-}
-
-// Only compares the row with those whose crowds are larger than any that it has found.
-fn largest_with<S: Owned>(
-  i: Size,
-  rows: [List<S?>],
-  numbers: [List<u32>],
-  sizes: [Int],
-  percent: Percent,
-) -> Int {
-  proved require i < rows.size == sizes.size and are_even(rows) and are_numbers_of(numbers, rows)
-  proved require every k, size in sizes { size >= 1 and size == crowd(rows[k], rows, percent) }
-  claim result == largest_crowd(rows[i], rows, percent)
-
-  proof is_near_itself(rows[i], percent)
-  var largest = sizes[i]
-  if largest == 1 {
-    proof alone_is_largest(rows, i, percent)
-    return 1
+  claim every k, share in result {
+    share.stake == stake(rows[k], rows, percent)
+      and 1 <= share.pot == largest_pot(rows[k], rows, percent)
   }
 
-  for j, size in sizes {
-    invariant largest == max(sizes[i], largest_around(rows[..j], rows[i], rows, percent))
+  numbers = numbered(rows)
+  stakes = crowd_sizes(rows, numbers, percent).map(size => full_stake / size)
+  pots = crowd_pots(rows, numbers, stakes, percent)
+  List.filled_by(rows.size, i => {
+    Share { stake: stakes[i], pot: largest_with(i, stakes[i], rows, numbers, pots, percent) }
+  })
+}
+
+// Only compares the row with those whose pots are larger than any that it has found.
+fn largest_with<S: Owned>(
+  i: Size,
+  own_stake: Int,
+  rows: [List<S?>],
+  numbers: [List<u32>],
+  pots: [Int],
+  percent: Percent,
+) -> Int {
+  proved require i < rows.size == pots.size and are_even(rows) and are_numbers_of(numbers, rows)
+  proved require every k, total in pots { total >= 1 and total == pot(rows[k], rows, percent) }
+  proved require own_stake == stake(rows[i], rows, percent)
+  claim result == largest_pot(rows[i], rows, percent)
+
+  if own_stake == full_stake {
+    proof alone_has_a_full_pot(rows, i, percent)
+    return full_stake
+  }
+
+  proof is_near_itself(rows[i], percent)
+  var largest = pots[i]
+  for j, total in pots {
+    invariant largest == max(pots[i], largest_around(rows[..j], rows[i], rows, percent))
 
     proof numbers_are_as_near(numbers[i], numbers[j], rows[i], rows[j], percent)
-    if size > largest and are_near(numbers[i], numbers[j], percent) { largest = size }
+    if total > largest and are_near(numbers[i], numbers[j], percent) { largest = total }
   }
 
   largest
 }
 
-pub proof fn alone_is_largest<S: Exact>(rows: [List<S?>], i: Int, percent: Percent) {
-  require 0 <= i < rows.size and crowd(rows[i], rows, percent) == 1
-  claim largest_crowd(rows[i], rows, percent) == 1
+// Returns the pot of the crowd around each row.
+fn crowd_pots<S: Owned>(
+  rows: [List<S?>],
+  numbers: [List<u32>],
+  stakes: [Int],
+  percent: Percent,
+) -> List<Int> {
+  proved require are_even(rows) and are_numbers_of(numbers, rows)
+  proved require stakes.size == rows.size <= full_stake
+  proved require every k, own in stakes { 1 <= own == stake(rows[k], rows, percent) }
+  claim result.size == rows.size
+  claim every k, total in result { total >= 1 and total == pot(rows[k], rows, percent) }
 
-  prove every j in 0..rows.size {
-    if j != i { not is_near(rows[j], rows[i], percent) }
-  } by {
-    nearness_is_mutual(rows[i], rows[j], percent)
+  var pots = List<Int>()
+  for i, own in stakes {
+    invariant pots.size == i
+    invariant every k in 0..i { 1 <= pots[k] == pot_from(rows[..i], rows[k], rows, percent) }
+    invariant every k in 0..i { pots[k] <= i * full_stake }
+
+    var total = own
+    for j in 0..i {
+      invariant pots.size == i, total == own + pot_from(rows[..j], rows[i], rows, percent)
+      invariant 1 <= total <= (j + 1) * full_stake
+      invariant every k in 0..i { 1 <= pots[k] <= (i + Int(k < j)) * full_stake }
+
+      // The rows before j have been compared with row i, and the others haven't yet.
+      invariant every k in 0..j { pots[k] == pot_from(rows[..i + 1], rows[k], rows, percent) }
+      invariant every k in j..i { pots[k] == pot_from(rows[..i], rows[k], rows, percent) }
+
+      proof numbers_are_as_near(numbers[i], numbers[j], rows[i], rows[j], percent)
+      proof full_stakes_are_apart(rows, i, j, percent)
+
+      // A row with a full stake is near no other, so it needn't be compared again.
+      if own < full_stake and stakes[j] < full_stake and are_near(numbers[i], numbers[j], percent) {
+        total += stakes[j]
+        pots[j] += own
+      }
+    }
+
+    proof is_near_itself(rows[i], percent)
+    pots.push(total)
+  }
+
+  pots
+}
+
+proof fn full_stakes_are_apart<S: Exact>(rows: [List<S?>], i: Int, j: Int, percent: Percent) {
+  require 0 <= i < rows.size and 0 <= j < rows.size and i != j
+  claim if stake(rows[i], rows, percent) == full_stake
+      or stake(rows[j], rows, percent) == full_stake {
+    not is_near(rows[i], rows[j], percent) and not is_near(rows[j], rows[i], percent)
+  }
+
+  nearness_is_mutual(rows[i], rows[j], percent)
+  is_near_itself(rows[i], percent)
+  is_near_itself(rows[j], percent)
+  if is_near(rows[i], rows[j], percent) {
+    prove crowd(rows[i], rows, percent) >= 2 and crowd(rows[j], rows, percent) >= 2
+  }
+}
+
+pub proof fn alone_has_a_full_pot<S: Exact>(rows: [List<S?>], i: Int, percent: Percent) {
+  require 0 <= i < rows.size
+  claim if stake(rows[i], rows, percent) == full_stake {
+    largest_pot(rows[i], rows, percent) == full_stake
+  }
+
+  if stake(rows[i], rows, percent) == full_stake {
+    is_near_itself(rows[i], percent)
+    prove every j in 0..rows.size {
+      if j != i {
+        not is_near(rows[j], rows[i], percent) and not is_near(rows[i], rows[j], percent)
+      }
+    } by {
+      full_stakes_are_apart(rows, i, j, percent)
+    }
+
+    prove pot(rows[i], rows, percent) == full_stake
   }
 }
 

@@ -11,9 +11,6 @@ pub type SmallRows = List<[Note?; 5]> where 1 <= it.size <= 7
 
 pub fn lists_of(rows: SmallRows) -> List<List<Note?>> { rows.map(row => copy row[..]) }
 
-// Every crowd of SmallRows divides this.
-pub const plain_unit = 420
-
 // These are worked out from README.md's words alone.
 pub fn are_plainly_near<S: Equal>(a: [S?], b: [S?], near_identical: Int) -> Bool {
   var agreeing = 0, occupied = 0
@@ -26,13 +23,32 @@ pub fn are_plainly_near<S: Equal>(a: [S?], b: [S?], near_identical: Int) -> Bool
   100 * agreeing >= near_identical * occupied
 }
 
+fn plain_crowd(center: [Note?], rows: [List<Note?>], near_identical: Int) -> List<List<Note?>> {
+  Set.of(rows.filter(other => are_plainly_near(center, other, near_identical))).keys()
+}
+
+// Every crowd of SmallRows divides 420.
+fn plain_stake(row: [Note?], rows: [List<Note?>], near_identical: Int) -> Int {
+  420 / plain_crowd(row, rows, near_identical).size
+}
+
+fn plain_pot(center: [Note?], rows: [List<Note?>], near_identical: Int) -> Int {
+  plain_crowd(center, rows, near_identical).sum(row => plain_stake(row, rows, near_identical))
+}
+
+// Every pot divides this.
+pub fn plain_unit(rows: [List<Note?>], near_identical: Int) -> i128 {
+  var product: i128 = 1
+  for center in rows { product *= plain_pot(center, rows, near_identical) }
+  product
+}
+
 // A row's weight, out of `plain_unit`.
-pub fn plain_weight(row: [Note?], rows: [List<Note?>], near_identical: Int) -> Int {
+pub fn plain_weight(row: [Note?], rows: [List<Note?>], near_identical: Int) -> i128 {
   var largest = 1
-  for center in rows {
-    crowd = Set.of(rows.filter(other => are_plainly_near(center, other, near_identical)))
-    if crowd.has(row) { largest = max(largest, crowd.size) }
+  for center in plain_crowd(row, rows, near_identical) {
+    largest = max(largest, plain_pot(center, rows, near_identical))
   }
 
-  plain_unit / largest
+  plain_unit(rows, near_identical) / largest * plain_stake(row, rows, near_identical)
 }

@@ -1,7 +1,9 @@
 // Decides how much influence each example has.
 
+part proofs/weights
+
 import big { Integer }
-import ./crowds { Percent, crowd, is_near, largest_crowd, largest_crowds }
+import ./crowds { Percent, Share, crowd, full_stake, is_near, largest_pot, pot, stake }
 
 // A cell is none where the example has a gap.
 pub data Example<S: Owned> { cells: List<S?>, weight: Integer }
@@ -75,30 +77,34 @@ pub fn without_repeats<S: Key + Copy + Owned>(rows: [List<S?>]) -> List<List<S?>
   kept.into_list()
 }
 
-// The family holds these rows, and each one's weight is 1/n, where its largest crowd has n rows.
+// The family holds these rows, and each one weighs its stake's share of the largest pot it's in.
 pub spec fn Family.is_weighing_of(self, rows: [List<S?>], percent: Int) -> Bool {
   @total.value() == @examples.sum(example => example.weight.value())
     and @unit.value() > 0
-    and @examples.size == rows.size
+    and @examples.size == rows.size <= full_stake
     and every i, example in @examples {
       identical(example.cells, rows[i])
-        and example.weight.value() * largest_crowd(rows[i], rows, percent) == @unit.value()
+        and example.weight.value() * largest_pot(rows[i], rows, percent)
+          == @unit.value() * stake(rows[i], rows, percent)
     }
 }
 
-// Gives each row the weight 1/n, where n is the size of the largest crowd that it's in. Its own
-// crowd wouldn't do, since an original's copies needn't be near each other.
+// Gives each row its stake's share of the largest pot that it's in. The stake alone wouldn't do,
+// since an original's copies needn't be near each other. Nor would equal shares, since a row can be
+// in a crowd with many copies that aren't near it.
 // allow(slow-guard): it goes through the same lists anyway
 pub fn weigh<S: Key + Copy + Owned>(rows: [List<S?>], near_identical: Percent) -> Family<S> {
   require rows.all(row => row.size == rows[0].size)
   claim result.is_weighing_of(rows, near_identical)
 
-  sizes = largest_crowds(rows, near_identical)
-  unit = least_common_multiple(sizes)
-  examples = List.filled_by(rows.size, i => {
-    Example { cells: rows[i], weight: divide(unit, sizes[i]).quotient }
-  })
+  if rows.size > full_stake {
+    panic("a profile can have at most 232,792,560 different examples")
+  }
 
+  shares = crowds.shares(rows, near_identical)
+  unit = least_common_multiple(shares.map(share => share.pot))
+  examples =
+    List.filled_by(rows.size, i => Example { cells: rows[i], weight: part_of(unit, shares[i]) })
   Family { total: weight_where(examples, _ => true), examples, unit }
 }
 
@@ -119,19 +125,23 @@ pub proof fn no_crowd_outweighs_a_lone_row<S: Owned>(
   claim if copies.size == 1 { weight == family.unit.value() }
   claim weight > 0
 
-  spec size = crowd(rows[i], rows, percent)
   prove family.examples.map(example => example.cells) == rows
-  if size == 1 { crowds.alone_is_largest(rows, i, percent) }
+  crowds.is_near_itself(rows[i], percent)
+  crowds.alone_has_a_full_pot(rows, i, percent)
+  prove copies.size == crowd(rows[i], rows, percent)
+  stake_is_about_a_share(rows, i, percent)
 
-  // Each of the crowd is in a crowd of at least this size, and so weighs at most its share of it.
-  prove copies.size == size >= 1 by { crowds.is_near_itself(rows[i], percent) }
-  prove every example in family.examples {
-    if is_near(rows[i], example.cells, percent) {
-      example.weight.value() * size <= family.unit.value()
+  // Each of the crowd is in a pot at least as large as this one, and so weighs at most its share.
+  spec shared = pot(rows[i], rows, percent)
+  prove shared >= 1
+  prove every j in 0..rows.size {
+    if is_near(rows[i], rows[j], percent) {
+      family.examples[j].weight.value() * shared
+        <= family.unit.value() * stake(rows[j], rows, percent)
     }
   }
 
-  shares_add_up(copies, size, family.unit.value())
+  weights_fit_the_pot(family.examples, rows[i], rows, percent, shared, family.unit.value())
 }
 
 // Near copies count as one against any other row, however many there are. If the rows around a row
@@ -157,19 +167,31 @@ pub proof fn no_crowd_drowns_out_a_row<S: Key + Owned>(
 
   claim family.examples[i].weight.value() * 2 * crowd(rows[i], rows, percent) * groups.size
     > family.unit.value()
+
+  crowds.is_near_itself(rows[i], percent)
+  stake_is_about_a_share(rows, i, percent)
+  prove groups.size >= 1
+  prove every center in rows {
+    if is_near(center, rows[i], percent) { pot(center, rows, percent) <= groups.size * full_stake }
+  } by {
+    pot_is_within_groups(center, groups, rows, percent)
+  }
+
+  prove largest_pot(rows[i], rows, percent) <= groups.size * full_stake
+  weight_has_a_floor(
+    family.examples[i].weight.value(),
+    family.unit.value(),
+    stake(rows[i], rows, percent),
+    largest_pot(rows[i], rows, percent),
+    crowd(rows[i], rows, percent),
+    groups.size,
+  )
 }
 
 spec fn are_all_near<S: Exact>(rows: [List<S?>], percent: Int) -> Bool {
   every a in rows {
     every b in rows { is_near(a, b, percent) }
   }
-}
-
-proof fn shares_add_up<S: Owned>(examples: [Example<S>], parts: Int, whole: Int) {
-  require every example in examples { example.weight.value() * parts <= whole }
-  claim examples.sum(example => example.weight.value()) * parts <= whole * examples.size
-
-  if examples.size > 0 { shares_add_up(examples[..examples.size - 1], parts, whole) }
 }
 
 fn least_common_multiple(numbers: [Int]) -> Integer {
@@ -183,6 +205,13 @@ fn least_common_multiple(numbers: [Int]) -> Integer {
   }
 
   multiple
+}
+
+fn part_of(unit: Integer, share: Share) -> Integer {
+  proved require share.pot > 0 and unit.value() % share.pot == 0
+  claim result.value() * share.pot == unit.value() * share.stake
+
+  divide(unit, share.pot).quotient.mul_int(share.stake)
 }
 
 fn divide(dividend: Integer, divisor: Int) -> big.Division {

@@ -11,12 +11,12 @@ test "near copies share one example's influence" {
 }
 
 test "an example between two others shares with both" {
-  expect worths(["CAAAA", "AAAAA", "AAAAC"]) == [1.0 / 3.0, 1.0 / 3.0, 1.0 / 3.0]
+  expect worths(["CAAAA", "AAAAA", "AAAAC"]) == [3.0 / 8.0, 2.0 / 8.0, 3.0 / 8.0]
 }
 
 test "a long chain of near copies is worth more than one example" {
   chain = ["AAAAA", "BAAAA", "BBAAA", "BBBAA", "BBBBA", "BBBBB"]
-  expect worths(chain) == List.filled(6, 1.0 / 3.0)
+  expect worths(chain) == [3.0, 2.0, 2.0, 2.0, 2.0, 3.0].map(sevenths => sevenths / 7.0)
 }
 
 test "no example and its near copies outweigh a lone one" (rows: SmallRows, near: Percent) {
@@ -79,8 +79,9 @@ test "the common denominator may be too large for an Int" {
 test "weights agree with a plain version" (rows: SmallRows, near_identical: Percent) {
   all = lists_of(rows)
   family = weigh(without_repeats(all), near_identical)
+  unit = Integer.from_i128(plain_unit(all, near_identical))
   for example in family.examples {
-    expected = plain_weight(example.cells, all, near_identical)
-    expect example.weight.mul_int(plain_unit) == family.unit.mul_int(expected)
+    expected = Integer.from_i128(plain_weight(example.cells, all, near_identical))
+    expect example.weight.mul(unit) == family.unit.mul(expected)
   }
 }
