@@ -161,7 +161,6 @@ fn crowd_pots<S: Owned>(
       }
     }
 
-    proof is_near_itself(rows[i], percent)
     pots.push(total)
   }
 
@@ -177,7 +176,6 @@ proof fn full_stakes_are_apart<S: Exact>(rows: [List<S?>], i: Int, j: Int, perce
 
   nearness_is_mutual(rows[i], rows[j], percent)
   is_near_itself(rows[i], percent)
-  is_near_itself(rows[j], percent)
   if is_near(rows[i], rows[j], percent) {
     prove crowd(rows[i], rows, percent) >= 2 and crowd(rows[j], rows, percent) >= 2
   }
@@ -190,7 +188,6 @@ pub proof fn alone_has_a_full_pot<S: Exact>(rows: [List<S?>], i: Int, percent: P
   }
 
   if stake(rows[i], rows, percent) == full_stake {
-    is_near_itself(rows[i], percent)
     prove every j in 0..rows.size {
       if j != i {
         not is_near(rows[j], rows[i], percent) and not is_near(rows[i], rows[j], percent)

@@ -125,15 +125,13 @@ pub proof fn no_crowd_outweighs_a_lone_row<S: Owned>(
   claim if copies.size == 1 { weight == family.unit.value() }
   claim weight > 0
 
-  prove family.examples.map(example => example.cells) == rows
   crowds.is_near_itself(rows[i], percent)
   crowds.alone_has_a_full_pot(rows, i, percent)
-  prove copies.size == crowd(rows[i], rows, percent)
-  stake_is_about_a_share(rows, i, percent)
 
-  // Each of the crowd is in a pot at least as large as this one, and so weighs at most its share.
   spec shared = pot(rows[i], rows, percent)
   prove shared >= 1
+
+  // Each of the crowd is in a pot at least as large as this one, and so weighs at most its share.
   prove every j in 0..rows.size {
     if is_near(rows[i], rows[j], percent) {
       family.examples[j].weight.value() * shared
@@ -168,16 +166,13 @@ pub proof fn no_crowd_drowns_out_a_row<S: Key + Owned>(
   claim family.examples[i].weight.value() * 2 * crowd(rows[i], rows, percent) * groups.size
     > family.unit.value()
 
-  crowds.is_near_itself(rows[i], percent)
   stake_is_about_a_share(rows, i, percent)
-  prove groups.size >= 1
   prove every center in rows {
     if is_near(center, rows[i], percent) { pot(center, rows, percent) <= groups.size * full_stake }
   } by {
     pot_is_within_groups(center, groups, rows, percent)
   }
 
-  prove largest_pot(rows[i], rows, percent) <= groups.size * full_stake
   weight_has_a_floor(
     family.examples[i].weight.value(),
     family.unit.value(),

@@ -10,9 +10,6 @@ proof fn stake_is_about_a_share<S: Exact>(rows: [List<S?>], i: Int, percent: Per
 
   claim size >= 1 and stake(rows[i], rows, percent) >= 1
   claim 2 * stake(rows[i], rows, percent) * size > full_stake
-
-  crowds.is_near_itself(rows[i], percent)
-  prove 1 <= size <= full_stake
 }
 
 proof fn weights_fit_the_pot<S: Owned>(
@@ -68,8 +65,6 @@ proof fn pot_is_within_groups<S: Key + Owned>(
 
   claim pot(center, rows, percent) <= groups.size * full_stake
 
-  prove pot(center, rows, percent) <= staked_by(groups, rows, rows, percent)
-
   groups_stake_one_each(groups, rows, percent)
 }
 
@@ -114,12 +109,13 @@ proof fn last_group_adds_its_stakes<S: Key + Owned>(
   }
 }
 
-// Each of a group's rows has all the others in its crowd, and so stakes at most an equal share.
 proof fn group_stakes_one<S: Key + Owned>(group: [List<S?>], rows: [List<S?>], percent: Percent) {
   require are_all_near(group, percent)
   claim staked_in(group, rows, rows, percent) <= full_stake
 
   spec size = rows.count(row => group.has(row))
+
+  // Each of the group has all the others in its crowd, and so stakes at most an equal share.
   prove every row in rows {
     if group.has(row) { stake(row, rows, percent) * size <= full_stake }
   } by {
