@@ -3,11 +3,14 @@
 // An example whose own crowd has n members has a stake of 1/n. A crowd's pot is the sum of its
 // members' stakes, so any that are all near each other add at most 1 to it between them.
 
+part proofs/crowds
+
 pub type Percent = Int where 1 <= it <= 100
 
 // Stakes are whole numbers out of this, rounded down. Every number up to 22 divides it.
 pub const full_stake = 232_792_560
 
+// An example weighs this fraction.
 pub data Share { stake: Int, pot: Int }
 
 // The rows agree in at least this percentage of the columns where either has a symbol.
@@ -167,43 +170,6 @@ fn crowd_pots<S: Owned>(
   pots
 }
 
-proof fn full_stakes_are_apart<S: Exact>(rows: [List<S?>], i: Int, j: Int, percent: Percent) {
-  require 0 <= i < rows.size and 0 <= j < rows.size and i != j
-  claim if stake(rows[i], rows, percent) == full_stake
-      or stake(rows[j], rows, percent) == full_stake {
-    not is_near(rows[i], rows[j], percent) and not is_near(rows[j], rows[i], percent)
-  }
-
-  nearness_is_mutual(rows[i], rows[j], percent)
-  is_near_itself(rows[i], percent)
-  if is_near(rows[i], rows[j], percent) {
-    prove crowd(rows[i], rows, percent) >= 2 and crowd(rows[j], rows, percent) >= 2
-  }
-}
-
-pub proof fn alone_has_a_full_pot<S: Exact>(rows: [List<S?>], i: Int, percent: Percent) {
-  require 0 <= i < rows.size
-  claim if stake(rows[i], rows, percent) == full_stake {
-    largest_pot(rows[i], rows, percent) == full_stake
-  }
-
-  if stake(rows[i], rows, percent) == full_stake {
-    prove every j in 0..rows.size {
-      if j != i {
-        not is_near(rows[j], rows[i], percent) and not is_near(rows[i], rows[j], percent)
-      }
-    } by {
-      full_stakes_are_apart(rows, i, j, percent)
-    }
-
-    prove pot(rows[i], rows, percent) == full_stake
-  }
-}
-
-proof fn nearness_is_mutual<S: Exact>(a: [S?], b: [S?], percent: Int) {
-  claim is_near(a, b, percent) == is_near(b, a, percent)
-}
-
 // Returns how many rows are near each row, including itself.
 fn crowd_sizes<S: Owned>(rows: [List<S?>], numbers: [List<u32>], percent: Percent) -> List<Int> {
   proved require are_even(rows) and are_numbers_of(numbers, rows)
@@ -234,10 +200,6 @@ fn crowd_sizes<S: Owned>(rows: [List<S?>], numbers: [List<u32>], percent: Percen
   }
 
   sizes
-}
-
-pub proof fn is_near_itself<S: Exact>(row: [S?], percent: Percent) {
-  claim is_near(row, row, percent)
 }
 
 // Stands for a gap among numbered symbols.
@@ -308,12 +270,6 @@ spec fn numbers_agree(x: [u32], y: [u32], percent: Int) -> Bool {
   100 * agreeing >= percent * occupied
 }
 
-proof fn numbers_are_as_near<S: Exact>(x: [u32], y: [u32], a: [S?], b: [S?], percent: Int) {
-  require stand_for(x, y, a, b)
-  claim numbers_agree(x, y, percent) == is_near(a, b, percent)
-  claim numbers_agree(x, y, percent) == is_near(b, a, percent)
-}
-
 // A block's counts are narrow, so that more of them fit in a vector.
 const block_size = 128
 
@@ -352,18 +308,4 @@ simd fn are_near(a: [u32], b: [u32], near_identical: Percent) -> Bool {
   }
 
   100 * (occupied - different) >= near_identical * occupied
-}
-
-proof fn stay_apart(a: [u32], b: [u32], done: Int, percent: Percent) {
-  spec occupied = range_list(0, done).count(c => a[c] != gap or b[c] != gap)
-  spec agreeing = range_list(0, done).count(c => a[c] != gap and a[c] == b[c])
-
-  require 0 <= done <= a.size == b.size
-  require 100 * (agreeing + a.size - done) < percent * (occupied + a.size - done)
-
-  claim not numbers_agree(a, b, percent)
-
-  decreases a.size - done
-
-  if done < a.size { stay_apart(a, b, done + 1, percent) }
 }
