@@ -7,7 +7,8 @@ SPEC.md leaves these open. Each has the answer that the package gives today.
 - **Who shares influence with whom (rule 3)?** An example and all those that are near it, even if they aren't near each other. Within such a crowd, an example with fewer near copies of its own gets a larger share. So an original weighs less than each of its copies, if they aren't near each other.
 - **May a hit cover only part of the profile?** No. A fragment is aligned with the whole profile, and pays for each position that it omits.
 - **Which of two overlapping stretches wins?** The search returns the set of hits whose scores exceed the threshold by the most in total. So two good hits can displace a better one that overlaps both.
-- **What does a new symbol "cost" (rule 7)?** The less likely it is to fill a position, the more it costs. Gaps aren't variation: they make an omission cheaper, and a column whose symbols are all alike still agrees.
+- **What does a new symbol "cost" (rule 7)?** The less likely it is to be the symbol that matches a position, the more it costs. That isn't always what a hit loses by it, since the symbol that it replaces earns more if it's rare in the background. So with an uneven `background`, changing a rare symbol where the examples varied can lose more than changing a common one where they agreed.
+- **Are gaps variation (rule 7)?** No. They make an omission cheaper, and a column whose symbols are all alike still agrees.
 
 ## Rules that must always hold
 1. A column is a position exactly when its weighted share of gaps is below the limit.
@@ -30,3 +31,4 @@ SPEC.md leaves these open. Each has the answer that the package gives today.
 - Between alignments that tie, reading from the right, a match wins over an insertion, and an insertion over an omission. Between overlapping hits that tie, the one that ends first wins.
 - Each step's score is rounded down, by less than 2^-19 bits.
 - `example_from_text` takes each Char as a column, and tells upper case from lower.
+- `alignment_text` doesn't escape symbols, so a symbol that's shown as "-" looks like an omission. A hit's `steps` tell them apart.

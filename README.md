@@ -46,7 +46,7 @@ To inspect the model, read `profile.positions[i].column`, `profile.symbol_odds(i
 
 A hit has to score above a threshold, which you can set in bits, as in `search(sequence, threshold: 12.0)`. It can't be negative. The default is log2 of the sequence's size, at which random background symbols give at most one hit on average. For at most one in 100 searches, pass `kindred.chance_threshold(sequence.size, 0.01)`.
 
-A search takes about 3 ns for each pair of a symbol and a position, so a second for a million symbols and 300 positions, and up to three times that where hits are dense. Building compares every pair of examples: with 300 columns, 5,000 examples took 1 to 3 s. 20,000 took 40 s, or 100 s with an alphabet of a million symbols. Exact repeats add next to nothing.
+A search takes about 3 ns for each pair of a symbol and a position, so a second for a million symbols and 300 positions, and up to three times that where hits are dense. Besides its hits, it needs about 48 bytes for each position, times the square root of the sequence's size. Building compares every pair of examples: with 300 columns, 5,000 examples took 1 to 3 s. 20,000 took 40 s, or 100 s with an alphabet of a million symbols. Exact repeats add next to nothing.
 
 ## What's proved
 These hold for every call that returns. They're proved for Int symbols and for the demo's.
@@ -71,7 +71,7 @@ These hold for every call that returns. They're proved for Int symbols and for t
 - A search doesn't panic, unless it passes the limit on its total below.
 - In the package's own code for building, no index, lookup or sum can fail, leaving aside counts that go up by one. That doesn't cover the insides of `big` and std, which it calls.
 
-`stet add` still counts some 60 unproved guards, since it doesn't use the claims that prove them. This project's `stet prove` does, and your own release needn't repeat that.
+`stet add` still counts some 70 unproved guards, since it doesn't use the claims that prove them. This project's `stet prove` does, and your own release needn't repeat that.
 
 ## What's checked as it runs
 These panic if they don't hold. Running out of memory isn't covered either.
