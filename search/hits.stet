@@ -25,23 +25,27 @@ pub fn Step.position_index(self) -> Size? {
   }
 }
 
-// The stretch `sequence[start..end]`. Its score is in bits, so 10 means that the profile is 2^10
-// times as likely to produce it, by these steps, as the background is.
+// The stretch `sequence[start..end]`, aligned with the run `positions[run_start..run_end]`. Its
+// score is in bits, so 10 means that the profile is 2^10 times as likely to produce it, by these
+// steps, as the background is.
 pub type Hit {
   pub readonly start: Size,
   pub readonly end: Size,
+  pub readonly run_start: Size,
+  pub readonly run_end: Size,
   pub readonly score: F64,
   pub readonly steps: List<Step>,
-} where start < end
+} where start < end and run_start < run_end
   // Every symbol of the stretch is assigned once, in order, and no other symbol is.
   claim @steps.filter_map(step => step.symbol_index()) == range_list(@start, @end)
 
+  // Each position of the run is matched or omitted once, in order, and no other position is.
+  claim @steps.filter_map(step => step.position_index()) == range_list(@run_start, @run_end)
+
 Hit is Equal
 
-// Each of a profile's positions is matched or omitted once, in order.
-pub spec fn Hit.covers_positions(self, count: Int) -> Bool {
-  @steps.filter_map(step => step.position_index()) == range_list(0, count)
-}
+// The run is all of a profile's positions.
+pub spec fn Hit.covers_positions(self, count: Int) -> Bool { @run_start == 0 and @run_end == count }
 
 // Each hit ends before any later one starts.
 pub spec fn are_apart(hits: [Hit]) -> Bool {
@@ -63,21 +67,22 @@ spec fn move_of(step: Step) -> Move {
 pub spec fn symbols_read(moves: [Move]) -> Int { moves.count(move => move != :omitted) }
 pub spec fn positions_passed(moves: [Move]) -> Int { moves.count(move => move != :inserted) }
 
-// Numbers the moves of an alignment, from the symbol at `start` and the profile's first position.
-internal fn from_moves(start: Size, moves: [Move], score: F64) -> Hit {
-  proved require symbols_read(moves) > 0
+// Numbers the moves of an alignment, from the symbol at `start` and the position at `run_start`.
+internal fn from_moves(start: Size, run_start: Size, moves: [Move], score: F64) -> Hit {
+  proved require symbols_read(moves) > 0 and positions_passed(moves) > 0
   claim moves_of(result) == moves and identical(result.score, score)
   claim result.start == start and result.end == start + symbols_read(moves)
-  claim result.covers_positions(positions_passed(moves))
+  claim result.run_start == run_start and result.run_end == run_start + positions_passed(moves)
 
-  var steps = List<Step>(), at = start, position = 0
+  var steps = List<Step>(), at = start, position = run_start
   for i, move in moves {
-    invariant at == start + symbols_read(moves[..i]), position == positions_passed(moves[..i])
+    invariant at == start + symbols_read(moves[..i])
+    invariant position == run_start + positions_passed(moves[..i])
     invariant steps.map(step => move_of(step)) == moves[..i]
 
     // The steps so far account for every symbol and position that has been passed.
     invariant steps.filter_map(step => step.symbol_index()) == range_list(start, at)
-    invariant steps.filter_map(step => step.position_index()) == range_list(0, position)
+    invariant steps.filter_map(step => step.position_index()) == range_list(run_start, position)
 
     steps.push(match move {
       :matched => :matched(position, at)
@@ -89,7 +94,7 @@ internal fn from_moves(start: Size, moves: [Move], score: F64) -> Hit {
     if move != :inserted { position += 1 }
   }
 
-  Hit { start, end: at, score, steps }
+  Hit { start, end: at, run_start, run_end: position, score, steps }
 }
 
 // Shows the alignment on one line, with an insertion in brackets and "-" for an omission, as in

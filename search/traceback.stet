@@ -81,7 +81,7 @@ fn hit_ending_at<S: Key + Owned>(end: Size, edit rows: Trellis<S>, scores: Score
   total_after = rows.row(end).total
   (start, moves) = trace_back(end, edit rows, scores)
   proof totals_rise(all, scores, sequence, rows.threshold, start, end - 1)
-  hits.from_moves(start, moves, in_bits(total_after - rows.row(start).total + rows.threshold))
+  hits.from_moves(start, 0, moves, in_bits(total_after - rows.row(start).total + rows.threshold))
 }
 
 // Returns the start and the moves of the best alignment that ends here.
