@@ -3,8 +3,8 @@
 part proofs/rows
 
 import ../model/moves { Move }
-import ./scores { Bonus, LogOdds, MoveScores, Scores, ThresholdScore }
-import ./scores { are_in_order, bonus_at, log_limit, max_positions, max_threshold }
+import ./scores { Bonus, LogOdds, MoveScores, Scores, Toll }
+import ./scores { are_in_order, bonus_at, log_limit, max_positions, max_toll }
 
 // This is far below the score of any alignment, and leaves room to add a step to it.
 pub const impossible = -(1 << 62)
@@ -12,6 +12,9 @@ const max_total = 1 << 61
 
 // The most that passing one position can add to a score, or take from it.
 pub const max_step = 2 * log_limit
+
+// Whether a hit may have a cut beginning at one symbol, and whether it may have a cut end there.
+pub data Cuts { beginning: Bool = false, end: Bool = false }
 
 // The best scores once part of a sequence has been read.
 //
@@ -48,10 +51,36 @@ pub spec fn Row.best_way(self, next: MoveScores, position: Int) -> Int {
   )
 }
 
+// The score for cutting a hit's beginning at this position, apart from the next symbol's bonus.
+pub spec fn Row.way_by_cut<S: Key + Owned>(self, scores: Scores<S>, position: Int) -> Int {
+  @at(0, :matched) - scores.cut_price + (scores.matching_at_cut.get(position) else 0)
+}
+
+// The best score for matching this position, apart from the next symbol's bonus.
+pub spec fn Row.best_match<S: Key + Owned>(
+  self,
+  scores: Scores<S>,
+  position: Int,
+  cuts: Cuts,
+) -> Int {
+  going_on = @best_way(scores.matching, position)
+  if cuts.beginning and position > 0 {
+    max(going_on, @way_by_cut(scores, position))
+  } else {
+    going_on
+  }
+}
+
+// The best total for cutting a hit's end in this row.
+spec fn Row.best_cut_end<S: Key + Owned>(self, scores: Scores<S>, cuts: Cuts) -> Int {
+  if not cuts.end { return impossible }
+  (@matched[1..@position_count()].max() else impossible) - scores.cut_price
+}
+
 // A hit can begin in this row, and omit positions without leaving it.
-pub spec fn Row.is_settled<S: Key + Owned>(self, scores: Scores<S>, threshold: Int) -> Bool {
+pub spec fn Row.is_settled<S: Key + Owned>(self, scores: Scores<S>, toll: Int) -> Bool {
   @position_count() == scores.position_count()
-    and @matched[0] == @total - threshold
+    and @matched[0] == @total - toll
     and @inserted[0] == impossible
     and @is_in_range()
     and every p in 0..@position_count() { @omitted[p + 1] == @best_way(scores.omitting, p) }
@@ -62,7 +91,7 @@ spec fn Row.is_in_range(self) -> Bool {
     is_in_range(@matched[p], @total, p)
       and is_in_range(@inserted[p], @total, p)
       and is_in_range(@omitted[p], @total, p)
-      and (p == 0 or @omitted[p] >= -max_threshold - p * log_limit)
+      and (p == 0 or @omitted[p] >= -max_toll - p * log_limit)
   }
 }
 
@@ -70,8 +99,8 @@ spec fn is_in_range(score: Int, total: Int, position: Int) -> Bool {
   impossible <= score <= total + position * max_step
 }
 
-pub spec fn Row.is_first<S: Key + Owned>(self, scores: Scores<S>, threshold: Int) -> Bool {
-  @is_settled(scores, threshold)
+pub spec fn Row.is_first<S: Key + Owned>(self, scores: Scores<S>, toll: Int) -> Bool {
+  @is_settled(scores, toll)
     and @total == 0
     and every p in 1..@matched.size { @matched[p] == impossible and @inserted[p] == impossible }
 }
@@ -80,29 +109,37 @@ pub spec fn Row.follows<S: Key + Owned>(
   self,
   previous: Row,
   symbol: S,
+  cuts: Cuts,
   scores: Scores<S>,
-  threshold: Int,
+  toll: Int,
 ) -> Bool {
   last = @position_count()
-  @is_settled(scores, threshold)
-    and @has_read(previous, symbol, scores)
-    and @total == max(previous.total, max(@matched[last], @omitted[last]))
+  @is_settled(scores, toll)
+    and @has_read(previous, symbol, cuts, scores)
+    and @total
+      == max(max(previous.total, @best_cut_end(scores, cuts)), max(@matched[last], @omitted[last]))
 }
 
-spec fn Row.has_read<S: Key + Owned>(self, previous: Row, symbol: S, scores: Scores<S>) -> Bool {
+spec fn Row.has_read<S: Key + Owned>(
+  self,
+  previous: Row,
+  symbol: S,
+  cuts: Cuts,
+  scores: Scores<S>,
+) -> Bool {
   every p in 0..@position_count() {
-    @matched[p + 1] == previous.best_way(scores.matching, p) + scores.bonus(symbol, p)
+    @matched[p + 1] == previous.best_match(scores, p, cuts) + scores.bonus(symbol, p)
       and @inserted[p] == if p == 0 { impossible } else { previous.best_way(scores.inserting, p) }
   }
 }
 
 // Returns the row before any symbol has been read.
-pub fn Row.first<S: Key + Owned>(scores: Scores<S>, threshold: ThresholdScore) -> Row {
-  claim result.is_first(scores, threshold)
+pub fn Row.first<S: Key + Owned>(scores: Scores<S>, toll: Toll) -> Row {
+  claim result.is_first(scores, toll)
 
   blank = List.filled(scores.position_count() + 1, impossible)
   var row = Row { total: 0, matched: blank, inserted: blank, omitted: blank }
-  row.begin_hits(0, threshold, scores)
+  row.begin_hits(0, toll, scores)
   row
 }
 
@@ -111,24 +148,34 @@ internal fn Row.follow<S: Key + Owned>(
   edit self,
   previous: Row,
   symbol: S,
+  cuts: Cuts,
   scores: Scores<S>,
-  threshold: ThresholdScore,
+  toll: Toll,
 ) {
   proved require @position_count() == scores.position_count()
-  proved require previous.is_settled(scores, threshold)
-  claim @follows(previous, symbol, scores, threshold)
+  proved require previous.is_settled(scores, toll)
+  claim @follows(previous, symbol, cuts, scores, toll)
 
-  @read_symbol(previous, symbol, scores, threshold)
-  @begin_hits(previous.total, threshold, scores)
+  @read_symbol(previous, symbol, cuts, scores, toll)
 
-  // If a hit ends here, the next may begin right after it.
+  // A cut end needs no omissions, so it's counted before them. Inside a fragment it raises the
+  // total at most symbols, and they'd otherwise be worked out twice at each.
   last = scores.position_count()
+  var total = previous.total
+  if cuts.end {
+    total = max(total, highest(@matched[1..last]) - scores.cut_price)
+  }
+
+  if total > max_total { total_is_too_high() }
+  @begin_hits(total, toll, scores)
+
+  // If an uncut hit ends here, the next may begin right after it.
   finished = max(@matched[last], @omitted[last])
   if finished > max_total { total_is_too_high() }
   if finished > @total {
     spec before = self
-    @begin_hits(finished, threshold, scores)
-    proof omissions_stay_below_total(before, self, scores, threshold, last)
+    @begin_hits(finished, toll, scores)
+    proof omissions_stay_below_total(before, self, scores, toll, last)
   }
 }
 
@@ -173,16 +220,25 @@ fn Row.read_symbol<S: Key + Owned>(
   edit self,
   previous: Row,
   symbol: S,
+  cuts: Cuts,
   scores: Scores<S>,
-  threshold: ThresholdScore,
+  toll: Toll,
 ) {
   proved require @position_count() == scores.position_count()
-  proved require previous.is_settled(scores, threshold)
-  claim @position_count() == scores.position_count() and @has_read(previous, symbol, scores)
+  proved require previous.is_settled(scores, toll)
+  claim @position_count() == scores.position_count() and @has_read(previous, symbol, cuts, scores)
   claim @is_ready(previous.total)
 
   last = scores.position_count()
   previous.extend_hits(scores.matching, edit @matched[1..])
+  if cuts.beginning {
+    cut_beginnings(
+      previous.matched[0] - scores.cut_price,
+      scores.matching_at_cut[1..],
+      edit @matched[2..],
+    )
+  }
+
   previous.extend_hits(scores.inserting, edit @inserted[..last])
   @inserted[0] = impossible  // What comes before the first position is outside the hit.
   if scores.bonuses.get(symbol) is some(bonuses) { add_bonuses(edit @matched[1..], bonuses) }
@@ -211,6 +267,23 @@ simd fn Row.extend_hits(self, move: MoveScores, edit best: [Int]) {
   }
 }
 
+// Lets a hit begin with a match at each position, where that's better than going on.
+simd fn cut_beginnings(opening: Int, matching: [LogOdds], edit best: [Int]) {
+  proved require is_far_from_overflow(opening) and matching.size == best.size
+  claim every p, score in best { score == max((old best)[p], opening + matching[p]) }
+
+  for i, score in matching[..best.size] { best[i] = max(best[i], plus(opening, score)) }
+}
+
+simd fn highest(scores: [Int]) -> Int {
+  proved require every score in scores { score >= impossible }
+  claim result == (scores.max() else impossible)
+
+  var best = impossible
+  for score in scores { best = max(best, score) }
+  best
+}
+
 fn add_bonuses(edit matched: [Int], bonuses: [Bonus]) {
   proved require are_in_order(bonuses, matched.size)
   proved require every score in matched { is_far_from_overflow(score) }
@@ -222,20 +295,15 @@ fn add_bonuses(edit matched: [Int], bonuses: [Bonus]) {
 }
 
 // Lets a hit begin in this row, and works out the omissions, which read no symbol.
-fn Row.begin_hits<S: Key + Owned>(
-  edit self,
-  total: Int,
-  threshold: ThresholdScore,
-  scores: Scores<S>,
-) {
+fn Row.begin_hits<S: Key + Owned>(edit self, total: Int, toll: Toll, scores: Scores<S>) {
   proved require @position_count() == scores.position_count()
   proved require 0 <= total <= max_total and @is_ready(total)
-  claim @is_settled(scores, threshold) and @total == total
+  claim @is_settled(scores, toll) and @total == total
   claim @matched[1..] == (old @matched)[1..] and @inserted == old @inserted
 
   omitting = scores.omitting
   @total = total
-  @matched[0] = total - threshold
+  @matched[0] = total - toll
 
   var best = impossible
   for i, after_omission in omitting.after_omission {

@@ -1,12 +1,12 @@
 import ./helpers { whole_scores }
 import ./scores { in_bits, threshold_score }
 
-fn total_of(text: Str, bits: F64) -> F64 {
+fn total_of(text: Str, bits: F64, word: Str = "ABC", cuts: Cuts = Cuts {}) -> F64 {
   threshold = threshold_score(bits)
-  scores = whole_scores()
+  scores = whole_scores(word)
   var row = Row.first(scores, threshold), next = Row.first(scores, threshold)
   for symbol in text.chars {
-    next.follow(row, symbol, scores, threshold)
+    next.follow(row, symbol, cuts, scores, threshold)
     swap(edit row, edit next)
   }
 
@@ -30,4 +30,29 @@ test "hits that touch both count" {
 test "nothing is gained without a hit above the threshold" {
   expect total_of(each("", "xxx"), 0.0) == 0.0
   expect total_of("ABC", each(12.0, F64.infinity())) == 0.0
+}
+
+// With eight positions, a cut costs 3 bits.
+fn total_with_cuts(text: Str, beginning: Bool, end: Bool) -> F64 {
+  total_of(text, 1.0, "ABCDEFGH", Cuts { beginning, end })
+}
+
+test "a cut beginning stands in for the omissions before a run" {
+  expect total_with_cuts("FGH", beginning: true, end: each(false, true)) == 8.0
+  expect total_with_cuts("FGH", beginning: false, end: each(false, true)) == 1.0
+}
+
+test "a cut end stands in for the omissions after a run" {
+  expect total_with_cuts("ABC", beginning: each(false, true), end: true) == 8.0
+  expect total_with_cuts("ABC", beginning: each(false, true), end: false) == 1.0
+}
+
+test "each cut is paid for, and an uncut end isn't" {
+  expect total_with_cuts("CDEF", beginning: true, end: true) == 9.0
+  expect total_with_cuts("BCDEFG", beginning: true, end: true) == 19.0
+  expect total_with_cuts("ABCDEFGH", beginning: true, end: true) == 31.0
+}
+
+test "a hit may begin right after a cut end" {
+  expect total_with_cuts("ABCABC", beginning: false, end: true) == 16.0
 }

@@ -12,11 +12,18 @@ const units_per_bit = 1_048_576.0
 pub const log_limit = 1 << 31
 pub type LogOdds = Int where -log_limit <= it <= log_limit
 
+// What's taken off a hit's score, so that allowing cuts doesn't make chance hits commoner.
+pub type Price = Int where 0 <= it <= log_limit
+
 // These keep the search's sums within an Int. A profile of that length would take about 50 GB, and
 // none of its hits could reach that threshold.
 pub const max_positions = 1 << 27
 pub const max_threshold = 1 << 60
 pub type ThresholdScore = Int where 0 <= it <= max_threshold
+
+// What a hit has to make up before it gains anything: the threshold, and the price of being a hit.
+pub const max_toll = max_threshold + log_limit
+pub type Toll = Int where 0 <= it <= max_toll
 
 // The score of one kind of move at each position, by the move that came before it.
 pub data MoveScores {
@@ -33,12 +40,16 @@ pub type Scores<S: Key + Owned> {
   pub readonly inserting: MoveScores,  // An inserted symbol is as likely as in the background.
   pub readonly omitting: MoveScores,
   pub readonly bonuses: Map<S, List<Bonus>>,
+  // The match at a cut beginning has no move, so this is just the score of a symbol with no bonus.
+  pub readonly matching_at_cut: List<LogOdds>,
+  pub readonly cut_price: Price,
 }
   claim 1 <= @matching.after_match.size <= max_positions
   claim @matching.has_size(@matching.after_match.size)
   claim @inserting.has_size(@matching.after_match.size) and @inserting.are_costs()
   claim @omitting.has_size(@matching.after_match.size) and @omitting.are_costs()
   claim every _, list in @bonuses { are_in_order(list, @matching.after_match.size) }
+  claim @matching_at_cut.size == @matching.after_match.size
 
 pub spec fn MoveScores.has_size(self, size: Int) -> Bool {
   @after_match.size == size and @after_insertion.size == size and @after_omission.size == size
@@ -81,6 +92,11 @@ pub spec fn Scores.bonus(self, symbol: S, position: Int) -> Int {
   bonus_in(@bonuses, symbol, position)
 }
 
+// What a symbol scores at a position, with no odds of a move.
+pub spec fn Scores.symbol_alone(self, symbol: S, position: Int) -> Int {
+  (@matching_at_cut.get(position) else 0) + @bonus(symbol, position)
+}
+
 spec fn bonus_in<S: Key + Owned>(bonuses: Map<S, List<Bonus>>, symbol: S, position: Int) -> Int {
   if bonuses.get(symbol) is some(list) { bonus_at(list, position) } else { 0 }
 }
@@ -88,14 +104,18 @@ spec fn bonus_in<S: Key + Owned>(bonuses: Map<S, List<Bonus>>, symbol: S, positi
 // Each score is the logarithm of its odds at these positions. A match is scored in two parts: what
 // a symbol that no example has there would earn, and how much likelier this symbol is.
 pub spec fn Scores.are_logs_of(self, positions: [Position<S>], background: Map<S, F64>) -> Bool {
-  @position_count() == positions.size and every i, position in positions {
-    (every last: Move {
-      @matching.at(i, last)
-          == log_odds(position.moves.after(last).matched * position.symbols.novelty)
-        and @inserting.at(i, last) == min(log_odds(position.moves.after(last).inserted), -1)
-        and @omitting.at(i, last) == min(log_odds(position.moves.after(last).omitted), -1)
-    }) and every symbol: S { @bonus(symbol, i) == bonus_for(symbol, position, background) }
-  }
+  @position_count() == positions.size
+    and @cut_price == price_of_cut(positions.size)
+    and every i, position in positions {
+      @matching_at_cut[i] == log_odds(position.symbols.novelty)
+        and (every last: Move {
+          @matching.at(i, last)
+              == log_odds(position.moves.after(last).matched * position.symbols.novelty)
+            and @inserting.at(i, last) == min(log_odds(position.moves.after(last).inserted), -1)
+            and @omitting.at(i, last) == min(log_odds(position.moves.after(last).omitted), -1)
+        })
+        and every symbol: S { @bonus(symbol, i) == bonus_for(symbol, position, background) }
+    }
 }
 
 spec fn bonus_for<S: Key + Owned>(
@@ -142,6 +162,8 @@ pub fn Scores.new<S: Key + Copy + Owned>(
     inserting: move_scores(positions, :inserted),
     omitting: move_scores(positions, :omitted),
     bonuses,
+    matching_at_cut: positions.map(position => log_odds(position.symbols.novelty)),
+    cut_price: price_of_cut(positions.size),
   }
 }
 
@@ -220,6 +242,11 @@ fn move_score<S: Key + Owned>(position: Position<S>, last: Move, move: Move) -> 
 // Rounds down. Odds of 0 get the lowest score.
 fn log_odds(odds: F64) -> LogOdds {
   (odds.log2() * units_per_bit).floor().to_int_clamped(-log_limit, log_limit)
+}
+
+// Rounds up, so that a hit's score is rounded down, as it is for a step.
+fn price_of_cut(position_count: Size) -> Price {
+  (F64(position_count).log2() * units_per_bit).ceil().to_int_clamped(0, log_limit)
 }
 
 // Rounds down, which doesn't change which scores are above it.

@@ -6,7 +6,7 @@ import ../model/moves { Move }
 import ./alignments { alignment_of, earned, is_path, is_scored, score_of, step_score }
 import ./alignments { Alignment, are_best, are_possible, gain_of }
 import ./hits { Hit }
-import ./rows as recurrence { Row, max_step }
+import ./rows as recurrence { Cuts, Row, max_step }
 import ./scores { Scores, ThresholdScore, in_bits, threshold_score }
 import ./trellis { Trellis, are_rows, latest, scan }
 
@@ -102,7 +102,7 @@ fn trace_back<S: Key + Owned>(
   claim earned(scores, sequence, result.1, result.0, 0, :matched) - rows.threshold
     == all[end].total - all[result.0].total
 
-  prove all[end].follows(all[end - 1], sequence[end - 1], scores, rows.threshold)
+  prove all[end].follows(all[end - 1], sequence[end - 1], Cuts {}, scores, rows.threshold)
   prove all[end - 1].is_settled(scores, rows.threshold)
   var moves = List<Move>(), move = rows.row(end).finishing_move()
   var at = end, position = scores.position_count()

@@ -3,7 +3,7 @@
 // Only one row in each block is kept, and the others are worked out again when they're needed.
 // Blocks are as long as the square root of the sequence's size, which takes the least memory.
 
-import ./rows { Row }
+import ./rows { Cuts, Row }
 import ./scores { Scores, ThresholdScore }
 
 pub type Trellis<S: Key + Owned> {
@@ -34,7 +34,9 @@ pub spec fn are_rows<S: Key + Owned>(
     and (every row in all {
       row.is_settled(scores, threshold) and row.position_count() == scores.position_count()
     })
-    and every at, symbol in sequence { all[at + 1].follows(all[at], symbol, scores, threshold) }
+    and every at, symbol in sequence {
+      all[at + 1].follows(all[at], symbol, Cuts {}, scores, threshold)
+    }
 }
 
 spec fn are_block_starts(starts: [Row], all: [Row], block_size: Int) -> Bool {
@@ -83,7 +85,7 @@ pub fn scan<S: Key + Owned>(
     invariant are_block_starts(block_starts, all, block_size) and are_rises(ends, all)
 
     swap(edit row, edit previous)
-    row.follow(previous, symbol, scores, threshold)
+    row.follow(previous, symbol, Cuts {}, scores, threshold)
     if row.total > previous.total { ends.push(at + 1) }
     if at + 1 == block_starts.size * block_size { block_starts.push(row) }
     spec all = all + [row]
@@ -144,12 +146,13 @@ fn Trellis.load(edit self, block: Size) {
     invariant @loaded.size == @block_size and are_from(@loaded[..i + 1], @all, start)
     invariant every row in @loaded { row.position_count() == @scores.position_count() }
 
-    @loaded[i + 1].follow(@loaded[i], symbol, @scores, @threshold)
+    @loaded[i + 1].follow(@loaded[i], symbol, Cuts {}, @scores, @threshold)
     proof rows.one_row_follows(
       @loaded[i + 1],
       @all[start + i + 1],
       @all[start + i],
       symbol,
+      Cuts {},
       @scores,
       @threshold,
     )

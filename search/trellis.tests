@@ -9,7 +9,7 @@ test "each row is the one that reading straight through gives" {
   var plain: List<Row> = [Row.first(scores, one_bit)]
   for at, symbol in sequence {
     var row = Row.first(scores, one_bit)
-    row.follow(plain[at], symbol, scores, one_bit)
+    row.follow(plain[at], symbol, Cuts {}, scores, one_bit)
     plain.push(row)
   }
 

@@ -8,10 +8,10 @@ proof fn omissions_stay_below_total<S: Key + Owned>(
   low: Row,
   high: Row,
   scores: Scores<S>,
-  threshold: ThresholdScore,
+  toll: Toll,
   position: Int,
 ) {
-  require low.is_settled(scores, threshold) and high.is_settled(scores, threshold)
+  require low.is_settled(scores, toll) and high.is_settled(scores, toll)
   require low.total <= high.total and 0 <= position <= scores.position_count()
   require low.matched[1..] == high.matched[1..] and low.inserted == high.inserted
   claim low.omitted[position]
@@ -20,7 +20,7 @@ proof fn omissions_stay_below_total<S: Key + Owned>(
   decreases position
 
   if position > 0 {
-    omissions_stay_below_total(low, high, scores, threshold, position - 1)
+    omissions_stay_below_total(low, high, scores, toll, position - 1)
   }
 }
 
@@ -30,23 +30,24 @@ pub proof fn one_row_follows<S: Key + Owned>(
   b: Row,
   previous: Row,
   symbol: S,
+  cuts: Cuts,
   scores: Scores<S>,
-  threshold: ThresholdScore,
+  toll: Toll,
 ) {
-  require a.follows(previous, symbol, scores, threshold)
-    and b.follows(previous, symbol, scores, threshold)
+  require a.follows(previous, symbol, cuts, scores, toll)
+    and b.follows(previous, symbol, cuts, scores, toll)
   claim identical(a, b)
 
   spec last = scores.position_count()
 
   if a.total <= b.total {
-    omissions_stay_below_total(a, b, scores, threshold, last)
+    omissions_stay_below_total(a, b, scores, toll, last)
   } else {
-    omissions_stay_below_total(b, a, scores, threshold, last)
+    omissions_stay_below_total(b, a, scores, toll, last)
   }
 
   prove every p in 0..last + 1 { a.omitted[p] == b.omitted[p] } by {
-    omissions_stay_below_total(a, b, scores, threshold, p)
-    omissions_stay_below_total(b, a, scores, threshold, p)
+    omissions_stay_below_total(a, b, scores, toll, p)
+    omissions_stay_below_total(b, a, scores, toll, p)
   }
 }

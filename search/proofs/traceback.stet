@@ -70,7 +70,7 @@ proof fn no_path_beats_the_total<S: Key + Owned>(
     spec next_position = position + Int(move != :inserted)
     prove hits.symbols_read(moves) == Int(move != :omitted) + hits.symbols_read(moves[1..])
     if move != :omitted {
-      prove all[at + 1].follows(all[at], sequence[at], scores, threshold)
+      prove all[at + 1].follows(all[at], sequence[at], Cuts {}, scores, threshold)
     }
 
     no_path_beats_the_total(
