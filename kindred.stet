@@ -13,6 +13,7 @@ import ./search/alignments
 import ./search/hits
 import ./search/rows as recurrence
 import ./search/scores { Scores, threshold_score }
+import ./search/terms { Terms }
 import ./search/traceback
 
 pub type Percent = crowds.Percent
@@ -23,6 +24,7 @@ pub type MoveOdds = moves.MoveOdds
 pub type Moves = moves.Moves
 pub type Hit = hits.Hit
 pub type Step = hits.Step
+pub type SearchKind = terms.SearchKind
 
 // A score in bits. Below 0, a stretch would be a hit though the background explains it better.
 pub type Threshold = F64 where it >= 0.0
@@ -128,21 +130,31 @@ pub fn Profile.symbol_odds(self, position: Size, symbol: S) -> F64? {
 // above the threshold. Where stretches compete for symbols, the hits are those whose scores exceed
 // the threshold by the most in total.
 //
-// The threshold defaults to `chance_threshold(sequence.size, 1.0)`.
-pub fn Profile.search(self, sequence: [S], threshold: Threshold? = none) -> List<Hit> {
-  spec to_beat = threshold_score(threshold else chance_threshold(sequence.size, 1.0))
+// The threshold defaults to `chance_threshold(sequence.size, 1.0)`. The kind says where a hit may
+// cover just part of the profile: nowhere, at the sequence's `:ends`, or `:anywhere`.
+pub fn Profile.search(
+  self,
+  sequence: [S],
+  threshold: Threshold? = none,
+  kind: SearchKind = :whole,
+) -> List<Hit> {
+  spec asked = Terms {
+    kind,
+    threshold: threshold_score(threshold else chance_threshold(sequence.size, 1.0)),
+  }
 
   claim hits.are_apart(result)
   claim every hit in result {
-    hit.end <= sequence.size and hit.covers_positions(@positions.size)
+    alignments.is_allowed(alignments.alignment_of(hit), kind, @positions.size, sequence.size)
   }
 
-  claim every hit in result { alignments.is_scored(hit, @scores, sequence, to_beat) }
-  claim alignments.are_best(result, @scores, sequence, to_beat)
+  claim every hit in result { alignments.is_scored(hit, @scores, sequence, asked) }
+  claim alignments.are_best(result, @scores, sequence, asked)
   claim terminates
   claim never panics except [recurrence.total_is_too_high]
 
-  traceback.best_hits(@scores, sequence, threshold else chance_threshold(sequence.size, 1.0))
+  bits = threshold else chance_threshold(sequence.size, 1.0)
+  traceback.best_hits(@scores, sequence, Terms { kind, threshold: threshold_score(bits) })
 }
 
 // Returns a threshold at which `size` symbols, drawn independently from the background, give at

@@ -4,12 +4,19 @@
 import ../model/moves { Move }
 import ./hits { Hit, moves_of, symbols_read }
 import ./scores { Scores }
+import ./terms { SearchKind, Terms }
 
-// A stretch that begins at `start`, and the moves that align it with a profile.
-pub spec data Alignment { start: Int, moves: List<Move> }
+// A stretch, a run of a profile's positions, and the moves that align them.
+pub spec data Alignment { start: Int, end: Int, run_start: Int, run_end: Int, moves: List<Move> }
 
 pub spec fn alignment_of(hit: Hit) -> Alignment {
-  Alignment { start: hit.start, moves: moves_of(hit) }
+  Alignment {
+    start: hit.start,
+    end: hit.end,
+    run_start: hit.run_start,
+    run_end: hit.run_end,
+    moves: moves_of(hit),
+  }
 }
 
 // The moves pass each position from `position` up to `count`, and only insert between two of them.
@@ -18,6 +25,23 @@ pub spec fn is_path(moves: [Move], position: Int, count: Int) -> Bool {
   0 <= position < count
     and (position > 0 or move != :inserted)
     and is_path(moves[1..], position + Int(move != :inserted), count)
+}
+
+// The moves align the stretch with the run, among `size` symbols and `count` positions. They're
+// only cut where this kind of search allows, and the move at a cut is a match.
+pub spec fn is_allowed(alignment: Alignment, kind: SearchKind, count: Int, size: Int) -> Bool {
+  0 <= alignment.start
+    and alignment.start + symbols_read(alignment.moves) == alignment.end <= size
+    and 0 <= alignment.run_start < alignment.run_end <= count
+    and is_path(alignment.moves, alignment.run_start, alignment.run_end)
+    and (alignment.run_start == 0
+      or is_fair_cut(alignment.moves.first(), kind, alignment.start == 0))
+    and (alignment.run_end == count
+      or is_fair_cut(alignment.moves.last(), kind, alignment.end == size))
+}
+
+spec fn is_fair_cut(move: Move?, kind: SearchKind, is_at_edge: Bool) -> Bool {
+  move == some(Move.matched) and (kind == :anywhere or (kind == :ends and is_at_edge))
 }
 
 // What the moves score, from the symbol at `at`, this position, and the move before them.
@@ -56,56 +80,83 @@ pub spec fn step_score<S: Key + Owned>(
   }
 }
 
-pub spec fn score_of<S: Key + Owned>(
+// What an alignment earns. The match at a cut beginning has no move before it.
+pub spec fn earned_by<S: Key + Owned>(
   alignment: Alignment,
   scores: Scores<S>,
   sequence: [S],
 ) -> Int {
-  earned(scores, sequence, alignment.moves, alignment.start, 0, :matched)
+  (at, position) = (alignment.start, alignment.run_start)
+  if position == 0 {
+    return earned(scores, sequence, alignment.moves, at, 0, :matched)
+  }
+
+  if not (0 <= at < sequence.size and alignment.moves.size > 0) { return 0 }
+  scores.symbol_alone(sequence[at], position)
+    + earned(scores, sequence, alignment.moves[1..], at + 1, position + 1, :matched)
 }
 
-// The hit is aligned with the whole profile, scores what that earns, and is above the threshold.
+// What an alignment earns, less 2 bits outside a whole search, and less the price of each cut.
+pub spec fn score_of<S: Key + Owned>(
+  alignment: Alignment,
+  scores: Scores<S>,
+  sequence: [S],
+  kind: SearchKind,
+) -> Int {
+  earned_by(alignment, scores, sequence)
+    - (if kind == :whole { 0 } else { 2 * 1_048_576 })
+    - (if alignment.run_start > 0 { scores.cut_price } else { 0 })
+    - (if alignment.run_end < scores.position_count() { scores.cut_price } else { 0 })
+}
+
+// The hit scores what it earns less its prices, and is above the threshold.
 pub spec fn is_scored<S: Key + Owned>(
   hit: Hit,
   scores: Scores<S>,
   sequence: [S],
-  threshold: Int,
+  terms: Terms,
 ) -> Bool {
-  units = score_of(alignment_of(hit), scores, sequence)
-  is_path(moves_of(hit), 0, scores.position_count()) and units > threshold and any whole: Int {
+  units = score_of(alignment_of(hit), scores, sequence, terms.kind)
+  units > terms.threshold and any whole: Int {
     whole == units and identical(hit.score, F64(whole) / 1_048_576.0)
   }
 }
 
-// Each alignment is with the whole profile. They come in order, don't overlap, and end by `end`.
-pub spec fn are_possible(alignments: [Alignment], count: Int, end: Int) -> Bool {
+// Each alignment is allowed. They come in order, don't overlap, and end by `end`.
+pub spec fn are_possible(
+  alignments: [Alignment],
+  kind: SearchKind,
+  count: Int,
+  size: Int,
+  end: Int,
+) -> Bool {
   last = alignments.last() else return end >= 0
-  is_path(last.moves, 0, count)
-    and last.start + symbols_read(last.moves) <= end
-    and are_possible(alignments[..alignments.size - 1], count, last.start)
+  is_allowed(last, kind, count, size)
+    and last.end <= end
+    and are_possible(alignments[..alignments.size - 1], kind, count, size, last.start)
 }
 
-// How much the alignments exceed the threshold by, in total.
+// How much an alignment exceeds the threshold by.
 pub spec fn gain_of<S: Key + Owned>(
-  alignments: [Alignment],
+  alignment: Alignment,
   scores: Scores<S>,
   sequence: [S],
-  threshold: Int,
+  terms: Terms,
 ) -> Int {
-  alignments.sum(alignment => score_of(alignment, scores, sequence) - threshold)
+  score_of(alignment, scores, sequence, terms.kind) - terms.threshold
 }
 
-// No other choice of stretches, however they're aligned, gains more than these hits.
+// No other allowed choice of stretches, runs and moves gains more than these hits.
 pub spec fn are_best<S: Key + Owned>(
   hits: [Hit],
   scores: Scores<S>,
   sequence: [S],
-  threshold: Int,
+  terms: Terms,
 ) -> Bool {
-  gain = hits.sum(hit => score_of(alignment_of(hit), scores, sequence) - threshold)
+  gain = hits.sum(hit => gain_of(alignment_of(hit), scores, sequence, terms))
   every rivals: List<Alignment> {
-    if are_possible(rivals, scores.position_count(), sequence.size) {
-      gain_of(rivals, scores, sequence, threshold) <= gain
+    if are_possible(rivals, terms.kind, scores.position_count(), sequence.size, sequence.size) {
+      rivals.sum(rival => gain_of(rival, scores, sequence, terms)) <= gain
     }
   }
 }

@@ -27,7 +27,7 @@ pub fn Step.position_index(self) -> Size? {
 
 // The stretch `sequence[start..end]`, aligned with the run `positions[run_start..run_end]`. Its
 // score is in bits, so 10 means that the profile is 2^10 times as likely to produce it, by these
-// steps, as the background is.
+// steps, as the background is. Outside a whole search, the hit's prices have been taken off that.
 pub type Hit {
   pub readonly start: Size,
   pub readonly end: Size,
@@ -43,9 +43,6 @@ pub type Hit {
   claim @steps.filter_map(step => step.position_index()) == range_list(@run_start, @run_end)
 
 Hit is Equal
-
-// The run is all of a profile's positions.
-pub spec fn Hit.covers_positions(self, count: Int) -> Bool { @run_start == 0 and @run_end == count }
 
 // Each hit ends before any later one starts.
 pub spec fn are_apart(hits: [Hit]) -> Bool {

@@ -6,7 +6,8 @@
 import ../model/moves { Move }
 import ../model/positions { Position }
 
-const units_per_bit = 1_048_576.0
+pub const one_bit = 1 << 20
+const units_per_bit = F64(one_bit)
 
 // The logarithm of any positive F64 is within 2^11 bits of 0.
 pub const log_limit = 1 << 31

@@ -1,8 +1,17 @@
 import ./helpers { whole_scores }
+import ./scores { threshold_score }
+import ./terms { SearchKind }
 
-fn found_in(text: Str, threshold: F64, word: Str = "ABC", wrong_cost: Int = 3) -> List<Text> {
+fn found_in(
+  text: Str,
+  threshold: F64,
+  word: Str = "ABC",
+  wrong_cost: Int = 3,
+  kind: SearchKind = :whole,
+) -> List<Text> {
   sequence = text.char_list()
-  best_hits(whole_scores(word, wrong_cost), sequence, threshold).map(hit => {
+  asked = Terms { kind, threshold: threshold_score(threshold) }
+  best_hits(whole_scores(word, wrong_cost), sequence, asked).map(hit => {
     "{hit.start}..{hit.end} {hit.alignment_text(sequence, "")} {hit.score}"
   })
 }
@@ -40,3 +49,24 @@ test "a hit has to score above the threshold" {
 }
 
 test "an empty sequence has no hits" { expect found_in("", 0.0) == [] }
+
+// With 16 positions a cut costs 4 bits, which is as much as two omissions.
+fn fragments_in(text: Str, word: Str = "ABCDEFGHIJKLMNOP") -> List<Text> {
+  found_in(text, 0.0, word, kind: :anywhere)
+}
+
+test "going on wins a tie with a cut beginning" {
+  expect fragments_in("CDEF") == ["0..4 --CDEF 6"]
+  expect fragments_in("DEFG") == ["0..4 DEFG 6"]
+  expect fragments_in("DGHIJ") == ["0..5 D--GHIJ 6"]  // "GHIJ" scores 6 too.
+}
+
+test "of two hits that tie and end at the same symbol, the one whose run ends first wins" {
+  expect fragments_in("KLMN") == ["0..4 KLMN 6"]  // "KLMN--" scores 6 too.
+  expect fragments_in("LMNO") == ["0..4 LMNO- 8"]
+}
+
+test "of two overlapping fragments that tie, the one that ends first wins" {
+  expect fragments_in("DEFGLM") == ["0..4 DEFG 6"]     // "DEFG----LM" scores 6 too.
+  expect fragments_in("DEFGxxxxH") == ["0..4 DEFG 6"]  // "DEFG[x][x][x][x]H" scores 6 too.
+}

@@ -3,20 +3,21 @@
 // Only one row in each block is kept, and the others are worked out again when they're needed.
 // Blocks are as long as the square root of the sequence's size, which takes the least memory.
 
-import ./rows { Cuts, Row }
-import ./scores { Scores, ThresholdScore }
+import ./rows { Row }
+import ./scores { Scores }
+import ./terms { Terms }
 
 pub type Trellis<S: Key + Owned> {
   pub readonly scores: read Scores<S>,
   pub readonly sequence: [S],
-  pub readonly threshold: ThresholdScore,
+  pub readonly terms: Terms,
   pub readonly all: ProofOnly<List<Row>>,  // The row after each number of symbols.
   block_size: Size,
   block_starts: List<Row>,
   loaded: List<Row>,  // The rows of one block.
   loaded_block: Size?,
 }
-  claim are_rows(@all, @scores, @sequence, @threshold)
+  claim are_rows(@all, @scores, @sequence, @terms)
   claim @block_size > 0 and @loaded.size == @block_size
   claim are_block_starts(@block_starts, @all, @block_size)
   claim every row in @loaded { row.position_count() == @scores.position_count() }
@@ -27,15 +28,30 @@ pub spec fn are_rows<S: Key + Owned>(
   all: [Row],
   scores: Scores<S>,
   sequence: [S],
-  threshold: Int,
+  terms: Terms,
 ) -> Bool {
-  all.size == sequence.size + 1
-    and all[0].is_first(scores, threshold)
+  all.size == sequence.size + 1 and are_first_rows(all, scores, sequence, terms)
+}
+
+spec fn are_first_rows<S: Key + Owned>(
+  all: [Row],
+  scores: Scores<S>,
+  sequence: [S],
+  terms: Terms,
+) -> Bool {
+  0 < all.size <= sequence.size + 1
+    and all[0].is_first(scores, terms.toll())
     and (every row in all {
-      row.is_settled(scores, threshold) and row.position_count() == scores.position_count()
+      row.is_settled(scores, terms.toll()) and row.position_count() == scores.position_count()
     })
-    and every at, symbol in sequence {
-      all[at + 1].follows(all[at], symbol, Cuts {}, scores, threshold)
+    and every at in 0..all.size - 1 {
+      all[at + 1].follows(
+        all[at],
+        sequence[at],
+        terms.cuts_at(at, sequence.size),
+        scores,
+        terms.toll(),
+      )
     }
 }
 
@@ -69,23 +85,25 @@ pub spec fn latest(ends: [Size]) -> Int { ends.last() else 0 }
 pub fn scan<S: Key + Owned>(
   scores: Scores<S>,
   sequence: [S],
-  threshold: ThresholdScore,
+  terms: Terms,
 ) -> (Trellis<S>, List<Size>) {
   claim identical(result.0.scores, scores) and identical(result.0.sequence, sequence)
-  claim result.0.threshold == threshold and are_rises(result.1, result.0.all)
+  claim result.0.terms == terms and are_rises(result.1, result.0.all)
 
+  toll = terms.toll()
   block_size = sequence.size.isqrt() + 1
-  var row = Row.first(scores, threshold), previous = Row.first(scores, threshold)
+  var row = Row.first(scores, toll), previous = Row.first(scores, toll)
   var block_starts: List<Row> = [row], ends = List<Size>()
   spec var all: List<Row> = [row]
   for at, symbol in sequence {
-    invariant are_rows(all, scores, sequence[..at], threshold) and identical(row, all[at])
+    invariant are_first_rows(all, scores, sequence, terms) and all.size == at + 1
+    invariant identical(row, all[at])
 
     // What's kept stands for all the rows so far.
     invariant are_block_starts(block_starts, all, block_size) and are_rises(ends, all)
 
     swap(edit row, edit previous)
-    row.follow(previous, symbol, Cuts {}, scores, threshold)
+    row.follow(previous, symbol, terms.cuts_at(at, sequence.size), scores, toll)
     if row.total > previous.total { ends.push(at + 1) }
     if at + 1 == block_starts.size * block_size { block_starts.push(row) }
     spec all = all + [row]
@@ -96,7 +114,7 @@ pub fn scan<S: Key + Owned>(
     Trellis {
       scores,
       sequence,
-      threshold,
+      terms,
       all: proof_only(all),
       block_size,
       block_starts,
@@ -132,7 +150,7 @@ pub spec fn Trellis.has_loaded(self, at: Int) -> Bool {
 pub spec fn Trellis.is_like(self, other: Trellis<S>) -> Bool {
   identical(@scores, other.scores)
     and identical(@sequence, other.sequence)
-    and @threshold == other.threshold
+    and @terms == other.terms
     and identical(@all, other.all)
 }
 
@@ -146,15 +164,16 @@ fn Trellis.load(edit self, block: Size) {
     invariant @loaded.size == @block_size and are_from(@loaded[..i + 1], @all, start)
     invariant every row in @loaded { row.position_count() == @scores.position_count() }
 
-    @loaded[i + 1].follow(@loaded[i], symbol, Cuts {}, @scores, @threshold)
+    cuts = @terms.cuts_at(start + i, @sequence.size)
+    @loaded[i + 1].follow(@loaded[i], symbol, cuts, @scores, @terms.toll())
     proof rows.one_row_follows(
       @loaded[i + 1],
       @all[start + i + 1],
       @all[start + i],
       symbol,
-      Cuts {},
+      cuts,
       @scores,
-      @threshold,
+      @terms.toll(),
     )
   }
 
