@@ -3,7 +3,7 @@
 part proofs/rows
 
 import ../model/moves { Move }
-import ./scores { Bonus, LogOdds, MoveScores, Scores, Toll }
+import ./scores { Bonus, LogOdds, MoveScores, Price, Scores, Toll }
 import ./scores { are_in_order, bonus_at, log_limit, max_positions, max_toll }
 
 // This is far below the score of any alignment, and leaves room to add a step to it.
@@ -161,12 +161,12 @@ internal fn Row.follow<S: Key + Owned>(
   // A cut end needs no omissions, so it's counted before them. Inside a fragment it raises the
   // total at most symbols, and they'd otherwise be worked out twice at each.
   last = scores.position_count()
-  var total = previous.total
-  if cuts.end {
-    total = max(total, highest(@matched[1..last]) - scores.cut_price)
+  total = if cuts.end {
+    total_with_cut_end(previous.total, @matched[1..last], scores.cut_price)
+  } else {
+    previous.total
   }
 
-  if total > max_total { total_is_too_high() }
   @begin_hits(total, toll, scores)
 
   // If an uncut hit ends here, the next may begin right after it.
@@ -265,6 +265,7 @@ fn Row.read_symbol<S: Key + Owned>(
 
   last = scores.position_count()
   previous.extend_hits(scores.matching, edit @matched[1..])
+  previous.extend_hits(scores.inserting, edit @inserted[..last])
   if cuts.beginning {
     cut_beginnings(
       previous.matched[0] - scores.cut_price,
@@ -273,7 +274,6 @@ fn Row.read_symbol<S: Key + Owned>(
     )
   }
 
-  previous.extend_hits(scores.inserting, edit @inserted[..last])
   @inserted[0] = impossible  // What comes before the first position is outside the hit.
   if scores.bonuses.get(symbol) is some(bonuses) { add_bonuses(edit @matched[1..], bonuses) }
 }
@@ -309,13 +309,22 @@ simd fn cut_beginnings(opening: Int, matching: [LogOdds], edit best: [Int]) {
   for i, score in matching[..best.size] { best[i] = max(best[i], plus(opening, score)) }
 }
 
-simd fn highest(scores: [Int]) -> Int {
-  proved require every score in scores { score >= impossible }
-  claim result == (scores.max() else impossible)
+// Raises the total, if cutting a hit's end at one of these matches beats it.
+fn total_with_cut_end(total: Int, matched: [Int], price: Price) -> Int {
+  proved require 0 <= total <= max_total
+  claim result == max(total, (matched.max() else impossible) - price) and result <= max_total
 
-  var best = impossible
-  for score in scores { best = max(best, score) }
-  best
+  // Few scores pass the bar, so a branch is quicker than a `max`, which the row would have to wait
+  // for.
+  var bar = total + price
+  for score in matched {
+    if score > bar {
+      if score - price > max_total { total_is_too_high() }
+      bar = score
+    }
+  }
+
+  bar - price
 }
 
 fn add_bonuses(edit matched: [Int], bonuses: [Bonus]) {
