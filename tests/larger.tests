@@ -1,15 +1,23 @@
 // Compares the search with a plain table, on families that are too large to try every alignment.
 
-import kindred { Move, Percent, Profile }
+import kindred { Move, Percent, Profile, SearchKind }
 import random { Rng }
-import ./scoring { earned, move_score, rounding_per_step, symbol_score }
+import ./scoring {
+  cut_price, earned, hit_price, move_score, rounding_of, rounding_per_step, symbol_score,
+}
 
-// The best score of each stretch that begins with the first symbol, by its size.
-fn best_scores(profile: Profile<Int>, symbols: [Int]) -> List<F64> {
-  count = profile.positions.size
+// The best score of each stretch that begins at `start`, by its size.
+fn best_scores(profile: Profile<Int>, sequence: [Int], start: Size, kind: SearchKind) -> List<F64> {
+  (symbols, count) = (sequence[start..], profile.positions.size)
   impossible = [-F64.infinity(); 3]
   var best = List.filled(symbols.size + 1, List.filled(count + 1, impossible))
-  best[0][0][Int(Move.matched)] = 0.0
+  best[0][0][Int(Move.matched)] = -hit_price(kind)
+  for first in 1..count {
+    best[1][first + 1][Int(Move.matched)] = symbol_score(profile, first, symbols[0])
+      - hit_price(kind)
+      - cut_price(kind, start == 0, count)
+  }
+
   for at in 0..=symbols.size {
     for position in 0..count {
       for last in Move.all {
@@ -25,15 +33,21 @@ fn best_scores(profile: Profile<Int>, symbols: [Int]) -> List<F64> {
     }
   }
 
-  best.map(row => max(row[count][Int(Move.matched)], row[count][Int(Move.omitted)]))
+  List.filled_by(best.size, size => {
+    row = best[size]
+    var score = max(row[count][Int(Move.matched)], row[count][Int(Move.omitted)])
+    end_price = cut_price(kind, size == symbols.size, count)
+    for cell in row[1..count] { score = max(score, cell[Int(Move.matched)] - end_price) }
+    score
+  })
 }
 
 // The most that any stretches that don't overlap can exceed the threshold by, in total.
-fn best_gain(profile: Profile<Int>, sequence: [Int], threshold: F64) -> F64 {
+fn best_gain(profile: Profile<Int>, sequence: [Int], threshold: F64, kind: SearchKind) -> F64 {
   var gains = List.filled(sequence.size + 1, 0.0)
   for start in 0..sequence.size {
     gains[start + 1] = max(gains[start + 1], gains[start])
-    for size, score in best_scores(profile, sequence[start..]) {
+    for size, score in best_scores(profile, sequence, start, kind) {
       if size > 0 {
         gains[start + size] = max(gains[start + size], gains[start] + score - threshold)
       }
@@ -55,11 +69,14 @@ fn random_family(edit rng: Rng, alphabet: Int) -> List<List<Int?>> {
   }))
 }
 
-// Runs examples together, and damages them. One of the new symbols is unknown to the profile.
+// Runs examples together, and damages them. Half of them are cut short first. One of the new
+// symbols is unknown to the profile.
 fn random_sequence(edit rng: Rng, family: [List<Int?>], alphabet: Int) -> List<Int> {
   var sequence = List<Int>()
-  for _ in 0..4 {
-    for cell in family[rng.below(family.size)] {
+  for _ in 0..5 {
+    example = family[rng.below(family.size)]
+    (a, b) = (rng.below(example.size + 1), rng.below(example.size + 1))
+    for cell in if rng.below(2) == 0 { example[..] } else { example[min(a, b)..max(a, b)] } {
       while rng.below(8) == 0 { sequence.push(rng.below(alphabet + 1)) }
       if rng.below(8) > 0 and cell is some(symbol) { sequence.push(symbol) }
     }
@@ -78,15 +95,16 @@ test "hits score what they earn, and none do better, whatever the options" (seed
 
   sequence = random_sequence(edit rng, family, alphabet)
   threshold = 6.0 * rng.float() * F64(rng.below(2))
-  hits = profile.search(sequence, threshold)
+  kind = each(SearchKind.all)
+  hits = profile.search(sequence, threshold, kind)
   for hit in hits {
     expect hit.score > threshold
-    loss = earned(profile, sequence, hit) - hit.score
-    expect -1e-9 <= loss <= F64(hit.steps.size) * rounding_per_step
+    loss = earned(profile, sequence, hit, kind) - hit.score
+    expect -1e-9 <= loss <= rounding_of(hit, profile.positions.size)
   }
 
   gain = hits.sum(hit => hit.score - threshold)
   most_steps = sequence.size * (profile.positions.size + 1)
-  expect (gain - best_gain(profile, sequence, threshold)).abs()
+  expect (gain - best_gain(profile, sequence, threshold, kind)).abs()
     <= F64(most_steps) * rounding_per_step
 }

@@ -1,6 +1,6 @@
 // Searches, as a user of the package sees them.
 
-import kindred { Hit, Profile }
+import kindred { Hit, Profile, SearchKind }
 import random
 import ../model/helpers { rows_of }
 
@@ -95,6 +95,15 @@ test "chance gives no more hits than the threshold was set for" {
   sequence = random_dna(50_000, 4)
   threshold = kindred.chance_threshold(sequence.size, 100.0)
   expect 0 < Profile.new(rows_of(gene)).search(sequence, threshold).size <= 100
+}
+
+test "nor does it where hits may be cut, in a long sequence or in many short ones" {
+  profile = Profile.new(rows_of(gene))
+  sequence = random_dna(20_000, 7)
+  threshold = kindred.chance_threshold(sequence.size, 1000.0)
+  (size, kind) = each((sequence.size, SearchKind.anywhere), (10, :anywhere), (10, :ends))
+  counts = sequence.chunks(size).map(piece => profile.search(piece, threshold, kind).size)
+  expect 0 < counts.sum() <= 1000
 }
 
 test "the default threshold is log2 of the sequence's size" {
