@@ -11,6 +11,7 @@ import ./model/symbols
 import ./model/weights
 import ./search/alignments
 import ./search/hits
+import ./search/members
 import ./search/rows as recurrence
 import ./search/scores { Scores, threshold_score }
 import ./search/terms { Terms }
@@ -25,6 +26,8 @@ pub type Moves = moves.Moves
 pub type Hit = hits.Hit
 pub type Step = hits.Step
 pub type SearchKind = terms.SearchKind
+pub type Member = members.Member
+pub type Distance = members.Distance
 
 // A score in bits. Below 0, a stretch would be a hit though the background explains it better.
 pub type Threshold = F64 where it >= 0.0
@@ -155,6 +158,21 @@ pub fn Profile.search(
 
   bits = threshold else chance_threshold(sequence.size, 1.0)
   traceback.best_hits(@scores, sequence, Terms { kind, threshold: threshold_score(bits) })
+}
+
+// Groups one search's hits into members of the family, from left to right. A hit joins the member
+// of the hit just before it if at most `distance` symbols lie between them, its run starts later,
+// and the two runs share fewer than half of the shorter one's positions.
+//
+// The hits have to be in order, and mustn't overlap.
+pub fn join_hits(found: [Hit], distance: Distance) -> List<Member> {
+  require members.are_in_order(found)
+  claim identical(result.flat_map(member => member.hits), found)
+  claim members.never_overlap(result) and members.follow_the_rule(result, distance)
+  claim terminates
+  claim never panics
+
+  members.join(found, distance)
 }
 
 // Returns a threshold at which `size` symbols, drawn independently from the background, give at

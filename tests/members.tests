@@ -1,0 +1,69 @@
+// Joins hits into members, as a user of the package sees it.
+
+import kindred { Distance, Hit, Profile, SearchKind, join_hits }
+import sim
+import tasks
+import ../model/helpers { rows_of }
+
+const letters = "ABCDEFGHIJKLMNOP"
+const insertion = "x".repeat(20)
+
+fn hits_in(text: Str, kind: SearchKind = :anywhere) -> List<Hit> {
+  Profile.new(rows_of([letters])).search(text.char_list(), 5.0, kind)
+}
+
+fn runs_of(hits: [Hit]) -> List<Text> { hits.map(hit => "{hit.run_start}..{hit.run_end}") }
+
+// Shows each member's stretch, the positions that it covers, and its score.
+fn members_of(hits: [Hit], distance: Distance) -> List<Text> {
+  join_hits(hits, distance).map(member => {
+    "{member.start}..{member.end} covers {member.covered_positions} {member.score.to_fixed(2)}"
+  })
+}
+
+test "a long insertion is bridged, up to the distance" {
+  hits = hits_in("ABCDEFGH{insertion}IJKLMNOP")
+  expect runs_of(hits) == ["0..8", "8..16"]
+  expect members_of(hits, each(20, Int.max_value())) == ["0..36 covers 16 36.33"]
+  expect members_of(hits, 19) == ["0..8 covers 8 18.15", "28..36 covers 8 18.18"]
+  expect join_hits(hits, 20)[0].hits == hits
+}
+
+test "runs may share fewer than half of the shorter one's positions" {
+  hits = hits_in("ABCDEFGHIJ{insertion}GHIJKLMNOP")
+  expect runs_of(hits) == ["0..10", "6..16"]
+  expect members_of(hits, 20) == ["0..40 covers 16 48.38"]
+
+  sharing_half = hits_in("ABCDEFGHIJ{insertion}FGHIJKLMNOP")
+  expect runs_of(sharing_half) == ["0..10", "5..16"]
+  expect join_hits(sharing_half, 20).size == 2
+}
+
+test "pieces whose runs go backward are separate members" {
+  expect members_of(hits_in("LMNOPxxFGHIJKxxABCDE"), 10)
+    == ["0..5 covers 5 9.14", "7..13 covers 6 8.15", "15..20 covers 5 9.10"]
+}
+
+test "whole members are never joined" {
+  hits = hits_in(letters.repeat(2), each(SearchKind.all))
+  members = join_hits(hits, each(0, 16, Int.max_value()))
+  expect members.map(member => "{member.start}..{member.end}") == ["0..16", "16..32"]
+}
+
+test "no hits give no members" {
+  expect members_of(hits_in("", each(SearchKind.all)), 5) == []
+}
+
+fn is_refused(hits: [Hit]) -> Bool {
+  _ = tasks.isolated(() => join_hits(hits, 20).size) catch _ { return true }
+  false
+}
+
+test "hits that are out of order or overlap are refused" {
+  sim.allow_panics(3)
+  hits = hits_in("ABCDEFGH{insertion}IJKLMNOP")
+  expect not is_refused(hits)
+  expect is_refused(hits.reversed())
+  expect is_refused([hits[0], hits[0]])
+  expect is_refused([hits[0]] + hits_in("xxxxxxxIJKLMNOP"))
+}
