@@ -1,4 +1,5 @@
-// Finds new members of three families: a gene's promoter, a tune and a work routine.
+// Finds new members of three families: a gene's promoter, a tune and a work routine. Then
+// finds the pieces of one that has been broken up, and joins them.
 
 // This covers the package too. In kindred.stet, it would have each user prove the guards again.
 must only panic explicitly
@@ -67,8 +68,22 @@ fn find_routines() {
   print_hits("A routine", profile, morning)
 }
 
+// A long insertion splits the first member. Each piece is a hit, and together they're one member.
+fn find_pieces() {
+  profile = Profile.new([kindred.example_from_text("ABCDEFGHIJKLMNOP")])
+  text = "ABCDEFGHxxxxxxxxxxxxxxxxxxxxIJKLMNOPxxFGHIJKxx".char_list()
+  Console.print("Pieces ({profile.positions.size} positions)")
+  for member in kindred.join_hits(profile.search(text, kind: :anywhere), distance: 20) {
+    Console.print("{member.start}..{member.end} covers {member.covered_positions} positions")
+    for hit in member.hits {
+      Console.print("  run {hit.run_start}..{hit.run_end} {hit.alignment_text(text, "")}")
+    }
+  }
+}
+
 fn main() {
   find_promoters()
   find_tunes()
   find_routines()
+  find_pieces()
 }

@@ -1,6 +1,6 @@
 // Builds and searches at sizes that are too large for ordinary tests, and prints how long it took.
 
-import kindred { Profile }
+import kindred { Hit, Profile, SearchKind }
 import random { Rng }
 
 type WrongHits { trial: Text }
@@ -38,12 +38,19 @@ fn run_trial(trial: Str, examples: Size, columns: Size, alphabet: Int, flank: Si
 
   started = Clock.monotonic()
   profile = Profile.new(variants)
-  built = Clock.monotonic()
-  hits = profile.search(sequence)
-  Console.print("{trial}: built in {built - started}, searched in {Clock.monotonic() - built}")
+  Console.print("{trial}: built in {Clock.monotonic() - started}")
 
-  [hit] = hits else fail WrongHits { trial }
-  if hit.start != flank or hit.end != flank + columns { fail WrongHits { trial } }
+  for kind in SearchKind.all {
+    [hit] = timed_search(trial, profile, sequence, kind) else fail WrongHits { trial }
+    if hit.start != flank or hit.end != flank + columns { fail WrongHits { trial } }
+  }
+}
+
+fn timed_search(trial: Str, profile: Profile<Int>, sequence: [Int], kind: SearchKind) -> List<Hit> {
+  started = Clock.monotonic()
+  hits = profile.search(sequence, kind: kind)
+  Console.print("{trial}: searched {kind} in {Clock.monotonic() - started}")
+  hits
 }
 
 // Hits that fill the whole sequence are the most work to trace.
@@ -53,12 +60,42 @@ fn run_dense_trial(copies: Size, columns: Size) {
   profile = Profile.new(List.filled_by(10, _ => variant_of(edit rng, ancestor, 4)))
   sequence = List.filled_by(copies * columns, at => ancestor[at % columns])
 
-  started = Clock.monotonic()
-  hits = profile.search(sequence)
-  Console.print("many hits: searched in {Clock.monotonic() - started}")
+  for kind in SearchKind.all {
+    hits = timed_search("many hits", profile, sequence, kind)
+    if hits.size != copies or hits.any(hit => hit.end - hit.start != columns) {
+      fail WrongHits { trial: "many hits" }
+    }
+  }
+}
 
-  if hits.size != copies or hits.any(hit => hit.end - hit.start != columns) {
-    fail WrongHits { trial: "many hits" }
+// Each member is there as two pieces, which are 30% of it each, with unrelated symbols around them.
+fn run_fragments_trial(members: Size, columns: Size) {
+  var rng = random.new(1)
+  ancestor = random_symbols(edit rng, columns, 4)
+  profile = Profile.new(List.filled_by(10, _ => variant_of(edit rng, ancestor, 4)))
+  (trial, piece, gap) = ("many fragments", columns * 3 / 10, 400)
+  var sequence = List<Int>()
+  for _ in 0..members {
+    for half in [0, columns / 2] {
+      from = half + rng.below(columns / 2 - piece)
+      sequence.extend(ancestor[from..from + piece])
+      sequence.append(random_symbols(edit rng, gap, 4))
+    }
+  }
+
+  _ = timed_search(trial, profile, sequence, :whole)
+  joined = kindred.join_hits(timed_search(trial, profile, sequence, :anywhere), gap + 20)
+  if joined.size != members { fail WrongHits { trial } }
+  for i, member in joined {
+    if member.hits.size != 2 { fail WrongHits { trial } }
+
+    // A hit's edges aren't exact, since the symbols beside a piece may align with it by chance.
+    for k, hit in member.hits {
+      start = (2 * i + k) * (piece + gap)
+      if hit.start > start + piece / 4 or hit.end < start + piece - piece / 4 {
+        fail WrongHits { trial }
+      }
+    }
   }
 }
 
@@ -83,5 +120,6 @@ fn main() {
   run_trial("a long profile", examples: 10, columns: 10_000, alphabet: 4, flank: 5000)
   run_trial("a large alphabet", examples: 200, columns: 2000, alphabet: 1_000_000, flank: 5000)
   run_dense_trial(copies: 20_000, columns: 50)
+  run_fragments_trial(members: 1000, columns: 300)
   run_repeats_trial(examples: 2000, times: 50, columns: 100)
 }

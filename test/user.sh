@@ -21,12 +21,16 @@ type Order = go(Int) | say(Text) | stop
 
 fn main() {
   examples: List<List<Order?>> = [[:go(1), :say("hi"), :stop], [:go(2), :say("hi"), :stop]]
-  for hit in Profile.new(examples).search([:stop, :go(2), :say("hi"), :stop]) {
+  profile = Profile.new(examples)
+  for hit in profile.search([:stop, :go(2), :say("hi"), :stop]) {
     Console.print("{hit.start}..{hit.end}")
   }
+
+  hits = profile.search([:go(2), :say("hi"), :stop], 0.0, :anywhere)
+  for member in kindred.join_hits(hits, 10) { Console.print("{member.start}..{member.end}") }
 }
 PROGRAM
 
 stet release
-[ "$(out/main)" = "1..4" ]
+[ "$(out/main)" = "$(printf '1..4\n0..3')" ]
 if grep -E '^Proved +[0-9]+ claim' out/main.report; then exit 1; fi
