@@ -69,6 +69,7 @@ fn find_routines() {
 }
 
 // A long insertion splits the first member. Each piece is a hit, and together they're one member.
+// allow(slow-guard): joining goes through the hits anyway
 fn find_pieces() {
   profile = Profile.new([kindred.example_from_text("ABCDEFGHIJKLMNOP")])
   text = "ABCDEFGHxxxxxxxxxxxxxxxxxxxxIJKLMNOPxxFGHIJKxx".char_list()
@@ -76,7 +77,7 @@ fn find_pieces() {
   for member in kindred.join_hits(profile.search(text, kind: :anywhere), distance: 20) {
     Console.print("{member.start}..{member.end} covers {member.covered_positions} positions")
     for hit in member.hits {
-      Console.print("  run {hit.run_start}..{hit.run_end} {hit.alignment_text(text, "")}")
+      Console.print("  {hit.start}..{hit.end} is the run {hit.run_start}..{hit.run_end}")
     }
   }
 }

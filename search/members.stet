@@ -1,5 +1,7 @@
 // Joins the hits that a long insertion or omission has split one member of a family into.
 
+part proofs/members
+
 import ./hits { Hit, are_apart }
 
 // A number of symbols.
@@ -80,6 +82,21 @@ pub fn join(found: [Hit], distance: Distance) -> List<Member> {
 
   var members = List<Member>(), first = 0
   for i, hit in found {
+    invariant 0 <= first <= i and (i < found.size or first == i)
+    invariant identical(members.flat_map(member => member.hits), found[..first])
+    invariant never_overlap(members) and follow_the_rule(members, distance)
+    invariant every member in members { first > 0 and member.end <= found[first - 1].end }
+
+    // The hits from `first` on are one member so far, and aren't part of the one before.
+    invariant if first < found.size {
+      are_chained(found[first..i + 1], distance) and runs_advance(found[first..i + 1])
+    }
+
+    invariant if members.last() is some(last) {
+      identical(last.hits[last.hits.size - 1], found[first - 1])
+        and (first == found.size or not belong_together(found[first - 1], found[first], distance))
+    }
+
     if i + 1 < found.size and continues(hit, found[i + 1], distance) { continue }
     members.push(member_of(found[first..i + 1]))
     first = i + 1
@@ -112,7 +129,12 @@ fn member_of(pieces: [Hit]) -> Member {
   claim identical(result.hits, pieces)
 
   var covered_positions = 0, covered_to = 0, score = 0.0
-  for hit in pieces {
+  for i, hit in pieces {
+    invariant covered_to == if i == 0 { 0 } else { pieces[i - 1].run_end }
+    invariant covered_positions == covered_below(pieces[..i], covered_to) <= covered_to
+    invariant identical(score, total_score(pieces[..i]))
+
+    proof a_run_adds_its_new_positions(pieces[..i + 1], covered_to, hit.run_end)
     covered_positions += hit.run_end - max(hit.run_start, covered_to)
     covered_to = hit.run_end
     score += hit.score

@@ -25,9 +25,18 @@ pub fn Terms.toll(self) -> Toll { @threshold + @hit_price() }
 
 // Returns the cuts that are allowed at the symbol at `at`, in a sequence of this size.
 pub fn Terms.cuts_at(self, at: Size, size: Size) -> Cuts {
+  claim result == @allowed_cuts(at, size)
+
   match @kind {
     :whole => Cuts {}
     :ends => Cuts { beginning: at == 0, end: at == size - 1 }
     :anywhere => Cuts { beginning: true, end: true }
+  }
+}
+
+pub spec fn Terms.allowed_cuts(self, at: Int, size: Int) -> Cuts {
+  Cuts {
+    beginning: @kind == :anywhere or (@kind == :ends and at == 0),
+    end: @kind == :anywhere or (@kind == :ends and at == size - 1),
   }
 }

@@ -48,7 +48,7 @@ spec fn are_first_rows<S: Key + Owned>(
       all[at + 1].follows(
         all[at],
         sequence[at],
-        terms.cuts_at(at, sequence.size),
+        terms.allowed_cuts(at, sequence.size),
         scores,
         terms.toll(),
       )

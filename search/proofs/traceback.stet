@@ -33,7 +33,7 @@ proof fn step_back<S: Key + Owned>(
   claim earlier >= 0 and passed < count
   claim all[at].at(position, move)
     == if move == :matched {
-      all[earlier].best_match(scores, passed, terms.cuts_at(earlier, sequence.size))
+      all[earlier].best_match(scores, passed, terms.allowed_cuts(earlier, sequence.size))
         + scores.bonus(sequence[earlier], passed)
     } else {
       all[earlier].best_way(scores.of(move), passed)
@@ -56,8 +56,8 @@ proof fn totals_rise<S: Key + Owned>(
   if from < to { totals_rise(all, scores, sequence, terms, from, to - 1) }
 }
 
-// However a hit goes on from a cell, the total where it ends is at least as high.
-proof fn no_path_beats_the_total<S: Key + Owned>(
+// However a hit goes on from a cell, the cell that it reaches is at least as high.
+proof fn no_path_beats_its_cell<S: Key + Owned>(
   all: [Row],
   scores: Scores<S>,
   sequence: [S],
@@ -66,12 +66,13 @@ proof fn no_path_beats_the_total<S: Key + Owned>(
   at: Int,
   position: Int,
   last: Move,
+  run_end: Int,
 ) {
   require are_rows(all, scores, sequence, terms)
-  require is_path(moves, position, scores.position_count())
+  require is_path(moves, position, run_end) and run_end <= scores.position_count()
   require 0 <= at and at + hits.symbols_read(moves) <= sequence.size
   claim all[at].at(position, last) + earned(scores, sequence, moves, at, position, last)
-    <= all[at + hits.symbols_read(moves)].total
+    <= all[at + hits.symbols_read(moves)].at(run_end, moves.last() else last)
   decreases moves.size
 
   if moves.first() is some(move) {
@@ -82,13 +83,74 @@ proof fn no_path_beats_the_total<S: Key + Owned>(
       prove all[at + 1].follows(
         all[at],
         sequence[at],
-        terms.cuts_at(at, sequence.size),
+        terms.allowed_cuts(at, sequence.size),
         scores,
         terms.toll(),
       )
     }
 
-    no_path_beats_the_total(all, scores, sequence, terms, moves[1..], next_at, next_position, move)
+    no_path_beats_its_cell(
+      all,
+      scores,
+      sequence,
+      terms,
+      moves[1..],
+      next_at,
+      next_position,
+      move,
+      run_end,
+    )
+  }
+}
+
+// An allowed hit gains no more than the total rises along its stretch.
+proof fn no_hit_beats_the_total<S: Key + Owned>(
+  all: [Row],
+  scores: Scores<S>,
+  sequence: [S],
+  terms: Terms,
+  rival: Alignment,
+) {
+  spec (start, end, moves) = (rival.start, rival.end, rival.moves)
+
+  require are_rows(all, scores, sequence, terms)
+  require is_allowed(rival, terms.kind, scores.position_count(), sequence.size)
+
+  claim all[start].total + gain_of(rival, scores, sequence, terms) <= all[end].total
+
+  prove all[start].is_settled(scores, terms.toll())
+  if rival.run_start == 0 {
+    no_path_beats_its_cell(all, scores, sequence, terms, moves, start, 0, :matched, rival.run_end)
+  } else {
+    prove hits.symbols_read(moves) == 1 + hits.symbols_read(moves[1..])
+    prove all[start + 1].follows(
+      all[start],
+      sequence[start],
+      terms.allowed_cuts(start, sequence.size),
+      scores,
+      terms.toll(),
+    )
+    no_path_beats_its_cell(
+      all,
+      scores,
+      sequence,
+      terms,
+      moves[1..],
+      start + 1,
+      rival.run_start + 1,
+      :matched,
+      rival.run_end,
+    )
+  }
+
+  if end > 0 {
+    prove all[end].follows(
+      all[end - 1],
+      sequence[end - 1],
+      terms.allowed_cuts(end - 1, sequence.size),
+      scores,
+      terms.toll(),
+    )
   }
 }
 
@@ -109,7 +171,7 @@ proof fn no_choice_beats_the_total<S: Key + Owned>(
 
   if rivals.last() is some(last) {
     no_choice_beats_the_total(all, scores, sequence, terms, rivals[..rivals.size - 1], last.start)
-    no_path_beats_the_total(all, scores, sequence, terms, last.moves, last.start, 0, :matched)
-    totals_rise(all, scores, sequence, terms, last.start + hits.symbols_read(last.moves), end)
+    no_hit_beats_the_total(all, scores, sequence, terms, last)
+    totals_rise(all, scores, sequence, terms, last.end, end)
   }
 }
