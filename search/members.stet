@@ -83,9 +83,10 @@ pub fn join(found: [Hit], distance: Distance) -> List<Member> {
   var members = List<Member>(), first = 0
   for i, hit in found {
     invariant 0 <= first <= i and (i < found.size or first == i)
+
+    // The hits before `first` are in finished members, which are apart and follow the rule.
     invariant identical(members.flat_map(member => member.hits), found[..first])
     invariant never_overlap(members) and follow_the_rule(members, distance)
-    invariant every member in members { first > 0 and member.end <= found[first - 1].end }
 
     // The hits from `first` on are one member so far, and aren't part of the one before.
     invariant if first < found.size {
@@ -130,9 +131,7 @@ fn member_of(pieces: [Hit]) -> Member {
 
   var covered_positions = 0, covered_to = 0, score = 0.0
   for i, hit in pieces {
-    invariant covered_to == if i == 0 { 0 } else { pieces[i - 1].run_end }
     invariant covered_positions == covered_below(pieces[..i], covered_to) <= covered_to
-    invariant identical(score, total_score(pieces[..i]))
 
     proof a_run_adds_its_new_positions(pieces[..i + 1], covered_to, hit.run_end)
     covered_positions += hit.run_end - max(hit.run_start, covered_to)

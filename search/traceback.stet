@@ -35,15 +35,12 @@ pub fn best_hits<S: Key + Owned>(scores: Scores<S>, sequence: [S], terms: Terms)
       is_allowed(alignment_of(later), terms.kind, scores.position_count(), sequence.size)
     }
 
-    invariant every later in found { is_scored(later, scores, sequence, terms) }
-
     // The hits that are left to find gain the total at the last end that's still free.
     invariant found.sum(later => gain_of(alignment_of(later), scores, sequence, terms))
         + whole.all[unclaimed].total
       == whole.all[sequence.size].total
     invariant whole.all[unclaimed].total <= whole.all[latest(ends[..k])].total
 
-    prove latest(ends[..k + 1]) == end
     if end > unclaimed {
       proof totals_rise(whole.all, scores, sequence, terms, unclaimed, end - 1)
       continue
@@ -56,7 +53,6 @@ pub fn best_hits<S: Key + Owned>(scores: Scores<S>, sequence: [S], terms: Terms)
     found.push(hit)
   }
 
-  proof totals_rise(whole.all, scores, sequence, terms, 0, unclaimed)
   prove every rivals: List<Alignment> {
     if are_possible(rivals, terms.kind, scores.position_count(), sequence.size, sequence.size) {
       rivals.sum(rival => gain_of(rival, scores, sequence, terms)) <= whole.all[sequence.size].total
