@@ -2,7 +2,7 @@
 
 ## Open questions
 Each has the answer that the package gives today.
-- **Does "three times a whole search's time and memory" count the hits themselves?** No. The other kinds can find any number of hits where a whole search finds none, and each hit takes room for its steps.
+- **Does "three times a whole search's time and memory" count the hits themselves?** No. The other kinds can find any number of hits where a whole search finds none, and each hit takes time and room for its steps. With them counted, memory has no such bound, and time passes it a little when a very short profile has a tiny hit every few symbols (README.md has figures).
 - **Which way is a price "rounded as steps are"?** Against the hit, so that its score goes down, as it does when a step is rounded. Rounding the price itself down would add up to 2^-20 bits for each cut.
 
 ## Rules that must always hold
@@ -26,12 +26,9 @@ Each has the answer that the package gives today.
 - An inserted symbol is as likely as it is in the background, so only an insertion's place and length affect the score.
 - A symbol that's in neither the examples nor the background can be searched, and scores like any symbol that no example has at that position.
 - Hits may touch. A stretch that scores exactly the threshold isn't a hit.
-- Two good hits can displace a better one that overlaps both, since the best total wins. Cut and uncut hits compete together.
-- A whole search cuts no hit. An ends search may cut a beginning at the sequence's first symbol, and an end at its last. An anywhere search may cut any hit, at either end or both.
-- Outside a whole search, each hit pays 2 bits, and each cut pays log2 of the number of positions. The match at a cut beginning scores for its symbol alone.
+- Two good hits can displace a better one that overlaps both, since the best total wins.
 - Between alignments that tie, reading from the right, a match wins over an insertion, an insertion over an omission, and any of them over a cut beginning. Between overlapping hits that tie, the one that ends first wins, and if they end at the same symbol, the one whose run ends first.
 - Each step's score is rounded down, and each price up, by less than 2^-19 bits.
-- An ends or anywhere search takes at most three times a whole search's time and memory.
-- A hit joins the member of the hit just before it if at most the given distance lies between them, its run starts later, and the runs share fewer than half of the shorter one's positions. Hits that overlap or are out of order are refused with a panic.
+- An ends or anywhere search takes at most three times a whole search's time and memory, apart from what its hits take.
 - `example_from_text` takes each Char as a column, and tells upper case from lower.
 - `alignment_text` doesn't escape symbols, so a symbol that's shown as "-" looks like an omission. A hit's `steps` tell them apart.

@@ -21,7 +21,7 @@ fn main() {
 28..43 14.4 TTGACAAA[A]TATGAT
 ```
 
-A symbol can be of any type that can be a Map's key and owns its data: a Char, an Int, a Text or a variant of your own. An example is a `List<S?>`, with `none` for each gap. [demo/main.stet](demo/main.stet) also has a tune and a routine. Build it with `stet build demo/main.stet -o tmp/demo`, and run `tmp/demo`.
+A symbol can be of any type that can be a Map's key and owns its data: a Char, an Int, a Text or a variant of your own. An example is a `List<S?>`, with `none` for each gap. [demo/main.stet](demo/main.stet) also has a tune, a routine and a member in pieces. Build it with `stet build demo/main.stet -o tmp/demo`, and run `tmp/demo`.
 
 ## Building a profile
 `Profile.new(examples)` takes three options.
@@ -41,12 +41,66 @@ To inspect the model, read `profile.positions[i].column`, `profile.symbol_odds(i
 ## Searching
 `profile.search(sequence)` returns hits from left to right. Each has:
 - `start` and `end`, for the stretch `sequence[start..end]`.
-- `score`, in bits. At 10, the profile is 2^10 times as likely to produce this alignment as the background is to produce the stretch.
+- `run_start` and `run_end`, for the run `profile.positions[run_start..run_end]` that it's aligned with. That's all of them, unless you search for fragments.
+- `score`, in bits. At 10, the profile is 2^10 times as likely to produce this alignment as the background is to produce the stretch. A search for fragments takes its prices off that.
 - `steps`, the alignment. Each is `:matched(position, at)`, `:inserted(at)` or `:omitted(position)`, where `at` is an index into the sequence.
 
 A hit has to score above a threshold, which you can set in bits, as in `search(sequence, threshold: 12.0)`. It can't be negative. The default is log2 of the sequence's size, at which random background symbols give at most one hit on average. For at most one in 100 searches, pass `kindred.chance_threshold(sequence.size, 0.01)`.
 
-A search takes about 3 ns for each pair of a symbol and a position, so a second for a million symbols and 300 positions, and up to three times that where hits are dense. Besides its hits, it needs about 48 bytes for each position, times the square root of the sequence's size. Building compares every pair of examples: with 300 columns, 5,000 examples took 1 to 3 s. 20,000 took 40 s, or 100 s with an alphabet of a million symbols. Exact repeats add next to nothing.
+## Finding fragments
+A hit's beginning is *cut* if its run lacks the profile's first position, and its end is cut if the run lacks the last. A search's `kind` says where that may happen.
+
+| Kind | Cuts | Choose it when |
+|-|-|-|
+| `:whole`, the default | None | You expect complete members. It charges no prices, so it finds the faintest of those. |
+| `:ends` | A beginning at the sequence's first symbol, and an end at its last | The sequence itself was cut short, like a read that stops inside a gene, and any member inside it should be complete. |
+| `:anywhere` | Any hit, at either end or both | A part of a member can turn up anywhere, like a few quoted bars, or a long insertion or omission may split one. |
+
+```stet
+import local/kindred { Profile }
+
+fn main() {
+  profile = Profile.new([kindred.example_from_text("ABCDEFGHIJKLMNOP")])
+  text = "ABCDEFGHxxxxxxxxxxxxxxxxxxxxIJKLMNOPxxFGHIJKxx".char_list()
+
+  hits = profile.search(text, kind: :anywhere)
+  for hit in hits {
+    run = "{hit.run_start}..{hit.run_end}"
+    Console.print("hit {hit.start}..{hit.end}, run {run}, {hit.score.to_fixed(2)} bits")
+  }
+
+  for member in kindred.join_hits(hits, distance: 20) {
+    (covered, bits) = (member.covered_positions, member.score.to_fixed(2))
+    Console.print("member {member.start}..{member.end}, {covered} positions, {bits} bits")
+  }
+}
+```
+```text
+hit 0..8, run 0..8, 18.15 bits
+hit 28..36, run 8..16, 18.18 bits
+hit 38..44, run 5..11, 8.15 bits
+member 0..36, 16 positions, 36.33 bits
+member 38..44, 6 positions, 8.15 bits
+```
+
+The step at a cut is always a match, and positions outside the run have no steps. With `:ends` or `:anywhere`, every hit pays 2 bits, even an uncut one, and each cut pays a further log2 of the number of positions. The match at a cut beginning scores for its symbol alone, with no odds of a move. These prices keep chance hits as rare as in a whole search, so use the same thresholds. Cut and uncut hits compete together for the best total.
+
+A fragment's edges aren't exact. If it stops near an end of the profile, running on to that end can cost less than a cut. With four symbols and 300 positions, that sometimes took in 20 to 40 unrelated symbols.
+
+## Joining pieces
+A long insertion or omission splits a member into several hits. To count it once, pass one search's hits to `kindred.join_hits(hits, distance)`, as above, which returns members from left to right. A hit joins the member of the hit just before it when all of these hold, and otherwise begins a new one:
+- At most `distance` symbols lie between the two hits.
+- Its run starts later than the earlier hit's run.
+- The two runs share fewer than half of the shorter run's positions.
+
+A member has its `hits`, a `start` and an `end` that span them, `covered_positions`, which counts each position of their runs once, and a `score`, which is the sum of theirs.
+
+## Time and memory
+A whole search takes about 3 ns for each pair of a symbol and a position, so a second for a million symbols and 300 positions, and up to three times that where hits are dense. Besides its hits, it needs about 48 bytes for each position, times the square root of the sequence's size. Hits take about 32 bytes for each of their symbols.
+
+The other kinds need the same memory, besides their hits. `:ends` is as quick as a whole search, and `:anywhere` typically takes 1.2 to 1.5 times as long. Where fragments fill a sequence in which a whole search finds nothing, it took 2.5 to 3 times as long, and 3.4 times with 8 positions and a hit at every second symbol.
+
+Building compares every pair of examples: with 300 columns, 5,000 examples took 1 to 3 s. 20,000 took 40 s, or 100 s with an alphabet of a million symbols. Exact repeats add next to nothing.
 
 ## What's proved
 These hold for every call that returns. They're proved for Int symbols and for the demo's.
@@ -60,31 +114,39 @@ These hold for every call that returns. They're proved for Int symbols and for t
 - Examples are only refused for the four reasons above.
 - Repeating an example, anywhere after the original, gives the very same profile (proved for Int symbols).
 
-**Searching**
-- A hit's steps assign each symbol of its stretch once, in order, and match or omit each position once, in order.
+**Searching**, in every kind
+- A hit's steps assign each symbol of its stretch once, in order, and match or omit each position of its run once, in order.
+- A hit's run lies within the profile. It's cut only where its kind of search allows, and the step at a cut is a match.
 - Hits aren't empty, lie within the sequence, come in order and never overlap.
-- A hit's score is the sum of its steps' scores, and that sum is above the threshold. The steps are scored from the profile's own odds, in whole units of 2^-20 bits.
-- No other choice of stretches and alignments exceeds the threshold by more in total, in those units. So a search only finds nothing if no stretch scores above the threshold.
+- A hit's score is the sum of its steps' scores, less 2 bits outside a whole search and a price for each cut, and it's above the threshold. The steps are scored from the profile's own odds, in whole units of 2^-20 bits. That a cut's price is log2 of the number of positions is only tested.
+- No other allowed choice of stretches, runs and alignments exceeds the threshold by more in total, in those units. So a search only finds nothing if no allowed hit scores above the threshold.
+
+**Joining**
+- The members' hits, taken in order, are exactly the hits that were given, so each is in just one member. No member is empty.
+- Members come in order and never overlap.
+- A hit is in the same member as the one before it exactly when the three conditions above hold.
+- A member's stretch, covered positions and score are as described above.
 
 **Finishing**
-- Building and searching always come to an end.
-- A search doesn't panic, unless it passes the limit on its total below.
+- Building, searching and joining always come to an end.
+- A search doesn't panic, unless it passes the limit on its total below. Joining doesn't, if the hits are in order and apart.
 - In the package's own code for building, no index, lookup or sum can fail, leaving aside counts that go up by one. That doesn't cover the insides of `big` and std, which it calls.
 
-`stet add` still counts some 70 unproved guards, since it doesn't use the claims that prove them. This project's `stet prove` does, and your own release needn't repeat that.
+`stet add` still counts some 90 unproved guards, since it doesn't use the claims that prove them. This project's `stet prove` does, and your own release needn't repeat that.
 
 ## What's checked as it runs
 These panic if they don't hold. Running out of memory isn't covered either.
 - The options are in range, and so are the arguments of `symbol_odds`, `alignment_text` and `chance_threshold`.
+- `join_hits` gets a distance that isn't negative, and hits that are in order and don't overlap. It can't tell whether they came from one search.
 - There are at most 232,792,560 different examples, with fewer than 2^32 different symbols, and a profile has at most 2^27 positions.
 - One search's hits exceed the threshold by at most 2^41 bits in total.
 - Each ratio of weights is a finite float.
 
 ## What's only tested
 - The proofs take the arithmetic on floats as it comes. Tests show that the odds match cases worked by hand, add up to 1, and favor a new symbol where the examples varied once they're rounded too. They also cover `symbol_odds`, which reads them.
-- Turning odds and thresholds into units. The tests compare scores with plain logarithms, and the hits with those of two plain searches, on families of up to 20 columns and with any options.
-- The default threshold is log2 of the sequence's size, `chance_threshold` is right for any size and number of hits, and chance hits are as rare as stated.
+- Turning odds, thresholds and the price of a cut into units. The tests compare scores with plain logarithms, and the hits with those of two plain searches, on families of up to 20 columns and with any options and kind of search.
+- The default threshold is log2 of the sequence's size, `chance_threshold` is right for any size and number of hits, and chance hits are as rare as stated, in every kind of search.
 - Which of two tied alignments or hits wins.
 - The order of the examples doesn't change the profile.
 - `example_from_text` and `alignment_text` read and write what they should.
-- Large sizes finish and repeats take little time (test/large.stet), and another project can add the package and be released (test/user.sh).
+- Large sizes finish and repeats take little time (test/large.stet, which prints each kind's time but doesn't compare them), and another project can add the package and be released (test/user.sh).

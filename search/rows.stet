@@ -315,7 +315,7 @@ fn total_with_cut_end(total: Int, matched: [Int], price: Price) -> Int {
   claim result == max(total, (matched.max() else impossible) - price) and result <= max_total
 
   // Few scores pass the bar, so a branch is quicker than a `max`, which the row would have to wait
-  // for.
+  // for. Testing the limit inside the loop keeps it a branch.
   var bar = total + price
   for score in matched {
     if score > bar {
