@@ -2,18 +2,19 @@
 
 ## Open questions
 Each has the answer that the package gives today.
-- **Does "three times a whole search's time and memory" count the hits themselves?** No. The other kinds can find any number of hits where a whole search finds none, and each hit takes time and room for its steps. With them counted, memory has no such bound, and time passes it a little when a very short profile has a tiny hit every few symbols (README.md has figures).
-- **Which way is a price "rounded as steps are"?** Against the hit, so that its score goes down, as it does when a step is rounded. Rounding the price itself down would add up to 2^-20 bits for each cut.
+- **When a search has several profiles, should it list hits of different profiles that overlap?** No. The ticket asked for "the hits of all those profiles" and didn't mention overlaps, but SPEC.md and rule 5 say that hits never overlap. So where they compete, the best total wins, as in rule 6. The loser is dropped whole, even for one shared symbol, since a trimmed hit would break rule 9. A user who wants genes that overlap, as on two strands, has to search with each profile alone.
 
 ## Rules that must always hold
 1. A column is a position exactly when its weighted share of gaps is below the limit.
 2. Repeating an example exactly doesn't change the profile.
 3. Near-identical examples share their influence, so a crowd of near copies can't drown out a different example: an example and all its near copies together weigh no more than one example that has none, and however many examples are all near each other, they count as one against any other.
 4. A hit assigns each symbol of its stretch and each position of its run once, in order. It's cut only where its kind of search allows, and the step at a cut is a match.
-5. Hits never overlap, in any kind of search.
-6. A hit's score is what its alignment earns by the profile's odds, less its prices, and no other allowed choice of hits does better.
+5. Hits never overlap, in any kind of search, even if different profiles found them.
+6. A hit's score is what its alignment earns by the profile's odds, less its prices, and no other allowed choice of hits does better. With several profiles, the allowed hits are those of rule 9.
 7. A new symbol costs less at a position where the examples varied than at one where they all agreed.
 8. Every hit that's joined is in exactly one member, and members never overlap.
+9. Each hit of a search with several profiles is one that its profile finds alone, with that threshold and kind, and has the same stretch, run, steps and score. One of those is only left out if it overlaps a hit that's listed.
+10. A list of one profile gives just the hits of that profile's own search.
 
 ## Other rules
 - The less likely a new symbol is to be the one that matches a position, the more it costs (rule 7). That isn't always what a hit loses by it, since the symbol that it replaces earns more if it's rare in the background.
@@ -27,8 +28,9 @@ Each has the answer that the package gives today.
 - A symbol that's in neither the examples nor the background can be searched, and scores like any symbol that no example has at that position.
 - Hits may touch. A stretch that scores exactly the threshold isn't a hit.
 - Two good hits can displace a better one that overlaps both, since the best total wins.
-- Between alignments that tie, reading from the right, a match wins over an insertion, an insertion over an omission, and any of them over a cut beginning. Between overlapping hits that tie, the one that ends first wins, and if they end at the same symbol, the one whose run ends first.
+- Between alignments that tie, reading from the right, a match wins over an insertion, an insertion over an omission, and any of them over a cut beginning. Between overlapping hits that tie, the one that ends first wins, and if they end at the same symbol, the one whose run ends first, and then the one whose profile comes first in the list.
 - Each step's score is rounded down, and each price up, by less than 2^-19 bits.
 - An ends or anywhere search takes at most three times a whole search's time and memory, apart from what its hits take.
+- A search with several profiles takes about as long as searching with each in turn. Its default threshold is log2 of the product of the sequence's size and the number of profiles, and a profile that's listed twice counts twice.
 - `example_from_text` takes each Char as a column, and tells upper case from lower.
 - `alignment_text` doesn't escape symbols, so a symbol that's shown as "-" looks like an omission. A hit's `steps` tell them apart.
