@@ -116,10 +116,9 @@ pub spec fn is_scored<S: Key + Owned>(
   sequence: [S],
   terms: Terms,
 ) -> Bool {
-  units = score_of(alignment_of(hit), scores, sequence, terms.kind)
-  units > terms.threshold and any whole: Int {
-    whole == units and identical(hit.score, F64(whole) / 1_048_576.0)
-  }
+  hit.units == score_of(alignment_of(hit), scores, sequence, terms.kind)
+    and hit.units > terms.threshold
+    and identical(hit.score, F64(hit.units) / 1_048_576.0)
 }
 
 // Each alignment is allowed. They come in order, don't overlap, and end by `end`.

@@ -1,5 +1,6 @@
 import ../model/moves { Move }
 import ./hits { from_moves }
+import ./scores { one_bit }
 
 // With such small numbers, runs often touch, nest or share just half.
 type Small = Int where 0 <= it <= 5
@@ -9,7 +10,8 @@ fn hits_of(pieces: [Piece]) -> List<Hit> {
   var found = List<Hit>(), at = 0
   for piece in pieces {
     moves = List.filled(1 + piece.extra_size, Move.matched)
-    found.push(from_moves(at + piece.gap, piece.run_start + piece.skip, moves, F64(at) + 0.5))
+    units = at * one_bit + one_bit / 2
+    found.push(from_moves(at + piece.gap, piece.run_start + piece.skip, moves, units))
     at += piece.gap + moves.size
   }
 
@@ -49,9 +51,9 @@ test "members are those that a plain reading of the rule gives" (
 test "a member may have many pieces, and lacks the positions between their runs" {
   moves = List.filled(4, Move.matched)
   found = [
-    from_moves(0, 2, moves, 1.0),
-    from_moves(4, 5, moves, 2.0),
-    from_moves(8, 20, moves, 4.0),
+    from_moves(0, 2, moves, one_bit),
+    from_moves(4, 5, moves, 2 * one_bit),
+    from_moves(8, 20, moves, 4 * one_bit),
   ]
   members = join(found, 0)
   expect members.size == 1

@@ -60,7 +60,7 @@ fn Puzzle.plain_hits(self, threshold: Int) -> List<Hit> {
       for way in @completions(empty, Move.all.filter(move => move == :matched or not is_cut)) {
         gain = best[way.at].0 + way.score - threshold
         if gain > best[end].0 {
-          hit = from_moves(way.at, way.position, way.moves.reversed(), F64(way.score))
+          hit = from_moves(way.at, way.position, way.moves.reversed(), way.score * one_bit)
           best[end] = (gain, best[way.at].1 + [hit])
         }
       }

@@ -7,7 +7,7 @@ import ./alignments { alignment_of, earned, is_allowed, is_path, is_scored, step
 import ./alignments { Alignment, are_best, are_possible, gain_of }
 import ./hits { Hit }
 import ./rows as recurrence { Row, max_step }
-import ./scores { Scores, in_bits }
+import ./scores { Scores }
 import ./terms { Terms }
 import ./trellis { Trellis, are_rows, latest, scan }
 
@@ -82,8 +82,8 @@ fn hit_ending_at<S: Key + Owned>(end: Size, edit rows: Trellis<S>, scores: Score
   total_after = rows.row(end).total
   (start, run_start, moves) = trace_back(end, edit rows, scores)
   proof totals_rise(all, scores, sequence, terms, start, end - 1)
-  score = in_bits(total_after - rows.row(start).total + rows.terms.threshold)
-  hits.from_moves(start, run_start, moves, score)
+  units = total_after - rows.row(start).total + rows.terms.threshold
+  hits.from_moves(start, run_start, moves, units)
 }
 
 // Returns the start of the best alignment that ends here, the start of its run, and its moves.
