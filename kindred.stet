@@ -12,6 +12,7 @@ import ./model/weights
 import ./search/alignments
 import ./search/hits
 import ./search/members
+import ./search/merging
 import ./search/rows as recurrence
 import ./search/scores { Scores, threshold_score }
 import ./search/terms { Terms }
@@ -24,6 +25,7 @@ pub type Move = moves.Move
 pub type MoveOdds = moves.MoveOdds
 pub type Moves = moves.Moves
 pub type Hit = hits.Hit
+pub type LabeledHit = merging.LabeledHit
 pub type Step = hits.Step
 pub type SearchKind = terms.SearchKind
 pub type Member = members.Member
@@ -160,6 +162,23 @@ pub fn Profile.search(
   traceback.best_hits(@scores, sequence, Terms { kind, threshold: threshold_score(bits) })
 }
 
+// Searches with each profile, and returns their hits in one list, from left to right. Each is a hit
+// that its profile finds alone, and is labeled with that profile's index. Where different profiles'
+// hits overlap, those are kept whose scores exceed the threshold by the most in total.
+//
+// The threshold and the kind apply to every profile. The threshold defaults to
+// `chance_threshold(sequence.size * profiles.size, 1.0)`.
+pub fn search_all<S: Key + Copy + Owned>(
+  profiles: [Profile<S>],
+  sequence: [S],
+  threshold: Threshold? = none,
+  kind: SearchKind = :whole,
+) -> List<LabeledHit> {
+  bits = threshold else threshold_for(F64(sequence.size) * F64(profiles.size), 1.0)
+  found = profiles.map(profile => profile.search(sequence, bits, kind))
+  merging.merge(found, threshold_score(bits))
+}
+
 // Groups one search's hits into members of the family, from left to right. A hit joins the member
 // of the hit just before it if at most `distance` symbols lie between them, its run starts later,
 // and the two runs share fewer than half of the shorter one's positions.
@@ -180,9 +199,13 @@ pub fn join_hits(found: [Hit], distance: Distance) -> List<Member> {
 pub fn chance_threshold(size: Size, chance_hits: F64) -> Threshold {
   require chance_hits > 0.0
 
-  // A hit of s bits begins at any one symbol with odds of at most 2^-s. The logarithms are taken
-  // first, since the quotient can be too large for a float.
-  bits = F64(size).log2() - chance_hits.log2()
+  threshold_for(F64(size), chance_hits)
+}
+
+// Each profile has one try at each symbol, where a hit of s bits begins with odds of at most 2^-s.
+fn threshold_for(tries: F64, chance_hits: F64) -> Threshold {
+  // The logarithms are taken first, since the quotient can be too large for a float.
+  bits = tries.log2() - chance_hits.log2()
   if bits > 0.0 { bits } else { 0.0 }
 }
 

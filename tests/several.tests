@@ -1,0 +1,157 @@
+// Searches with several profiles at once, as a user of the package sees it.
+
+import kindred { LabeledHit, Profile, SearchKind, search_all }
+import random { Rng }
+import ../model/helpers { rows_of }
+
+const long = "ABCDEFGHIJKLMNOP"
+const short = "QRSTUVWZ"
+const digits = "0123456789"
+const two_families = "xx{short}xx{long}xx{short}"
+
+fn profiles_of(examples: [Str]) -> List<Profile<Char>> {
+  examples.map(example => Profile.new(rows_of([example])))
+}
+
+// Shows each hit's stretch, profile and score.
+fn shown(found: [LabeledHit]) -> List<Text> {
+  found.map(one => "{one.hit.start}..{one.hit.end} by {one.profile} {one.hit.score.to_fixed(2)}")
+}
+
+fn runs_of(found: [LabeledHit]) -> List<Text> {
+  found.map(one => "{one.hit.run_start}..{one.hit.run_end}")
+}
+
+fn found_in(
+  text: Str,
+  examples: [Str] = [long, short],
+  threshold: kindred.Threshold? = 5.0,
+  kind: SearchKind = :whole,
+) -> List<Text> {
+  shown(search_all(profiles_of(examples), text.char_list(), threshold, kind))
+}
+
+test "two families' hits come in one list, from left to right" {
+  expect found_in(two_families) == ["2..10 by 1 16.80", "12..28 by 0 48.25", "30..38 by 1 16.80"]
+  expect found_in(two_families, threshold: 20.0) == ["12..28 by 0 48.25"]
+}
+
+test "the numbers follow the list" {
+  expect found_in(two_families, [short, long])
+    == ["2..10 by 0 16.80", "12..28 by 1 48.25", "30..38 by 0 16.80"]
+  expect found_in(two_families, [digits, long, short])
+    == ["2..10 by 2 16.80", "12..28 by 1 48.25", "30..38 by 2 16.80"]
+  expect found_in(two_families, [short]) == ["2..10 by 0 16.80", "30..38 by 0 16.80"]
+}
+
+test "hits may be side by side" {
+  expect found_in("{long}{short}") == ["0..16 by 0 48.25", "16..24 by 1 16.80"]
+}
+
+test "the kind applies to every profile, and is whole unless another is chosen" {
+  text = "TUVWZxxFGHIJKxx"
+  expect found_in(text, kind: :whole) == []
+  expect found_in(text, kind: :ends) == ["0..5 by 1 5.55"]
+  expect found_in(text, kind: :anywhere) == ["0..5 by 1 5.55", "7..13 by 0 8.15"]
+
+  (profiles, sequence) = (profiles_of([long, short]), text.char_list())
+  expect search_all(profiles, sequence, 5.0).is_empty()
+  expect runs_of(search_all(profiles, sequence, 5.0, :ends)) == ["3..8"]
+  expect runs_of(search_all(profiles, sequence, 5.0, :anywhere)) == ["3..8", "5..11"]
+}
+
+test "the default threshold rises with the number of profiles" {
+  text = "x".repeat(46) + "QRxTxVxZ" + "x".repeat(46)
+  expect found_in(text, [short], none) == ["46..54 by 0 7.30"]
+  expect found_in(text, [long, short], none) == []
+  expect found_in(text, [long, short], 7.0) == ["46..54 by 1 7.30"]
+}
+
+test "it's log2 of the sequence's size times the number of profiles" {
+  // The hit scores between log2 of 157 and of 158, so one more symbol tips it.
+  count = each(1, 2, 3, 7)
+  examples = [short] + List.filled(count - 1, digits)
+  expect found_in("QRxTxVxZ".pad_end(157 / count, 'x'), examples, none) == ["0..8 by 0 7.30"]
+  expect found_in("QRxTxVxZ".pad_end(157 / count + 1, 'x'), examples, none) == []
+}
+
+test "each strand has its own profile" {
+  forward = rows_of(["TTGACAGC-TATAAT", "TTGACATAGTATAAT", "TTGACACG-TATGAT", "TTTACAAT-TATAAT"])
+  backward = rows_of(["ATTATA-GCTGTCAA", "ATTATACTATGTCAA", "ATCATA-CGTGTCAA", "ATTATA-ATTGTAAA"])
+  dna = "GCGCCTTGACACCTATAATGGCGGCCGCATCATATTTTGTCAACCG".char_list()
+  expect shown(search_all([Profile.new(forward), Profile.new(backward)], dna))
+    == ["5..19 by 0 18.34", "28..43 by 1 14.44"]
+}
+
+test "no profiles, or an empty sequence, give no hits" {
+  (threshold, kind) = (each(none, some(0.0), some(5.0)), each(SearchKind.all))
+  expect found_in(two_families, [], threshold, kind) == []
+  expect found_in("", [long, short], threshold, kind) == []
+}
+
+test "where two profiles' hits overlap, the weaker is dropped whole" {
+  expect found_in("{long}RSTUVWZ", ["PRSTUVWZ"]) == ["15..23 by 0 16.80"]
+  expect found_in("{long}RSTUVWZ", ["PRSTUVWZ", long]) == ["0..16 by 1 48.25"]
+}
+
+test "two hits displace a better one that overlaps both, until the threshold outweighs them" {
+  examples = ["ABCDEFGH", "IJKLMNOP", "DEFGHIJKLM"]
+  expect found_in(long, examples) == ["0..8 by 0 16.80", "8..16 by 1 16.80"]
+  expect found_in(long, examples, 12.0).map(line => line.starts_with("3..13 by 2")) == [true]
+}
+
+test "a profile that's listed twice has each hit once, under its first number" {
+  expect found_in(two_families, [digits, short, short]) == ["2..10 by 1 16.80", "30..38 by 1 16.80"]
+}
+
+fn random_dna(edit rng: Rng, size: Size) -> List<Int> { List.filled_by(size, _ => rng.below(4)) }
+
+// Short profiles of DNA often find the same stretches. Each has its own length, options and
+// background.
+fn random_profile(edit rng: Rng) -> Profile<Int> {
+  width = 1 + rng.below(8)
+  rows = List.filled_by(1 + rng.below(3), _ => random_dna(edit rng, width).map(base => some(base)))
+  sample = [0, 1, 2, 3] + random_dna(edit rng, rng.below(10))
+  Profile.new(rows, near_identical: kindred.Percent(1 + rng.below(100)), background: sample)
+}
+
+test "hits are apart, are their profiles' own, and only give way to ones that they overlap" (
+  seed: u64,
+) {
+  var rng = random.new(seed)
+  profiles = List.filled_by(1 + rng.below(5), _ => random_profile(edit rng))
+  sequence = random_dna(edit rng, rng.below(80))
+  (threshold, kind) = (3.0 * rng.float(), each(SearchKind.all))
+
+  found = search_all(profiles, sequence, threshold, kind)
+  alone = profiles.map(profile => profile.search(sequence, threshold, kind))
+  for i in 1..found.size { expect found[i - 1].hit.end <= found[i].hit.start }
+  expect found.all(one => alone[one.profile].has(one.hit))
+
+  gain = found.sum(one => one.hit.score - threshold)
+  for own in alone {
+    expect own.all(hit => found.any(one => one.hit.start < hit.end and hit.start < one.hit.end))
+    expect gain >= own.sum(hit => hit.score - threshold) - 1e-4
+  }
+}
+
+test "a list of one profile gives just its own hits" (seed: u64) {
+  var rng = random.new(seed)
+  profile = random_profile(edit rng)
+  sequence = random_dna(edit rng, rng.below(80))
+  (threshold, kind) = (each(none, some(0.0), some(1.5)), each(SearchKind.all))
+  expect search_all([profile], sequence, threshold, kind)
+    == profile.search(sequence, threshold, kind).map(hit => LabeledHit { profile: 0, hit })
+}
+
+test "by default, chance gives at most one hit on average, in all" {
+  var rng = random.new(1)
+  examples = List.filled_by(120, _ => random_dna(edit rng, 12).map(base => some(base)))
+  profiles = examples.map(example => Profile.new([example], background: [0, 1, 2, 3]))
+  sequences = List.filled_by(100, _ => random_dna(edit rng, 60))
+  expect sequences.sum(sequence => search_all(profiles, sequence).size) <= sequences.size
+
+  // At the threshold that suits one profile, they'd pile up.
+  for_one = kindred.chance_threshold(60, 1.0)
+  expect sequences.sum(sequence => search_all(profiles, sequence, for_one).size) > sequences.size
+}
