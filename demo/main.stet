@@ -1,5 +1,6 @@
 // Finds new members of three families: a gene's promoter, a tune and a work routine. Then
-// finds the pieces of one that has been broken up, and joins them.
+// finds the pieces of one that has been broken up, and joins them. Last, it searches both
+// strands of some DNA at once.
 
 // This covers the package too. In kindred.stet, it would have each user prove the guards again.
 must only panic explicitly
@@ -82,9 +83,26 @@ fn find_pieces() {
   }
 }
 
+// The second profile is the promoter as it's read from the other strand.
+fn find_both_strands() {
+  forward = ["TTGACAGC-TATAAT", "TTGACATAGTATAAT", "TTGACACG-TATGAT", "TTTACAAT-TATAAT"]
+  backward = ["ATTATA-GCTGTCAA", "ATTATACTATGTCAA", "ATCATA-CGTGTCAA", "ATTATA-ATTGTAAA"]
+  profiles = [forward, backward].map(rows => {
+    Profile.new(rows.map(row => kindred.example_from_text(row)))
+  })
+
+  dna = "GCGCCTTGACACCTATAATGGCGGCCGCATCATATTTTGTCAACCG".char_list()
+  Console.print("Both strands")
+  for found in kindred.search_all(profiles, dna) {
+    hit = found.hit
+    Console.print("{hit.start}..{hit.end} by profile {found.profile}, {hit.score.to_fixed(2)} bits")
+  }
+}
+
 fn main() {
   find_promoters()
   find_tunes()
   find_routines()
   find_pieces()
+  find_both_strands()
 }

@@ -15,6 +15,12 @@ SlowRepeats is Shown {
   fn text(self) -> LogLine { "repeats took far longer than the examples that they repeat" }
 }
 
+type SlowMerge { trial: Text }
+
+SlowMerge is Shown {
+  fn text(self) -> LogLine { "{@trial} took far longer together than in turn" }
+}
+
 fn random_symbols(edit rng: Rng, size: Size, alphabet: Int) -> List<Int> {
   List.filled_by(size, _ => rng.below(alphabet))
 }
@@ -99,6 +105,39 @@ fn run_fragments_trial(members: Size, columns: Size) {
   }
 }
 
+// Members of every family fill the sequence. Each profile is listed twice, so every hit has a
+// rival.
+fn run_several_trial(trial: Str, families: Size, columns: Size, members: Size) {
+  var rng = random.new(1)
+  ancestors = List.filled_by(families, k => List.filled_by(columns, column => k * columns + column))
+  sample = List.filled_by(1000, symbol => symbol)
+  profiles = (ancestors + ancestors).map(ancestor => {
+    Profile.new([ancestor.map(symbol => some(symbol))], background: sample)
+  })
+
+  planted = List.filled_by(members, _ => rng.below(families))
+  sequence = planted.flat_map(family => ancestors[family])
+
+  for kind in SearchKind.all {
+    started = Clock.monotonic()
+    alone = profiles.map(profile => profile.search(sequence, 5.0, kind))
+    searched = Clock.monotonic()
+    found = kindred.search_all(profiles, sequence, 5.0, kind)
+    (in_turn, together) = (searched - started, Clock.monotonic() - searched)
+    Console.print("{trial}: searched {kind} in {together}, and in turn in {in_turn}")
+
+    if alone.sum(own => own.size) != 2 * members or found.size != members {
+      fail WrongHits { trial }
+    }
+
+    for i, one in found {
+      if one.profile != planted[i] or one.hit.start != i * columns { fail WrongHits { trial } }
+    }
+
+    if together > in_turn * 3 + 1s { fail SlowMerge { trial } }
+  }
+}
+
 // Repeats change nothing, so they should take little time, even if the examples begin alike.
 fn run_repeats_trial(examples: Size, times: Size, columns: Size) {
   distinct = List.filled_by(examples, i => List.filled(columns - 1, some(0)) + [some(i)])
@@ -121,5 +160,7 @@ fn main() {
   run_trial("a large alphabet", examples: 200, columns: 2000, alphabet: 1_000_000, flank: 5000)
   run_dense_trial(copies: 20_000, columns: 50)
   run_fragments_trial(members: 1000, columns: 300)
+  run_several_trial("a dozen profiles", families: 6, columns: 50, members: 10_000)
+  run_several_trial("tiny profiles", families: 2, columns: 2, members: 500_000)
   run_repeats_trial(examples: 2000, times: 50, columns: 100)
 }

@@ -28,9 +28,15 @@ fn main() {
 
   hits = profile.search([:go(2), :say("hi"), :stop], 0.0, :anywhere)
   for member in kindred.join_hits(hits, 10) { Console.print("{member.start}..{member.end}") }
+
+  others: List<List<Order?>> = [[:say("bye"), :go(3), :go(4)]]
+  orders: List<Order> = [:say("bye"), :go(3), :go(4), :go(1), :say("hi"), :stop]
+  for found in kindred.search_all([profile, Profile.new(others)], orders, 0.0) {
+    Console.print("{found.hit.start}..{found.hit.end} by {found.profile}")
+  }
 }
 PROGRAM
 
 stet release
-[ "$(out/main)" = "$(printf '1..4\n0..3')" ]
+[ "$(out/main)" = "$(printf '1..4\n0..3\n0..3 by 1\n3..6 by 0')" ]
 if grep -E '^Proved +[0-9]+ claim' out/main.report; then exit 1; fi
