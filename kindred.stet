@@ -174,7 +174,26 @@ pub fn search_all<S: Key + Copy + Owned>(
   threshold: Threshold? = none,
   kind: SearchKind = :whole,
 ) -> List<LabeledHit> {
-  bits = threshold else threshold_for(F64(sequence.size) * F64(profiles.size), 1.0)
+  spec asked = threshold else threshold_for(sequence.size, profiles.size, 1.0)
+  spec alone = profiles.map(profile => profile.search(sequence, asked, kind))
+
+  claim merging.never_overlap(result)
+  claim every one in result { merging.is_from(one, alone) }
+  claim merging.is_best(result, alone, threshold_score(asked))
+
+  // A hit is only lost to one that overlaps it.
+  claim every own in alone {
+    every hit in own { merging.is_touched(hit, result) }
+  }
+
+  claim if profiles.size == 1 {
+    identical(result.map(one => one.hit), profiles[0].search(sequence, threshold, kind))
+  }
+
+  claim terminates
+  claim never panics except [recurrence.total_is_too_high]
+
+  bits = threshold else threshold_for(sequence.size, profiles.size, 1.0)
   found = profiles.map(profile => profile.search(sequence, bits, kind))
   merging.merge(found, threshold_score(bits))
 }
@@ -199,13 +218,13 @@ pub fn join_hits(found: [Hit], distance: Distance) -> List<Member> {
 pub fn chance_threshold(size: Size, chance_hits: F64) -> Threshold {
   require chance_hits > 0.0
 
-  threshold_for(F64(size), chance_hits)
+  threshold_for(size, 1, chance_hits)
 }
 
 // Each profile has one try at each symbol, where a hit of s bits begins with odds of at most 2^-s.
-fn threshold_for(tries: F64, chance_hits: F64) -> Threshold {
+fn threshold_for(size: Size, profile_count: Size, chance_hits: F64) -> Threshold {
   // The logarithms are taken first, since the quotient can be too large for a float.
-  bits = tries.log2() - chance_hits.log2()
+  bits = F64(i128(size) * profile_count).log2() - chance_hits.log2()
   if bits > 0.0 { bits } else { 0.0 }
 }
 
