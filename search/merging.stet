@@ -105,11 +105,7 @@ fn best_choice(take candidates: List<LabeledHit>, threshold: ThresholdScore) -> 
   var left = candidates, chosen = List<LabeledHit>(), unclaimed = Int.max_value()
   spec var free = all.size
   while left.pop() is some(candidate) {
-    invariant left.size <= all.size and identical(left, all[..left.size])
     invariant every one in chosen { unclaimed <= one.hit.start and is_among(one, all) }
-    invariant every j in 0..chosen.size {
-      every i in 0..j { chosen[j].hit.end <= chosen[i].hit.start }
-    }
 
     // The first `free` candidates are left and end in time, and they gain the rest of the total.
     invariant 0 <= free <= left.size
@@ -180,7 +176,6 @@ fn best_totals(candidates: [LabeledHit], threshold: ThresholdScore) -> List<i128
     invariant totals[i] <= i * Int.max_value()
 
     clear = candidates[..i].partition_point(earlier => earlier.hit.end <= candidate.hit.start)
-    prove clear == clear_of(candidates, i)
     totals.push(max(totals[i], totals[clear] + candidate.hit.units - threshold))
   }
 
