@@ -21,7 +21,7 @@ fn main() {
 28..43 14.4 TTGACAAA[A]TATGAT
 ```
 
-A symbol can be of any type that can be a Map's key and owns its data: a Char, an Int, a Text or a variant of your own. An example is a `List<S?>`, with `none` for each gap. [demo/main.stet](demo/main.stet) also has a tune, a routine and a member in pieces. Build it with `stet build demo/main.stet -o tmp/demo`, and run `tmp/demo`.
+A symbol can be of any type that can be a Map's key and owns its data: a Char, an Int, a Text or a variant of your own. An example is a `List<S?>`, with `none` for each gap. [demo/main.stet](demo/main.stet) also has a tune, a routine, a member in pieces and a search of both strands. Build it with `stet build demo/main.stet -o tmp/demo`, and run `tmp/demo`.
 
 ## Building a profile
 `Profile.new(examples)` takes three options.
@@ -95,10 +95,43 @@ A long insertion or omission splits a member into several hits. To count it once
 
 A member has its `hits`, a `start` and an `end` that span them, `covered_positions`, which counts each position of their runs once, and a `score`, which is the sum of theirs.
 
+## Searching with several profiles
+`kindred.search_all(profiles, sequence)` returns one list, from left to right. Each item is a `LabeledHit`, with a `hit` and the number of the `profile` that found it, which is its index in the list. The profiles need the same type of symbol, but may differ in length, options and background.
+
+```stet
+import local/kindred { Profile }
+
+fn main() {
+  forward = ["TTGACAGC-TATAAT", "TTGACATAGTATAAT", "TTGACACG-TATGAT", "TTTACAAT-TATAAT"]
+  backward = ["ATTATA-GCTGTCAA", "ATTATACTATGTCAA", "ATCATA-CGTGTCAA", "ATTATA-ATTGTAAA"]
+  profiles = [forward, backward].map(rows => {
+    Profile.new(rows.map(row => kindred.example_from_text(row)))
+  })
+
+  dna = "GCGCCTTGACACCTATAATGGCGGCCGCATCATATTTTGTCAACCG".char_list()
+  for found in kindred.search_all(profiles, dna) {
+    hit = found.hit
+    Console.print("{hit.start}..{hit.end} by profile {found.profile}, {hit.score.to_fixed(2)} bits")
+  }
+}
+```
+```text
+5..19 by profile 0, 18.34 bits
+28..43 by profile 1, 14.44 bits
+```
+
+It takes one `threshold` and one `kind`, which apply to every profile. The default threshold is log2 of (the sequence's size × the number of profiles), so chance gives at most one hit on average, in all. No profiles, or an empty sequence, give no hits.
+
+**Hits never overlap, even if different profiles found them.** Each is a hit that its profile finds alone, with that threshold and kind. Where those overlap, the ones that exceed the threshold by the most in total are kept, and the others are dropped whole, even for one shared symbol. So a stretch that fits two related families, or both strands, is listed once. To see every profile's hits there, search with each alone.
+
+To get members, join the hits of one profile, as in `kindred.join_hits(found.filter(one => one.profile == 0).map(one => one.hit), distance: 20)`, where `found` is the whole list.
+
 ## Time and memory
 A whole search takes about 3 ns for each pair of a symbol and a position, so a second for a million symbols and 300 positions, and up to three times that where hits are dense. Besides its hits, it needs about 48 bytes for each position, times the square root of the sequence's size. Hits take about 32 bytes for each of their symbols.
 
 The other kinds need the same memory, besides their hits. `:ends` is as quick as a whole search, and `:anywhere` typically takes 1.2 to 1.5 times as long. Where fragments fill a sequence in which a whole search finds nothing, it took 2.5 to 3 times as long, and 3.4 times with 8 positions and a hit at every second symbol.
+
+Searching with several profiles takes about as long as searching with each in turn, though it took 1.5 to 1.8 times as long with two positions and a hit at every second symbol. It holds all of their hits until it has chosen among them.
 
 Building compares every pair of examples: with 300 columns, 5,000 examples took 1 to 3 s. 20,000 took 40 s, or 100 s with an alphabet of a million symbols. Exact repeats add next to nothing.
 
@@ -121,6 +154,13 @@ These hold for every call that returns. They're proved for Int symbols and for t
 - A hit's score is the sum of its steps' scores, less 2 bits outside a whole search and a price for each cut, and it's above the threshold. The steps are scored from the profile's own odds, in whole units of 2^-20 bits. That a cut's price is log2 of the number of positions is only tested.
 - No other allowed choice of stretches, runs and alignments exceeds the threshold by more in total, in those units. So a search only finds nothing if no allowed hit scores above the threshold.
 
+**Searching with several profiles**, in every kind (proved for Int and Char symbols)
+- Each hit is one that the profile with its number finds alone, with that threshold and kind, and is the same in every respect.
+- Hits come in order and never overlap.
+- A profile's hit is only left out if it overlaps one that's listed.
+- No other choice among the profiles' own hits, without overlaps, exceeds the threshold by more in total, in those units.
+- A list of one profile gives just the hits of that profile's own search, with a threshold or without.
+
 **Joining**
 - The members' hits, taken in order, are exactly the hits that were given, so each is in just one member. No member is empty.
 - Members come in order and never overlap.
@@ -129,7 +169,7 @@ These hold for every call that returns. They're proved for Int symbols and for t
 
 **Finishing**
 - Building, searching and joining always come to an end.
-- A search doesn't panic, unless it passes the limit on its total below. Joining doesn't, if the hits are in order and apart.
+- A search, with one profile or several, doesn't panic, unless a profile passes the limit on its total below. Joining doesn't, if the hits are in order and apart.
 - In the package's own code for building, no index, lookup or sum can fail, leaving aside counts that go up by one. That doesn't cover the insides of `big` and std, which it calls.
 
 `stet add` still counts some 90 unproved guards, since it doesn't use the claims that prove them. This project's `stet prove` does, and your own release needn't repeat that.
@@ -139,14 +179,14 @@ These panic if they don't hold. Running out of memory isn't covered either.
 - The options are in range, and so are the arguments of `symbol_odds`, `alignment_text` and `chance_threshold`.
 - `join_hits` gets a distance that isn't negative, and hits that are in order and don't overlap. It can't tell whether they came from one search.
 - There are at most 232,792,560 different examples, with fewer than 2^32 different symbols, and a profile has at most 2^27 positions.
-- One search's hits exceed the threshold by at most 2^41 bits in total.
+- One profile's hits in a search exceed the threshold by at most 2^41 bits in total.
 - Each ratio of weights is a finite float.
 
 ## What's only tested
 - The proofs take the arithmetic on floats as it comes. Tests show that the odds match cases worked by hand, add up to 1, and favor a new symbol where the examples varied once they're rounded too. They also cover `symbol_odds`, which reads them.
 - Turning odds, thresholds and the price of a cut into units. The tests compare scores with plain logarithms, and the hits with those of two plain searches, on families of up to 20 columns and with any options and kind of search.
-- The default threshold is log2 of the sequence's size, `chance_threshold` is right for any size and number of hits, and chance hits are as rare as stated, in every kind of search.
-- Which of two tied alignments or hits wins.
+- The default threshold is log2 of the sequence's size, or of its product with the number of profiles, `chance_threshold` is right for any size and number of hits, and chance hits are as rare as stated, in every kind of search.
+- Which of two tied alignments or hits wins, within a profile or between profiles.
 - The order of the examples doesn't change the profile.
 - `example_from_text` and `alignment_text` read and write what they should.
-- Large sizes finish and repeats take little time (test/large.stet, which prints each kind's time but doesn't compare them), and another project can add the package and be released (test/user.sh).
+- Large sizes finish, repeats take little time, and several profiles take at most three times as long together as in turn, plus a second (test/large.stet, which prints each kind's time but doesn't compare them), and another project can add the package and be released (test/user.sh).
