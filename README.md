@@ -136,14 +136,16 @@ Searching with several profiles takes about as long as searching with each in tu
 Building compares every pair of examples: with 300 columns, 5,000 examples took 1 to 3 s. 20,000 took 40 s, or 100 s with an alphabet of a million symbols. Exact repeats add next to nothing.
 
 ## What's proved
-These hold for every call that returns. They're proved for Int symbols and for the demo's.
+These hold for every call that returns. They're proved for Int symbols, and most also for the demo's Chars and chores.
+
+A search counts in whole units of 2^-20 bits, and the rules about scores are proved in those units. Turning odds, thresholds and the price of a cut into units is only tested, and so is the default threshold's value.
 
 **Building**
-- Each distinct example has just the weight that's described above, with stakes rounded down to whole 232,792,560ths. So one that has no near copy weighs 1, and no example and its near copies together weigh more than 1.
-- However many near copies there are, they can't drown out another example. If an example's own crowd has n members, and those who are in any crowd with it fall into k groups whose members are all near each other, it weighs more than 1/(2nk).
+- Each distinct example has just the weight that's described above, with stakes rounded down by less than 1/232,792,560. So one that has no near copy weighs 1, and no example and its near copies together weigh more than 1.
+- Copies that are all near each other can't drown out a different example, however many there are. To be exact, an example weighs more than 1/(2nk), if its own crowd has n members, and all that share any crowd with it fit into k groups of such copies. Variants that aren't near each other need a group each, so many of those can drown it out, if some example is near both it and them.
 - The positions are exactly the columns whose weighted share of gaps is below the limit, in order. The shares are compared exactly.
 - `effective_examples`, and each position's odds of symbols and moves, come from those weights by the rules in NOTES.md. The background comes from the known symbols and the sample.
-- A column with several symbols gives a new symbol a larger share than a column with just one, whatever gaps either has. That's proved of the exact fractions, before they're rounded to floats.
+- A new symbol is likelier at a position where the examples varied than at one where they all agreed, whatever gaps either has. That's proved of the exact fractions, before they're rounded to floats. With an uneven background, a hit can still lose more by a change where they varied, since it loses more for replacing a rare symbol.
 - Examples are only refused for the four reasons above.
 - Repeating an example, anywhere after the original, gives the very same profile (proved for Int symbols).
 
@@ -151,33 +153,34 @@ These hold for every call that returns. They're proved for Int symbols and for t
 - A hit's steps assign each symbol of its stretch once, in order, and match or omit each position of its run once, in order.
 - A hit's run lies within the profile. It's cut only where its kind of search allows, and the step at a cut is a match.
 - Hits aren't empty, lie within the sequence, come in order and never overlap.
-- A hit's score is the sum of its steps' scores, less 2 bits outside a whole search and a price for each cut, and it's above the threshold. The steps are scored from the profile's own odds, in whole units of 2^-20 bits. That a cut's price is log2 of the number of positions is only tested.
-- No other allowed choice of stretches, runs and alignments exceeds the threshold by more in total, in those units. So a search only finds nothing if no allowed hit scores above the threshold.
+- A hit's score is above the threshold. It's what its steps earn by the profile's own odds, less 2 bits in an `:ends` or `:anywhere` search, and less a price for each cut.
+- No other allowed choice of stretches, runs and alignments exceeds the threshold by more in total. So a search only finds nothing if no allowed hit scores above the threshold.
 
 **Searching with several profiles**, in every kind (proved for Int and Char symbols)
 - Each hit is one that the profile with its number finds alone, with that threshold and kind, and is the same in every respect.
 - Hits come in order and never overlap.
-- A profile's hit is only left out if it overlaps one that's listed.
-- No other choice among the profiles' own hits, without overlaps, exceeds the threshold by more in total, in those units.
+- A profile's hit is only left out if it overlaps one that's listed. That can lose even an exact member, when the hit beside it takes in one of its symbols.
+- No other choice among the profiles' own hits, without overlaps, exceeds the threshold by more in total. Each score is against its own profile's background, so the closest family may not win. To compare them fairly, give all the profiles the same background sample, with every symbol in it.
 - A list of one profile gives just the hits of that profile's own search, with a threshold or without.
 
 **Joining**
 - The members' hits, taken in order, are exactly the hits that were given, so each is in just one member. No member is empty.
-- Members come in order and never overlap.
+- The members from one call come in order and never overlap. Members that you join separately, for different profiles, can overlap.
 - A hit is in the same member as the one before it exactly when the three conditions above hold.
 - A member's stretch, covered positions and score are as described above.
 
 **Finishing**
 - Building, searching and joining always come to an end.
-- A search, with one profile or several, doesn't panic, unless a profile passes the limit on its total below. Joining doesn't, if the hits are in order and apart.
+- Given a valid threshold, a search with one profile or several can only panic at its check on the hits' total score, which is listed below. It isn't proved that this check lets every smaller total through.
+- Joining doesn't panic, if the distance isn't negative and the hits are in order and apart.
 - In the package's own code for building, no index, lookup or sum can fail, leaving aside counts that go up by one. That doesn't cover the insides of `big` and std, which it calls.
 
 `stet add` still counts some 90 unproved guards, since it doesn't use the claims that prove them. This project's `stet prove` does, and your own release needn't repeat that.
 
 ## What's checked as it runs
 These panic if they don't hold. Running out of memory isn't covered either.
-- The options are in range, and so are the arguments of `symbol_odds`, `alignment_text` and `chance_threshold`.
-- `join_hits` gets a distance that isn't negative, and hits that are in order and don't overlap. It can't tell whether they came from one search.
+- The options are in range, and so are the arguments of `symbol_odds`, `alignment_text` and `chance_threshold`. A threshold isn't negative or NaN.
+- `join_hits` gets a distance that isn't negative, and hits that are in order and don't overlap. It can't tell whether they came from one profile and one sequence, and will join them even if they didn't.
 - There are at most 232,792,560 different examples, with fewer than 2^32 different symbols, and a profile has at most 2^27 positions.
 - One profile's hits in a search exceed the threshold by at most 2^41 bits in total.
 - Each ratio of weights is a finite float.
