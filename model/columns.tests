@@ -1,4 +1,4 @@
-import ./helpers { SmallRows, lists_of, plain_weight, row_of, rows_of }
+import ./helpers { SmallRows, lists_of, plain_weight, plainly_reaches, row_of, rows_of }
 
 fn chosen(rows: [List<Char?>], gap_limit: Percent) -> List<Size> {
   choose(weights.weigh(rows, 80).examples, rows[0].size, gap_limit)
@@ -30,9 +30,10 @@ test "a crowd of any size ties exactly with one different example" {
 test "the choice agrees with a plain version" (rows: SmallRows, near: Percent, limit: Percent) {
   distinct = Set.of(lists_of(rows)).keys()
   positions = choose(weights.weigh(distinct, near).examples, 5, limit)
-  total = distinct.sum(row => plain_weight(row, distinct, near))
   for column in 0..5 {
-    gaps = distinct.filter(row => row[column] is none).sum(row => plain_weight(row, distinct, near))
+    reaching = distinct.filter(row => plainly_reaches(row, distinct, column))
+    total = reaching.sum(row => plain_weight(row, distinct, near))
+    gaps = reaching.filter(row => row[column] is none).sum(row => plain_weight(row, distinct, near))
     expect positions.has(column) == (100 * gaps < limit * total)
   }
 }

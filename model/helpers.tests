@@ -52,3 +52,11 @@ pub fn plain_weight(row: [Note?], rows: [List<Note?>], near_identical: Int) -> i
 
   plain_unit(rows, near_identical) / largest * plain_stake(row, rows, near_identical)
 }
+
+// Whether a row reaches a column, among rows that are all different.
+pub fn plainly_reaches<S>(row: [S?], rows: [List<S?>], column: Size) -> Bool {
+  own = row.count(cell => cell is not none)
+  far_longer = rows.count(other => other.count(cell => cell is not none) > 2 * own)
+  if 2 * far_longer <= rows.size { return true }
+  row[..column + 1].any(cell => cell is not none) and row[column..].any(cell => cell is not none)
+}

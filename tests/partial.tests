@@ -1,8 +1,8 @@
 // Builds profiles from examples that include pieces, as a user of the package sees it.
 
-import kindred { Profile }
-import random
-import ../model/helpers { rows_of }
+import kindred { Move, Percent, Profile }
+import random { Rng }
+import ../model/helpers { Note, plain_unit, plain_weight, plainly_reaches, rows_of }
 
 const three: List<Text> = ["ABCDEFGHIJKLMNOP", "AzCDEFGHIJKLMNOP", "ABCDEFGHIJKLMNzP"]
 const piece = "-----FGHIJ------"
@@ -72,4 +72,79 @@ test "a hundred close variants of a gene keep their columns beside 30 pieces" {
   profile = Profile.new(variants + pieces)
   expect profile.positions.size == 300
   expect profile.search(gene).map(hit => "{hit.start}..{hit.end}") == ["0..300"]
+}
+
+// Has gaps outside `start..end`.
+fn cut_to(row: [Note?], start: Int, end: Int) -> List<Note?> {
+  List.filled_by(row.size, column => if start <= column < end { row[column] } else { none })
+}
+
+fn random_row(edit rng: Rng, width: Size, gap_percent: Int) -> List<Note?> {
+  List.filled_by(width, _ => if rng.below(100) < gap_percent { none } else { rng.choice(Note.all) })
+}
+
+test "short pieces take no column from more complete examples, whatever the options" (
+  seed: u64,
+  limit: Percent,
+  near: Percent,
+) {
+  var rng = random.new(seed)
+  width = 1 + rng.below(20)
+  complete = Set.of(List.filled_by(2 + rng.below(8), _ => random_row(edit rng, width, 0))).keys()
+  pieces = List.filled_by(rng.below(complete.size), _ => {
+    start = rng.below(width)
+    cut_to(random_row(edit rng, width, 0), start, start + rng.below((width + 1) / 2))
+  })
+
+  var rows = complete + pieces
+  rng.shuffle(edit rows)
+  expect Profile.new(rows, limit, near, Note.all).positions.size == width
+}
+
+// The moves that a row makes from one position's column to the next one's, with the one before.
+fn moves_made(row: [Note?], previous: Size?, column: Size) -> List<Move> {
+  move = if row[column] is none { Move.omitted } else { :matched }
+  from = previous else return [:matched, move]
+  insertions = List.filled(row[from + 1..column].count(cell => cell is not none), Move.inserted)
+  [if row[from] is none { Move.omitted } else { :matched }] + insertions + [move]
+}
+
+// The imaginary example's odds of each move, by the move before.
+const prior = [[0.9, 0.05, 0.05], [0.55, 0.4, 0.05], [0.55, 0.05, 0.4]]
+const opening_prior = [0.95, 0.0, 0.05]
+
+test "an example counts toward a position's moves just if it reaches both ends of them" (
+  seed: u64,
+  limit: Percent,
+  near: Percent,
+) {
+  var rng = random.new(seed)
+  rows = Set.of(List.filled_by(1 + rng.below(7), _ => {
+    (row, start) = (random_row(edit rng, 10, 25), rng.below(10))
+    if rng.below(3) == 0 { cut_to(row, start, start + rng.below(7)) } else { row }
+  })).keys()
+
+  profile = Profile.new(rows, limit, near, Note.all) catch :no_positions { return }
+  var previous: Size? = none
+  for position in profile.positions {
+    var counts = if previous is none { [opening_prior; 3] } else { prior }
+    for row in rows {
+      if not plainly_reaches(row, rows, position.column) { continue }
+      if previous is some(from) and not plainly_reaches(row, rows, from) { continue }
+
+      weight = F64(plain_weight(row, rows, near)) / F64(plain_unit(rows, near))
+      moves = moves_made(row, previous, position.column)
+      for i in 1..moves.size { counts[Int(moves[i - 1])][Int(moves[i])] += weight }
+    }
+
+    for last in Move.all {
+      expected = counts[if previous is none { 0 } else { Int(last) }]
+      for next in Move.all {
+        odds = position.moves.after(last).of(next)
+        expect odds.is_near(expected[Int(next)] / expected.sum(), 1e-12)
+      }
+    }
+
+    previous = position.column
+  }
 }
