@@ -5,7 +5,7 @@ Each has the answer that the package gives today.
 - **When a search has several profiles, should it list hits of different profiles that overlap?** No. The ticket asked for "the hits of all those profiles" and didn't mention overlaps, but SPEC.md and rule 5 say that hits never overlap. So where they compete, the best total wins, as in rule 6. The loser is dropped whole, even for one shared symbol, since a trimmed hit would break rule 9. A user who wants genes that overlap, as on two strands, has to search with each profile alone.
 
 ## Rules that must always hold
-1. A column is a position exactly when its weighted share of gaps is below the limit.
+1. A column is a position exactly when its weighted share of gaps is below the limit. A partial example that doesn't reach the column weighs nothing in that share, among the gaps or in the total.
 2. Repeating an example exactly doesn't change the profile.
 3. Near-identical examples share their influence, so a crowd of near copies can't drown out a different example: an example and all its near copies together weigh no more than one example that has none, and however many examples are all near each other, they count as one against any other.
 4. A hit assigns each symbol of its stretch and each position of its run once, in order. It's cut only where its kind of search allows, and the step at a cut is a match.
@@ -20,7 +20,7 @@ Each has the answer that the package gives today.
 - The less likely a new symbol is to be the one that matches a position, the more it costs (rule 7). That isn't always what a hit loses by it, since the symbol that it replaces earns more if it's rare in the background.
 - Gaps aren't variation (rule 7). They make an omission cheaper, and a column whose symbols are all alike still agrees.
 - Symbols before the first position or after the last aren't insertions. They only count toward nearness and the known symbols.
-- A gap at either end of an example is an omission like any other, and an example may be all gaps.
+- A gap at either end of an example is an omission like any other, unless the example is partial. An example may be all gaps, and if it's partial it still adds its weight to the family's.
 - A position's symbols are mixed with imaginary examples drawn from the background: one if the examples agree there, and n if they split evenly n ways. The real symbols count for the whole family's weight, however many examples have a gap there.
 - The odds of matching, inserting and omitting are mixed with one imaginary example, in which gaps are rare but tend to go on.
 - The background counts each known symbol once more than the sample has it.

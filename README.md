@@ -34,6 +34,10 @@ A symbol can be of any type that can be a Map's key and owns its data: a Char, a
 
 Exact repeats are dropped, and then the examples are weighed. A crowd is an example and all those that are near it. An example whose own crowd has n members has a stake of 1/n, and a crowd's pot is the sum of its members' stakes. Each example weighs its stake's share of the largest pot that it's in. So n examples that are all near each other, and near no others, weigh 1/n each.
 
+An example is *partial* if more than half of the different examples each have more than twice as many symbols as it has. The gaps at its ends are then taken for missing data. It *reaches* from its first symbol's column to its last, or nowhere if it has no symbol, while any other example reaches every column. A column's share of gaps is taken among the examples that reach it, and an example only counts toward the moves into a position if it reaches that position and the previous one, if any. Its weight and its symbols count like any other's, and a gap inside it is still a gap.
+
+**Longer pieces, or too many, can still shrink a profile.** A piece with at least half as many symbols as the complete examples isn't partial, and short pieces may not be once they're half of the different examples. Their end gaps then count as omissions, and one such piece can outweigh a whole crowd of near copies. So check `profile.positions.size`, and if it's too small, leave pieces out or raise `gap_limit`.
+
 It fails with a `Problem` if there are no examples, their lengths differ, no column is below the limit, or only one symbol is known.
 
 To inspect the model, read `profile.positions[i].column`, `profile.symbol_odds(i, symbol)`, and `profile.positions[i].moves`, which has the odds of matching position i, of inserting a symbol before it, and of omitting it. `profile.effective_examples` is the sum of the weights.
@@ -143,8 +147,10 @@ A search counts in whole units of 2^-20 bits, and the rules about scores are pro
 **Building**
 - Each distinct example has just the weight that's described above, with stakes rounded down by less than 1/232,792,560. So one that has no near copy weighs 1, and no example and its near copies together weigh more than 1.
 - Copies that are all near each other can't drown out a different example, however many there are. To be exact, an example weighs more than 1/(2nk), if its own crowd has n members, and all that share any crowd with it fit into k groups of such copies. Variants that aren't near each other need a group each, so many of those can drown it out, if some example is near both it and them.
-- The positions are exactly the columns whose weighted share of gaps is below the limit, in order. The shares are compared exactly.
-- `effective_examples`, and each position's odds of symbols and moves, come from those weights by the rules in NOTES.md. The background comes from the known symbols and the sample.
+- Each distinct example is partial, and reaches a column, just when the rule above says so.
+- The positions are exactly the columns whose weighted share of gaps, among the examples that reach them, is below the limit, in order. The shares are compared exactly.
+- A column is a position if its only gaps are beyond the ends of partial examples, whatever the options.
+- `effective_examples`, and each position's odds of symbols and moves, come from those weights and reaches, by the rules above and in NOTES.md. The background comes from the known symbols and the sample.
 - A new symbol is likelier at a position where the examples varied than at one where they all agreed, whatever gaps either has. That's proved of the exact fractions, before they're rounded to floats. With an uneven background, a hit can still lose more by a change where they varied, since it loses more for replacing a rare symbol.
 - Examples are only refused for the four reasons above.
 - Repeating an example, anywhere after the original, gives the very same profile (proved for Int symbols).

@@ -75,6 +75,8 @@ pub fn example_from_text(text: Str, gap: Char = '-') -> List<Char?> {
 // Builds a profile from examples that are aligned in columns, with none for each gap.
 //
 // - A column becomes a position if its weighted share of gaps is below `gap_limit`.
+// - An example is partial if more than half of the different examples each have more than twice as
+//   many symbols. The gaps before its first symbol and after its last are then missing data.
 // - Two examples share their influence if they agree in at least `near_identical` percent of the
 //   columns where either has a symbol.
 // - `background` is a sample of the material that will be searched. Without one, the examples'

@@ -2,15 +2,19 @@
 
 import big { Integer }
 import ./crowds { Percent }
+import ./reach { is_partial, spans }
 import ./weights { Example, Family }
 
-// The column's weighted share of gaps is below the limit.
+// The column's weighted share of gaps is below the limit, among the examples that reach it.
 pub spec fn has_few_gaps<S: Owned>(examples: [Example<S>], column: Int, gap_limit: Int) -> Bool {
-  total = examples.sum(example => example.weight.value())
-  gaps = examples.sum(example => if example.cells.get(column) is some(none) {
-    example.weight.value()
-  } else {
-    0
+  total =
+    examples.sum(example => if example.reach.has(column) { example.weight.value() } else { 0 })
+  gaps = examples.sum(example => {
+    if example.reach.has(column) and example.cells.get(column) is some(none) {
+      example.weight.value()
+    } else {
+      0
+    }
   })
 
   100 * gaps < gap_limit * total
@@ -35,17 +39,42 @@ pub spec fn are_positions<S: Owned>(
 pub fn choose<S: Owned>(examples: [Example<S>], width: Size, gap_limit: Percent) -> List<Size> {
   claim result == range_list(0, width).filter(column => has_few_gaps(examples, column, gap_limit))
 
-  total = weights.weight_where(examples, _ => true)
   var chosen = List<Size>()
   for column in 0..width {
     invariant chosen
       == range_list(0, column).filter(each => has_few_gaps(examples, each, gap_limit))
 
-    gaps = weights.weight_where(examples, cells => cells.get(column) is some(none))
+    total = weights.weight_where(examples, example => example.reach.has(column))
+    gaps = weights.weight_where(examples, example => {
+      example.reach.has(column) and example.cells.get(column) is some(none)
+    })
+
     if is_below(gaps, total, gap_limit) { chosen.push(column) }
   }
 
   chosen
+}
+
+// Missing data never costs the profile a column, whatever the weights and the limit are.
+pub proof fn missing_data_takes_no_column<S: Owned>(
+  family: Family<S>,
+  rows: [List<S?>],
+  near_identical: Percent,
+  gap_limit: Percent,
+  column: Size,
+) {
+  require family.is_weighing_of(rows, near_identical) and rows.size > 0
+  require every row in rows {
+    column < row.size
+      and (row[column] is not none or (is_partial(row, rows) and not spans(row, column)))
+  }
+
+  claim has_few_gaps(family.examples, column, gap_limit)
+
+  reach.some_row_is_complete(rows)
+  prove every i in 0..rows.size { family.examples[i].weight.value() > 0 } by {
+    weights.no_crowd_outweighs_a_lone_row(family, rows, near_identical, i)
+  }
 }
 
 fn is_below(part: Integer, whole: Integer, limit: Percent) -> Bool {

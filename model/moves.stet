@@ -58,6 +58,7 @@ spec fn times_so_far(first: Move, insertions: Int, last: Move, next: Move) -> In
   if last == :inserted { insertions - 1 } else { Int(last == first) }
 }
 
+// An example only counts if it reaches both columns.
 spec fn weight_making<S: Owned>(
   examples: [Example<S>],
   from: Int,
@@ -65,14 +66,17 @@ spec fn weight_making<S: Owned>(
   last: Move,
   next: Move,
 ) -> Int {
-  examples.sum(example => times_made(example.cells, from, to, last, next) * example.weight.value())
+  examples.sum(example => if example.reach.has(from) and example.reach.has(to) {
+    times_made(example.cells, from, to, last, next) * example.weight.value()
+  } else {
+    0
+  })
 }
 
 spec fn weight_opening<S: Owned>(examples: [Example<S>], column: Int, move: Move) -> Int {
-  examples.sum(example => if example.cells.get(column) is some(cell) and move_of(cell) == move {
-    example.weight.value()
-  } else {
-    0
+  examples.sum(example => {
+    makes_move = example.cells.get(column) is some(cell) and move_of(cell) == move
+    if example.reach.has(column) and makes_move { example.weight.value() } else { 0 }
   })
 }
 
@@ -144,7 +148,7 @@ internal fn opening<S: Owned>(family: Family<S>, column: Size) -> Moves {
     invariant counts.of(:omitted) == weight_opening(family.examples[..i], column, :omitted)
     invariant counts.of(:inserted) == 0
 
-    counts.add(move_at(example.cells[column]), example.weight)
+    if example.reach.has(column) { counts.add(move_at(example.cells[column]), example.weight) }
   }
 
   odds = counts.odds(family, opening_prior)
@@ -165,7 +169,9 @@ internal fn between<S: Owned>(family: Family<S>, from: Size, to: Size) -> Moves 
       }
     }
 
-    count_moves(edit counts, example, from, to)
+    if example.reach.has(from) and example.reach.has(to) {
+      count_moves(edit counts, example, from, to)
+    }
   }
 
   Moves {

@@ -4,9 +4,10 @@ part proofs/weights
 
 import big { Integer }
 import ./crowds { Percent, Share, crowd, full_stake, is_near, largest_pot, pot, stake }
+import ./reach { Reach, is_reach_of }
 
-// A cell is none where the example has a gap.
-pub data Example<S: Owned> { cells: List<S?>, weight: Integer }
+// A cell is none where the example has a gap. Outside its reach, that's missing data.
+pub data Example<S: Owned> { cells: List<S?>, weight: Integer, reach: Reach }
 
 // Weights are exact fractions, whose common denominator is `unit`. Floats would put a column that's
 // exactly at the gap limit on either side of it, depending on the order of the examples.
@@ -41,14 +42,14 @@ pub fn ratio(part: Integer, whole: Integer) -> F64 {
 
 pub fn zero() -> Integer { Integer.from_int(0) }
 
-// Adds up the weights of the examples whose cells pass a test.
-pub fn weight_where<S: Owned>(examples: [Example<S>], passes: fn([S?]) -> Bool) -> Integer {
+// Adds up the weights of the examples that pass a test.
+pub fn weight_where<S: Owned>(examples: [Example<S>], passes: fn(Example<S>) -> Bool) -> Integer {
   claim result.value()
-    == examples.sum(example => if passes(example.cells) { example.weight.value() } else { 0 })
+    == examples.sum(example => if passes(example) { example.weight.value() } else { 0 })
 
   var total = zero()
   for example in examples {
-    if passes(example.cells) { total = total.add(example.weight) }
+    if passes(example) { total = total.add(example.weight) }
   }
 
   total
@@ -77,13 +78,15 @@ pub fn without_repeats<S: Key + Copy + Owned>(rows: [List<S?>]) -> List<List<S?>
   kept.into_list()
 }
 
-// The family holds these rows, and each one weighs its stake's share of the largest pot it's in.
+// The family holds these rows with their reaches, and each one weighs its stake's share of the
+// largest pot it's in.
 pub spec fn Family.is_weighing_of(self, rows: [List<S?>], percent: Int) -> Bool {
   @total.value() == @examples.sum(example => example.weight.value())
     and @unit.value() > 0
     and @examples.size == rows.size <= full_stake
     and every i, example in @examples {
       identical(example.cells, rows[i])
+        and is_reach_of(example.reach, rows[i], rows)
         and example.weight.value() * largest_pot(rows[i], rows, percent)
           == @unit.value() * stake(rows[i], rows, percent)
     }
@@ -103,8 +106,11 @@ pub fn weigh<S: Key + Copy + Owned>(rows: [List<S?>], near_identical: Percent) -
 
   shares = crowds.shares(rows, near_identical)
   unit = least_common_multiple(shares.map(share => share.pot))
-  examples =
-    List.filled_by(rows.size, i => Example { cells: rows[i], weight: part_of(unit, shares[i]) })
+  reaches = reach.of_rows(rows)
+  examples = List.filled_by(rows.size, i => {
+    Example { cells: rows[i], weight: part_of(unit, shares[i]), reach: reaches[i] }
+  })
+
   Family { total: weight_where(examples, _ => true), examples, unit }
 }
 

@@ -22,7 +22,8 @@ test "a long chain of near copies is worth more than one example" {
 test "no example and its near copies outweigh a lone one" (rows: SmallRows, near: Percent) {
   family = weigh(without_repeats(lists_of(rows)), near)
   for example in family.examples {
-    shared = weight_where(family.examples, cells => are_plainly_near(example.cells, cells, near))
+    shared =
+      weight_where(family.examples, other => are_plainly_near(example.cells, other.cells, near))
     expect shared.compare(family.unit) <= 0
   }
 }

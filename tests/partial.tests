@@ -53,6 +53,13 @@ test "more than half of the examples have to be that much longer" {
   expect Profile.new(rows_of(["ABCDEFGHIJKLMNOP", piece])).positions.size == 5
 }
 
+test "pieces that are too long or too many still shrink a profile, unless the limit is raised" {
+  pieces: List<Str> = each(["ABCDEFGH--------"], [piece, "-------HIJKL----", "---DEFGH--------"])
+  rows = three.map(text => kindred.example_from_text(text)) + rows_of(pieces)
+  expect Profile.new(rows).positions.size < 16
+  expect Profile.new(rows, gap_limit: 80).positions.size == 16
+}
+
 test "a gap inside a piece is a gap" {
   expect columns_of(three_and(["-----FG-IJ------"]))
     == List.filled_by(15, i => Size(if i < 7 { i } else { i + 1 }))
