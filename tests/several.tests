@@ -104,6 +104,57 @@ test "a profile that's listed twice has each hit once, under its first number" {
   expect found_in(two_families, [digits, short, short]) == ["2..10 by 1 16.80", "30..38 by 1 16.80"]
 }
 
+test "a member that lacks its last symbol doesn't take its neighbor's first" {
+  expect found_in("ABCDEFGHIJKLMNOQRSTUVWZ") == ["0..15 by 0 39.92", "15..23 by 1 16.80"]
+}
+
+const neighbors = "ABCDEFGHIJKLMNOQRSTUVWZBCDEFGHIJKLMNOP"
+
+fn alignments_in(text: Str, examples: [Str], kind: SearchKind = :whole) -> List<Text> {
+  sequence = text.char_list()
+  found = search_all(profiles_of(examples), sequence, 5.0, kind)
+  found.map(one => one.hit.alignment_text(sequence, ""))
+}
+
+test "neighbors on both sides omit what they lack" {
+  expect found_in(neighbors) == ["0..15 by 0 39.92", "15..23 by 1 16.80", "23..38 by 0 39.09"]
+  expect found_in(neighbors, kind: :ends)
+    == ["0..15 by 0 37.92", "15..23 by 1 14.80", "23..38 by 0 37.09"]
+  expect alignments_in(neighbors, [long, short], each(SearchKind.whole, :ends))
+    == ["ABCDEFGHIJKLMNO-", short, "-BCDEFGHIJKLMNOP"]
+}
+
+test "neighbors are cut instead, in a search anywhere" {
+  found = search_all(profiles_of([long, short]), neighbors.char_list(), 5.0, :anywhere)
+  expect shown(found) == ["0..15 by 0 39.24", "15..23 by 1 14.80", "23..38 by 0 39.28"]
+  expect runs_of(found) == ["0..15", "0..8", "1..16"]
+}
+
+test "of two members that really share symbols, one omits them" {
+  (text, examples) = ("{long}{short}", [long, "OPQRSTUVWZ"])
+  expect found_in(text, examples) == ["0..16 by 0 48.25", "16..24 by 1 11.65"]
+  expect alignments_in(text, examples) == [long, "--{short}"]
+}
+
+test "of rivals for one stretch, only the best is listed" {
+  expect found_in("xx{long}xx", [long, "ABCDEFGHIJKLMNPO", long]) == ["2..18 by 0 48.25"]
+}
+
+test "each of 300 slightly shortened members is found, end to end" {
+  var rng = random.new(1)
+  examples = [long, short, digits]
+  var sequence = List<Char>(), planted = List<Text>()
+  for _ in 0..300 {
+    (family, start) = (rng.below(3), sequence.size)
+    sequence.append(examples[family].first_bytes(examples[family].size - rng.below(3)).char_list())
+    planted.push("{start}..{sequence.size} by {family}")
+  }
+
+  found = search_all(profiles_of(examples), sequence, 5.0, each(SearchKind.all))
+  expect found.size == 300
+  expect found.map(one => "{one.hit.start}..{one.hit.end} by {one.profile}") == planted
+}
+
 fn random_dna(edit rng: Rng, size: Size) -> List<Int> { List.filled_by(size, _ => rng.below(4)) }
 
 // Short profiles of DNA often find the same stretches. Each has its own length, options and
