@@ -43,13 +43,15 @@ fn best_scores(profile: Profile<Int>, sequence: [Int], start: Size, kind: Search
 }
 
 // The most that any stretches that don't overlap can exceed the threshold by, in total.
-fn best_gain(profile: Profile<Int>, sequence: [Int], threshold: F64, kind: SearchKind) -> F64 {
+fn best_gain(profiles: [Profile<Int>], sequence: [Int], threshold: F64, kind: SearchKind) -> F64 {
   var gains = List.filled(sequence.size + 1, 0.0)
   for start in 0..sequence.size {
     gains[start + 1] = max(gains[start + 1], gains[start])
-    for size, score in best_scores(profile, sequence, start, kind) {
-      if size > 0 {
-        gains[start + size] = max(gains[start + size], gains[start] + score - threshold)
+    for profile in profiles {
+      for size, score in best_scores(profile, sequence, start, kind) {
+        if size > 0 {
+          gains[start + size] = max(gains[start + size], gains[start] + score - threshold)
+        }
       }
     }
   }
@@ -85,13 +87,18 @@ fn random_sequence(edit rng: Rng, family: [List<Int?>], alphabet: Int) -> List<I
   sequence
 }
 
+// Each profile has its own options and background. Returns none if it would have no positions.
+fn random_profile(edit rng: Rng, family: [List<Int?>], alphabet: Int) -> Profile<Int>? {
+  sample = List.filled_by(2 + rng.below(30), i => if i < 2 { i } else { rng.below(alphabet) })
+  (gap_limit, near_identical) = (Percent(1 + rng.below(100)), Percent(1 + rng.below(100)))
+  Profile.new(family, gap_limit, near_identical, sample) catch :no_positions { return none }
+}
+
 test "hits score what they earn, and none do better, whatever the options" (seed: u64) {
   var rng = random.new(seed)
   alphabet = 2 + rng.below(20)
   family = random_family(edit rng, alphabet)
-  sample = List.filled_by(2 + rng.below(30), i => if i < 2 { i } else { rng.below(alphabet) })
-  (gap_limit, near_identical) = (Percent(1 + rng.below(100)), Percent(1 + rng.below(100)))
-  profile = Profile.new(family, gap_limit, near_identical, sample) catch :no_positions { return }
+  profile = random_profile(edit rng, family, alphabet) else return
 
   sequence = random_sequence(edit rng, family, alphabet)
   threshold = 6.0 * rng.float() * F64(rng.below(2))
@@ -105,6 +112,29 @@ test "hits score what they earn, and none do better, whatever the options" (seed
 
   gain = hits.sum(hit => hit.score - threshold)
   most_steps = sequence.size * (profile.positions.size + 1)
-  expect (gain - best_gain(profile, sequence, threshold, kind)).abs()
+  expect (gain - best_gain([profile], sequence, threshold, kind)).abs()
+    <= F64(most_steps) * rounding_per_step
+}
+
+test "nor does any choice among all that several profiles allow" (seed: u64) {
+  var rng = random.new(seed)
+  alphabet = 2 + rng.below(20)
+  families = List.filled_by(2 + rng.below(3), _ => random_family(edit rng, alphabet))
+  profiles = families.filter_map(family => random_profile(edit rng, family, alphabet))
+
+  sequence = random_sequence(edit rng, families.flat_map(family => family), alphabet)
+  threshold = 6.0 * rng.float() * F64(rng.below(2))
+  kind = each(SearchKind.all)
+  found = kindred.search_all(profiles, sequence, threshold, kind)
+  for i, one in found {
+    (profile, hit) = (profiles[one.profile], one.hit)
+    expect hit.score > threshold and (i == 0 or found[i - 1].hit.end <= hit.start)
+    loss = earned(profile, sequence, hit, kind) - hit.score
+    expect -1e-9 <= loss <= rounding_of(hit, profile.positions.size)
+  }
+
+  gain = found.sum(one => one.hit.score - threshold)
+  most_steps = sequence.size * ((profiles.map(profile => profile.positions.size).max() else 0) + 1)
+  expect (gain - best_gain(profiles, sequence, threshold, kind)).abs()
     <= F64(most_steps) * rounding_per_step
 }
