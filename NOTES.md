@@ -1,8 +1,7 @@
 # Notes
 
 ## Open questions
-Each has the answer that the package gives today.
-- **When a search has several profiles, should it list hits of different profiles that overlap?** No. The ticket asked for "the hits of all those profiles" and didn't mention overlaps, but SPEC.md and rule 5 say that hits never overlap. So where they compete, the best total wins, as in rule 6. The loser is dropped whole, even for one shared symbol, since a trimmed hit would break rule 9. A user who wants genes that overlap, as on two strands, has to search with each profile alone.
+None.
 
 ## Rules that must always hold
 1. A column is a position exactly when its weighted share of gaps is below the limit. A partial example that doesn't reach the column weighs nothing in that share, among the gaps or in the total.
@@ -10,10 +9,10 @@ Each has the answer that the package gives today.
 3. Near-identical examples share their influence, so a crowd of near copies can't drown out a different example: an example and all its near copies together weigh no more than one example that has none, and however many examples are all near each other, they count as one against any other.
 4. A hit assigns each symbol of its stretch and each position of its run once, in order. It's cut only where its kind of search allows, and the step at a cut is a match.
 5. Hits never overlap, in any kind of search, even if different profiles found them.
-6. A hit's score is what its alignment earns by the profile's odds, less its prices, and no other allowed choice of hits does better. With several profiles, the allowed hits are those of rule 9.
+6. A hit's score is what its alignment earns by its own profile's odds, less its prices, and no other allowed choice of hits does better. With several profiles, every hit that the kind of search allows, of any of them, competes.
 7. A new symbol costs less at a position where the examples varied than at one where they all agreed.
 8. Every hit that's joined is in exactly one member, and members never overlap.
-9. Each hit of a search with several profiles is one that its profile finds alone, with that threshold and kind, and has the same stretch, run, steps and score. One of those is only left out if it overlaps a hit that's listed.
+9. With several profiles, a hit that one finds alone is only left out if it overlaps a hit that's listed. If none of their own hits overlap, those are the answer.
 10. A list of one profile gives just the hits of that profile's own search.
 
 ## Other rules
@@ -31,6 +30,6 @@ Each has the answer that the package gives today.
 - Between alignments that tie, reading from the right, a match wins over an insertion, an insertion over an omission, and any of them over a cut beginning. Between overlapping hits that tie, the one that ends first wins, and if they end at the same symbol, the one whose run ends first, and then the one whose profile comes first in the list.
 - Each step's score is rounded down, and each price up, by less than 2^-19 bits.
 - An ends or anywhere search takes at most three times a whole search's time and memory, apart from what its hits take.
-- A search with several profiles takes about as long as searching with each in turn. Its default threshold is log2 of the product of the sequence's size and the number of profiles, and a profile that's listed twice counts twice.
+- A search with several profiles takes at most three times as long as searching with each in turn, and at most about the memory that one profile with all their positions would need. Its default threshold is log2 of the product of the sequence's size and the number of profiles, and a profile that's listed twice counts twice.
 - `example_from_text` takes each Char as a column, and tells upper case from lower.
 - `alignment_text` doesn't escape symbols, so a symbol that's shown as "-" looks like an omission. A hit's `steps` tell them apart.

@@ -12,7 +12,6 @@ import ./model/weights
 import ./search/alignments
 import ./search/hits
 import ./search/members
-import ./search/merging
 import ./search/rows as recurrence
 import ./search/scores { Scores, threshold_score }
 import ./search/terms { Terms }
@@ -25,7 +24,7 @@ pub type Move = moves.Move
 pub type MoveOdds = moves.MoveOdds
 pub type Moves = moves.Moves
 pub type Hit = hits.Hit
-pub type LabeledHit = merging.LabeledHit
+pub type LabeledHit = hits.LabeledHit
 pub type Step = hits.Step
 pub type SearchKind = terms.SearchKind
 pub type Member = members.Member
@@ -156,17 +155,25 @@ pub fn Profile.search(
   }
 
   claim every hit in result { alignments.is_scored(hit, @scores, sequence, asked) }
-  claim alignments.are_best(result, @scores, sequence, asked)
+  claim alignments.are_best(
+    result.map(hit => LabeledHit { profile: 0, hit }),
+    [@scores],
+    sequence,
+    asked,
+  )
   claim terminates
   claim never panics except [recurrence.total_is_too_high]
 
   bits = threshold else chance_threshold(sequence.size, 1.0)
-  traceback.best_hits(@scores, sequence, Terms { kind, threshold: threshold_score(bits) })
+  terms = Terms { kind, threshold: threshold_score(bits) }
+  var found = List<Hit>()
+  for one in take traceback.best_hits([@scores], sequence, terms) { found.push(one.hit) }
+  found
 }
 
-// Searches with each profile, and returns their hits in one list, from left to right. Each is a hit
-// that its profile finds alone, and is labeled with that profile's index. Where different profiles'
-// hits overlap, those are kept whose scores exceed the threshold by the most in total.
+// Searches with all the profiles at once, and returns one list of hits, from left to right. Each is
+// scored by one profile, and is labeled with that one's index. Where stretches compete for symbols,
+// whichever profiles they're of, the hits are those that exceed the threshold by the most in total.
 //
 // The threshold and the kind apply to every profile. The threshold defaults to
 // `chance_threshold(sequence.size * profiles.size, 1.0)`.
@@ -176,17 +183,20 @@ pub fn search_all<S: Key + Copy + Owned>(
   threshold: Threshold? = none,
   kind: SearchKind = :whole,
 ) -> List<LabeledHit> {
-  spec asked = threshold else threshold_for(sequence.size, profiles.size, 1.0)
-  spec alone = profiles.map(profile => profile.search(sequence, asked, kind))
+  spec asked = Terms {
+    kind,
+    threshold: threshold_score(threshold else threshold_for(sequence.size, profiles.size, 1.0)),
+  }
 
-  claim merging.never_overlap(result)
-  claim every one in result { merging.is_from(one, alone) }
-  claim merging.is_best(result, alone, threshold_score(asked))
+  claim hits.never_overlap(result)
+  claim every one in result {
+    alignments.is_sound(one, scores_of(profiles), sequence, asked)
+  }
+
+  claim alignments.are_best(result, scores_of(profiles), sequence, asked)
 
   // A hit is only lost to one that overlaps it.
-  claim every own in alone {
-    every hit in own { merging.is_touched(hit, result) }
-  }
+  claim alignments.miss_nothing(result, scores_of(profiles), sequence, asked)
 
   claim if profiles.size == 1 {
     identical(result.map(one => one.hit), profiles[0].search(sequence, threshold, kind))
@@ -196,8 +206,15 @@ pub fn search_all<S: Key + Copy + Owned>(
   claim never panics except [recurrence.total_is_too_high]
 
   bits = threshold else threshold_for(sequence.size, profiles.size, 1.0)
-  found = profiles.map(profile => profile.search(sequence, bits, kind))
-  merging.merge(found, threshold_score(bits))
+  terms = Terms { kind, threshold: threshold_score(bits) }
+  traceback.best_hits(scores_of(profiles), sequence, terms)
+}
+
+fn scores_of<S: Key + Copy + Owned>(profiles: [Profile<S>]) -> List<read Scores<S>> {
+  claim result.size == profiles.size
+  claim every p, scores in result { identical(scores, profiles[p].scores) }
+
+  profiles.map(profile => profile.scores)
 }
 
 // Groups one search's hits into members of the family, from left to right. A hit joins the member

@@ -2,7 +2,7 @@
 // and says nothing of how the search works.
 
 import ../model/moves { Move }
-import ./hits { Hit, moves_of, symbols_read }
+import ./hits { Hit, LabeledHit, moves_of, symbols_read }
 import ./scores { Scores }
 import ./terms { SearchKind, Terms }
 
@@ -17,6 +17,13 @@ pub spec fn alignment_of(hit: Hit) -> Alignment {
     run_end: hit.run_end,
     moves: moves_of(hit),
   }
+}
+
+// An alignment with the profile that has this index in a search's list.
+pub spec data Candidate { profile: Int, alignment: Alignment }
+
+pub spec fn candidate_of(one: LabeledHit) -> Candidate {
+  Candidate { profile: one.profile, alignment: alignment_of(one.hit) }
 }
 
 // The moves pass each position from `position` up to `count`, and only insert between two of them.
@@ -121,18 +128,39 @@ pub spec fn is_scored<S: Key + Owned>(
     and identical(hit.score, F64(hit.units) / 1_048_576.0)
 }
 
-// Each alignment is allowed. They come in order, don't overlap, and end by `end`.
-pub spec fn are_possible(
-  alignments: [Alignment],
+// The candidate names one of the profiles, and is allowed for that one.
+pub spec fn is_possible<S: Key + Owned>(
+  candidate: Candidate,
+  profiles: [read Scores<S>],
   kind: SearchKind,
-  count: Int,
   size: Int,
-  end: Int,
 ) -> Bool {
-  last = alignments.last() else return end >= 0
-  is_allowed(last, kind, count, size)
-    and last.end <= end
-    and are_possible(alignments[..alignments.size - 1], kind, count, size, last.start)
+  0 <= candidate.profile < profiles.size
+    and is_allowed(candidate.alignment, kind, profiles[candidate.profile].position_count(), size)
+}
+
+// Each candidate is possible, and ends before any later one starts.
+pub spec fn are_possible<S: Key + Owned>(
+  choice: [Candidate],
+  profiles: [read Scores<S>],
+  kind: SearchKind,
+  size: Int,
+) -> Bool {
+  (every candidate in choice { is_possible(candidate, profiles, kind, size) })
+    and every j in 0..choice.size {
+      every i in 0..j { choice[i].alignment.end <= choice[j].alignment.start }
+    }
+}
+
+// The hit is allowed for the profile that it names, and has the score that that one gives it.
+pub spec fn is_sound<S: Key + Owned>(
+  one: LabeledHit,
+  profiles: [read Scores<S>],
+  sequence: [S],
+  terms: Terms,
+) -> Bool {
+  is_possible(candidate_of(one), profiles, terms.kind, sequence.size)
+    and is_scored(one.hit, profiles[one.profile], sequence, terms)
 }
 
 // How much an alignment exceeds the threshold by.
@@ -145,17 +173,49 @@ pub spec fn gain_of<S: Key + Owned>(
   score_of(alignment, scores, sequence, terms.kind) - terms.threshold
 }
 
-// No other allowed choice of stretches, runs and moves gains more than these hits.
+// The same, by the candidate's own profile.
+pub spec fn gain_among<S: Key + Owned>(
+  candidate: Candidate,
+  profiles: [read Scores<S>],
+  sequence: [S],
+  terms: Terms,
+) -> Int {
+  if not 0 <= candidate.profile < profiles.size { return 0 }
+  gain_of(candidate.alignment, profiles[candidate.profile], sequence, terms)
+}
+
+// No other allowed choice of profiles, stretches, runs and moves gains more than these hits.
 pub spec fn are_best<S: Key + Owned>(
-  hits: [Hit],
-  scores: Scores<S>,
+  found: [LabeledHit],
+  profiles: [read Scores<S>],
   sequence: [S],
   terms: Terms,
 ) -> Bool {
-  gain = hits.sum(hit => gain_of(alignment_of(hit), scores, sequence, terms))
-  every rivals: List<Alignment> {
-    if are_possible(rivals, terms.kind, scores.position_count(), sequence.size, sequence.size) {
-      rivals.sum(rival => gain_of(rival, scores, sequence, terms)) <= gain
+  gain = found.sum(one => gain_among(candidate_of(one), profiles, sequence, terms))
+  every rivals: List<Candidate> {
+    if are_possible(rivals, profiles, terms.kind, sequence.size) {
+      rivals.sum(rival => gain_among(rival, profiles, sequence, terms)) <= gain
     }
+  }
+}
+
+// Whatever could be a hit of any of the profiles has a symbol in common with one of these.
+pub spec fn miss_nothing<S: Key + Owned>(
+  found: [LabeledHit],
+  profiles: [read Scores<S>],
+  sequence: [S],
+  terms: Terms,
+) -> Bool {
+  every rival: Candidate {
+    if is_possible(rival, profiles, terms.kind, sequence.size)
+        and gain_among(rival, profiles, sequence, terms) > 0 {
+      is_touched(rival.alignment, found)
+    }
+  }
+}
+
+pub spec fn is_touched(alignment: Alignment, found: [LabeledHit]) -> Bool {
+  any one in found {
+    one.hit.start < alignment.end and alignment.start < one.hit.end
   }
 }

@@ -47,10 +47,20 @@ pub type Hit {
 
 Hit is Equal
 
+// A hit, and the number of the profile that found it, which is that profile's index in the list.
+pub data LabeledHit { profile: Size, hit: Hit }
+
 // Each hit ends before any later one starts.
 pub spec fn are_apart(hits: [Hit]) -> Bool {
   every i in 0..hits.size {
     every j in i + 1..hits.size { hits[i].end <= hits[j].start }
+  }
+}
+
+// The same, whichever profiles found them.
+pub spec fn never_overlap(found: [LabeledHit]) -> Bool {
+  every j in 0..found.size {
+    every i in 0..j { found[i].hit.end <= found[j].hit.start }
   }
 }
 

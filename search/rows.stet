@@ -8,7 +8,7 @@ import ./scores { are_in_order, bonus_at, log_limit, max_positions, max_toll }
 
 // This is far below the score of any alignment, and leaves room to add a step to it.
 pub const impossible = -(1 << 62)
-const max_total = 1 << 61
+pub const max_total = 1 << 61
 
 // The most that passing one position can add to a score, or take from it.
 pub const max_step = 2 * log_limit
@@ -18,9 +18,10 @@ pub data Cuts { beginning: Bool = false, end: Bool = false }
 
 // The best scores once part of a sequence has been read.
 //
-// `total` is the most that finished hits can gain, where each gains its score less the threshold.
-// The lists add a hit that's under way. They're indexed by how many positions it has passed, and
-// named for its last move. `matched[0]` stands for a hit that's about to begin.
+// `total` is the most that finished hits of any profile can gain, where each gains its score less
+// the threshold. The lists add a hit of one profile that's under way. They're indexed by how many
+// positions it has passed, and named for its last move. `matched[0]` stands for a hit that's about
+// to begin.
 pub type Row {
   pub readonly total: Int,
   matched: List<Int>,
@@ -77,6 +78,12 @@ spec fn Row.best_cut_end<S: Key + Owned>(self, scores: Scores<S>, cuts: Cuts) ->
   (@matched[1..@position_count()].max() else impossible) - scores.cut_price
 }
 
+// The best total for ending a hit in this row.
+pub spec fn Row.best_end<S: Key + Owned>(self, scores: Scores<S>, cuts: Cuts) -> Int {
+  last = @position_count()
+  max(@best_cut_end(scores, cuts), max(@at(last, :matched), @at(last, :omitted)))
+}
+
 // A hit can begin in this row, and omit positions without leaving it.
 pub spec fn Row.is_settled<S: Key + Owned>(self, scores: Scores<S>, toll: Int) -> Bool {
   @position_count() == scores.position_count()
@@ -105,6 +112,7 @@ pub spec fn Row.is_first<S: Key + Owned>(self, scores: Scores<S>, toll: Int) -> 
     and every p in 1..@matched.size { @matched[p] == impossible and @inserted[p] == impossible }
 }
 
+// The total may be higher than this profile's hits make it, since another's may end here.
 pub spec fn Row.follows<S: Key + Owned>(
   self,
   previous: Row,
@@ -113,11 +121,9 @@ pub spec fn Row.follows<S: Key + Owned>(
   scores: Scores<S>,
   toll: Int,
 ) -> Bool {
-  last = @position_count()
   @is_settled(scores, toll)
     and @has_read(previous, symbol, cuts, scores)
-    and @total
-      == max(max(previous.total, @best_cut_end(scores, cuts)), max(@matched[last], @omitted[last]))
+    and @total >= max(previous.total, @best_end(scores, cuts))
 }
 
 spec fn Row.has_read<S: Key + Owned>(
@@ -143,7 +149,8 @@ pub fn Row.first<S: Key + Owned>(scores: Scores<S>, toll: Toll) -> Row {
   row
 }
 
-// Overwrites this row with the one that follows `previous` when the symbol is read.
+// Overwrites this row with the one that follows `previous` when the symbol is read. Its total is at
+// least `floor`.
 internal fn Row.follow<S: Key + Owned>(
   edit self,
   previous: Row,
@@ -151,10 +158,12 @@ internal fn Row.follow<S: Key + Owned>(
   cuts: Cuts,
   scores: Scores<S>,
   toll: Toll,
+  floor: Int,
 ) {
   proved require @position_count() == scores.position_count()
-  proved require previous.is_settled(scores, toll)
+  proved require previous.is_settled(scores, toll) and previous.total <= floor <= max_total
   claim @follows(previous, symbol, cuts, scores, toll)
+  claim @total == max(floor, @best_end(scores, cuts))
 
   @read_symbol(previous, symbol, cuts, scores, toll)
 
@@ -162,9 +171,9 @@ internal fn Row.follow<S: Key + Owned>(
   // total at most symbols, and they'd otherwise be worked out twice at each.
   last = scores.position_count()
   total = if cuts.end {
-    total_with_cut_end(previous.total, @matched[1..last], scores.cut_price)
+    total_with_cut_end(floor, @matched[1..last], scores.cut_price)
   } else {
-    previous.total
+    floor
   }
 
   @begin_hits(total, toll, scores)
@@ -172,11 +181,21 @@ internal fn Row.follow<S: Key + Owned>(
   // If an uncut hit ends here, the next may begin right after it.
   finished = max(@matched[last], @omitted[last])
   if finished > max_total { total_is_too_high() }
-  if finished > @total {
-    spec before = self
-    @begin_hits(finished, toll, scores)
-    proof omissions_stay_below_total(before, self, scores, toll, last)
-  }
+  if finished > @total { @raise_total(finished, scores, toll) }
+}
+
+// Lets a hit begin in this row after one that ends in it, whichever profile that one is of.
+internal fn Row.raise_total<S: Key + Owned>(edit self, total: Int, scores: Scores<S>, toll: Toll) {
+  spec last = scores.position_count()
+
+  proved require @is_settled(scores, toll) and @total <= total <= max_total
+  claim @is_settled(scores, toll) and @total == total
+  claim @matched[1..] == (old @matched)[1..] and @inserted == old @inserted
+  claim (old @omitted)[last] <= @omitted[last] <= max((old @omitted)[last], total - 1)
+
+  spec before = self
+  @begin_hits(total, toll, scores)
+  proof omissions_stay_below_total(before, self, scores, toll, last)
 }
 
 pub fn total_is_too_high() -> never {

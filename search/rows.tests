@@ -6,7 +6,7 @@ fn total_of(text: Str, bits: F64, word: Str = "ABC", cuts: Cuts = Cuts {}) -> F6
   scores = whole_scores(word)
   var row = Row.first(scores, threshold), next = Row.first(scores, threshold)
   for symbol in text.chars {
-    next.follow(row, symbol, cuts, scores, threshold)
+    next.follow(row, symbol, cuts, scores, threshold, row.total)
     swap(edit row, edit next)
   }
 
@@ -55,4 +55,16 @@ test "each cut is paid for, and an uncut end isn't" {
 
 test "a hit may begin right after a cut end" {
   expect total_with_cuts("ABCABC", beginning: false, end: true) == 16.0
+}
+
+test "a hit begins from a total that another profile has raised" {
+  scores = whole_scores()
+  var row = Row.first(scores, 0), next = Row.first(scores, 0)
+  row.raise_total(threshold_score(20.0), scores, 0)
+  for symbol in "ABC".chars {
+    next.follow(row, symbol, Cuts {}, scores, 0, row.total)
+    swap(edit row, edit next)
+  }
+
+  expect in_bits(row.total) == 32.0
 }

@@ -2,8 +2,8 @@
 
 import ../model/moves { Move }
 import ./helpers { whole_scores }
-import ./hits { Hit, from_moves }
-import ./scores { one_bit }
+import ./hits { LabeledHit, from_moves }
+import ./scores { Scores, one_bit }
 import ./terms { SearchKind, Terms }
 import ./traceback { best_hits }
 
@@ -11,11 +11,13 @@ type Letter = a | b | c
 type Letters = List<Letter> where it.size <= 6
 type Bits = Int where 0 <= it <= 3
 
-// With four positions, a cut costs 2 bits, as an omission does.
+// With four positions, a cut costs 2 bits, as an omission does. With two, it costs 1.
 data Puzzle { word: List<Char>, text: List<Char>, kind: SearchKind }
 
 // The last moves of an alignment, from the right, and where the first of them begins.
 data Ending { at: Int, position: Int, moves: List<Move>, score: Int }
+
+fn Puzzle.cut_price(self) -> Int { @word.size / 2 }
 
 fn Puzzle.may_cut(self, is_at_edge: Bool) -> Bool {
   @kind == :anywhere or (@kind == :ends and is_at_edge)
@@ -40,45 +42,68 @@ fn Puzzle.completions(self, ending: Ending, next_moves: [Move] = Move.all) -> Li
   }
 
   if ending.moves.last() == some(Move.matched) and @may_cut(ending.at == 0) {
-    found.push(Ending { ..ending, score: ending.score - 2 })
+    found.push(Ending { ..ending, score: ending.score - @cut_price() })
   }
 
   found
 }
 
-// A choice only displaces an earlier one by doing better.
-fn Puzzle.plain_hits(self, threshold: Int) -> List<Hit> {
-  var best: List<(Int, List<Hit>)> = [(0, [])]
-  for end in 1..=@text.size {
-    best.push(best[end - 1])
-    for run_end in 1..=@word.size {
-      is_cut = run_end < @word.size
-      if is_cut and not @may_cut(end == @text.size) { continue }
+// Lists each alignment whose stretch and run end here.
+fn Puzzle.alignments(self, end: Int, run_end: Int) -> List<Ending> {
+  is_cut = run_end < @word.size
+  if run_end > @word.size or (is_cut and not @may_cut(end == @text.size)) { return [] }
 
-      price = 2 * Int(@kind != :whole) + 2 * Int(is_cut)
-      empty = Ending { at: end, position: run_end, moves: [], score: -price }
-      for way in @completions(empty, Move.all.filter(move => move == :matched or not is_cut)) {
-        gain = best[way.at].0 + way.score - threshold
-        if gain > best[end].0 {
-          hit = from_moves(way.at, way.position, way.moves.reversed(), way.score * one_bit)
-          best[end] = (gain, best[way.at].1 + [hit])
+  price = 2 * Int(@kind != :whole) + @cut_price() * Int(is_cut)
+  empty = Ending { at: end, position: run_end, moves: [], score: -price }
+  @completions(empty, Move.all.filter(move => move == :matched or not is_cut))
+}
+
+// Each puzzle is one profile's, for the same text. A choice only displaces an earlier one by doing
+// better.
+fn plain_hits(puzzles: [Puzzle], threshold: Int) -> List<LabeledHit> {
+  size = puzzles[0].text.size
+  var best: List<(Int, List<LabeledHit>)> = [(0, [])]
+  for end in 1..=size {
+    best.push(best[end - 1])
+    for run_end in 1..=4 {
+      for profile, puzzle in puzzles {
+        for way in puzzle.alignments(end, run_end) {
+          gain = best[way.at].0 + way.score - threshold
+          if gain > best[end].0 {
+            hit = from_moves(way.at, way.position, way.moves.reversed(), way.score * one_bit)
+            best[end] = (gain, best[way.at].1 + [LabeledHit { profile, hit }])
+          }
         }
       }
     }
   }
 
-  best[@text.size].1
+  best[size].1
 }
 
 fn text_of(letters: [Letter]) -> List<Char> { letters.map(letter => ['A', 'B', 'C'][Int(letter)]) }
+
+fn expect_plain_hits(words: [List<Char>], text: [Char], threshold: Int) {
+  kind = each(SearchKind.all)
+  owned = words.map(word => whole_scores(word.map(letter => "{letter}").join("")))
+  profiles: List<read Scores<Char>> = owned.map(scores => scores)
+  expect best_hits(profiles, text, Terms { kind, threshold: threshold * one_bit })
+    == plain_hits(words.map(word => Puzzle { word, text, kind }), threshold)
+}
 
 test "ties are settled by the rules, in every kind of search" (
   word: [Letter; 4],
   text: Letters,
   threshold: Bits,
 ) {
-  puzzle = Puzzle { word: text_of(word), text: text_of(text), kind: each(SearchKind.all) }
-  scores = whole_scores(puzzle.word.map(letter => "{letter}").join(""))
-  asked = Terms { kind: puzzle.kind, threshold: threshold * one_bit }
-  expect best_hits(scores, puzzle.text, asked) == puzzle.plain_hits(threshold)
+  expect_plain_hits([text_of(word)], text_of(text), threshold)
+}
+
+test "so are ties between profiles" (
+  words: [([Letter; 4], Bool); 3],
+  text: Letters,
+  threshold: Bits,
+) {
+  listed = words.map(((word, is_short)) => text_of(if is_short { word[..2] } else { word[..] }))
+  expect_plain_hits(listed, text_of(text), threshold)
 }

@@ -1,77 +1,86 @@
-// Finds the best set of hits, by following a trellis back from its end.
+// Finds the best set of hits, by following the profiles' trellises back from the end.
 
 part proofs/traceback
 
 import ../model/moves { Move }
 import ./alignments { alignment_of, earned, is_allowed, is_path, is_scored, step_score }
-import ./alignments { Alignment, are_best, are_possible, gain_of }
-import ./hits { Hit }
+import ./alignments {
+  Alignment, Candidate, are_best, are_possible, candidate_of, gain_among, gain_of,
+}
+import ./alignments { is_possible, is_sound, is_touched, miss_nothing }
+import ./hits { Hit, LabeledHit, never_overlap }
+import ./lanes { Lane, are_rows }
+import ./rises { Rise, total_at, total_is_the_last_passed, total_never_falls }
 import ./rows as recurrence { Row, max_step }
+import ./scanning { agree, have_read, scan }
 import ./scores { Scores }
 import ./terms { Terms }
-import ./trellis { Trellis, are_rows, latest, scan }
+import ./trellis { Trellis }
 
-// Returns the hits whose scores exceed the threshold by the most in total, from left to right.
-pub fn best_hits<S: Key + Owned>(scores: Scores<S>, sequence: [S], terms: Terms) -> List<Hit> {
-  claim hits.are_apart(result)
-  claim every hit in result {
-    is_allowed(alignment_of(hit), terms.kind, scores.position_count(), sequence.size)
-  }
+// Returns the hits, of any of the profiles, whose scores exceed the threshold by the most in total,
+// from left to right.
+pub fn best_hits<S: Key + Owned>(
+  profiles: [read Scores<S>],
+  sequence: [S],
+  terms: Terms,
+) -> List<LabeledHit> {
+  claim never_overlap(result) and every one in result { is_sound(one, profiles, sequence, terms) }
+  claim are_best(result, profiles, sequence, terms)
+  claim miss_nothing(result, profiles, sequence, terms)
 
-  claim every hit in result { is_scored(hit, scores, sequence, terms) }
-  claim are_best(result, scores, sequence, terms)
-
-  (scanned, ends) = scan(scores, sequence, terms)
-
-  spec whole = scanned
-  var rows = scanned, found = List<Hit>(), unclaimed = sequence.size
-  for k, end in reverse ends {
-    invariant every later in found { unclaimed <= later.start and later.end <= sequence.size }
-    invariant every i in 0..found.size {
-      every j in 0..i { found[i].end <= found[j].start }
-    }
-
+  (lanes, rises) = scan(profiles, sequence, terms)
+  var trellises = lanes.map(lane => Trellis.new(lane, rises))
+  var found = List<LabeledHit>(), unclaimed = sequence.size
+  for k, rise in reverse rises {
+    invariant trellises.size == lanes.size and unclaimed <= sequence.size
+    invariant every p, trellis in trellises { identical(trellis.lane, lanes[p]) }
     invariant every later in found {
-      is_allowed(alignment_of(later), terms.kind, scores.position_count(), sequence.size)
+      unclaimed <= later.hit.start and is_sound(later, profiles, sequence, terms)
     }
 
-    // The hits that are left to find gain the total at the last end that's still free.
-    invariant found.sum(later => gain_of(alignment_of(later), scores, sequence, terms))
-        + whole.all[unclaimed].total
-      == whole.all[sequence.size].total
-    invariant whole.all[unclaimed].total <= whole.all[latest(ends[..k])].total
-
-    if end > unclaimed {
-      proof totals_rise(whole.all, scores, sequence, terms, unclaimed, end - 1)
-      continue
+    invariant every i in 0..found.size {
+      every j in 0..i { found[i].hit.end <= found[j].hit.start }
     }
 
-    proof totals_rise(whole.all, scores, sequence, terms, end, unclaimed)
-    hit = hit_ending_at(end, edit rows, scores)
-    proof totals_rise(whole.all, scores, sequence, terms, hit.start, end - 1)
+    // The hits that are left to find gain the total at the last rise that's still free.
+    invariant every j in k..rises.size { rises[j].end > unclaimed }
+    invariant found.sum(later => gain_among(candidate_of(later), profiles, sequence, terms))
+        + total_at(rises, unclaimed)
+      == total_at(rises, sequence.size)
+
+    if rise.end > unclaimed { continue }
+
+    proof total_is_the_last_passed(rises, k + 1, unclaimed)
+    proof total_is_the_last_passed(rises, k + 1, rise.end)
+    proof total_is_the_last_passed(rises, k, rise.end - 1)
+    for edit trellis in trellises { trellis.release_if_past(rise.end) }
+    hit = hit_ending_at(rise.end, edit trellises[rise.profile], profiles[rise.profile])
     unclaimed = hit.start
-    found.push(hit)
+    found.push(LabeledHit { profile: rise.profile, hit })
   }
 
-  prove every rivals: List<Alignment> {
-    if are_possible(rivals, terms.kind, scores.position_count(), sequence.size, sequence.size) {
-      rivals.sum(rival => gain_of(rival, scores, sequence, terms)) <= whole.all[sequence.size].total
+  proof total_is_the_last_passed(rises, 0, unclaimed)
+  prove every rivals: List<Candidate> {
+    if are_possible(rivals, profiles, terms.kind, sequence.size) {
+      rivals.sum(rival => gain_among(rival, profiles, sequence, terms))
+        <= total_at(rises, sequence.size)
     }
   } by {
-    no_choice_beats_the_total(whole.all, scores, sequence, terms, rivals, sequence.size)
+    no_choice_beats_the_total(lanes, rises, profiles, sequence, terms, rivals, sequence.size)
   }
 
   found.reverse()
+  proof the_best_miss_nothing(found, profiles, sequence, terms)
   found
 }
 
 fn hit_ending_at<S: Key + Owned>(end: Size, edit rows: Trellis<S>, scores: Scores<S>) -> Hit {
-  spec all = (old rows).all
-  spec sequence = (old rows).sequence
-  spec terms = (old rows).terms
+  spec all = (old rows).lane.all
+  spec sequence = (old rows).lane.sequence
+  spec terms = (old rows).lane.terms
 
-  proved require identical(rows.scores, scores)
-  proved require 0 < end <= sequence.size and all[end - 1].total < all[end].total
+  proved require identical(rows.lane.scores, scores) and 0 < end <= sequence.size
+  proved require all[end - 1].total < all[end].total == rows.lane.best_end(end)
   claim rows.is_like(old rows) and result.end == end
   claim is_allowed(alignment_of(result), terms.kind, scores.position_count(), sequence.size)
   claim is_scored(result, scores, sequence, terms)
@@ -82,7 +91,7 @@ fn hit_ending_at<S: Key + Owned>(end: Size, edit rows: Trellis<S>, scores: Score
   total_after = rows.row(end).total
   (start, run_start, moves) = trace_back(end, edit rows, scores)
   proof totals_rise(all, scores, sequence, terms, start, end - 1)
-  units = total_after - rows.row(start).total + rows.terms.threshold
+  units = total_after - rows.row(start).total + rows.lane.terms.threshold
   hits.from_moves(start, run_start, moves, units)
 }
 
@@ -92,20 +101,20 @@ fn trace_back<S: Key + Owned>(
   edit rows: Trellis<S>,
   scores: Scores<S>,
 ) -> (Size, Size, List<Move>) {
-  spec all = (old rows).all
-  spec sequence = (old rows).sequence
+  spec all = (old rows).lane.all
+  spec sequence = (old rows).lane.sequence
   spec count = scores.position_count()
 
-  proved require identical(rows.scores, scores) and rows.has_loaded(end)
-  proved require 0 < end and all[end - 1].total < all[end].total
+  proved require identical(rows.lane.scores, scores) and rows.has_loaded(end)
+  proved require 0 < end and all[end - 1].total < all[end].total == rows.lane.best_end(end)
   claim rows.is_like(old rows) and rows.has_loaded(result.0)
   claim result.0 < end and hits.positions_passed(result.2) > 0
-  claim is_allowed(traced(result.0, result.1, result.2), rows.terms.kind, count, sequence.size)
+  claim is_allowed(traced(result.0, result.1, result.2), rows.lane.terms.kind, count, sequence.size)
   claim result.0 + hits.symbols_read(result.2) == end
-  claim gain_of(traced(result.0, result.1, result.2), scores, sequence, rows.terms)
+  claim gain_of(traced(result.0, result.1, result.2), scores, sequence, rows.lane.terms)
     == all[end].total - all[result.0].total
 
-  (terms, size) = (rows.terms, rows.sequence.size)
+  (terms, size) = (rows.lane.terms, rows.lane.sequence.size)
   prove all[end].follows(
     all[end - 1],
     sequence[end - 1],

@@ -11,7 +11,9 @@ fn found_in(
 ) -> List<Text> {
   sequence = text.char_list()
   asked = Terms { kind, threshold: threshold_score(threshold) }
-  best_hits(whole_scores(word, wrong_cost), sequence, asked).map(hit => {
+  scores = whole_scores(word, wrong_cost)
+  best_hits([scores], sequence, asked).map(one => {
+    hit = one.hit
     "{hit.start}..{hit.end} {hit.alignment_text(sequence, "")} {hit.score}"
   })
 }

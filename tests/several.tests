@@ -89,9 +89,9 @@ test "no profiles, or an empty sequence, give no hits" {
   expect found_in("", [long, short], threshold, kind) == []
 }
 
-test "where two profiles' hits overlap, the weaker is dropped whole" {
+test "where two profiles' hits overlap, the weaker does without the shared symbol" {
   expect found_in("{long}RSTUVWZ", ["PRSTUVWZ"]) == ["15..23 by 0 16.80"]
-  expect found_in("{long}RSTUVWZ", ["PRSTUVWZ", long]) == ["0..16 by 1 48.25"]
+  expect found_in("{long}RSTUVWZ", ["PRSTUVWZ", long]) == ["0..16 by 1 48.25", "16..23 by 0 8.56"]
 }
 
 test "two hits displace a better one that overlaps both, until the threshold outweighs them" {
@@ -140,19 +140,37 @@ test "of rivals for one stretch, only the best is listed" {
   expect found_in("xx{long}xx", [long, "ABCDEFGHIJKLMNPO", long]) == ["2..18 by 0 48.25"]
 }
 
-test "each of 300 slightly shortened members is found, end to end" {
+// Lays 300 members end to end, each without up to `most_lacking` of its last symbols. Returns them
+// with their stretches, and the stretches that are found.
+fn end_to_end(most_lacking: Int) -> (List<(Str, Text)>, List<Text>) {
   var rng = random.new(1)
   examples = [long, short, digits]
-  var sequence = List<Char>(), planted = List<Text>()
+  var sequence = List<Char>(), planted = List<(Str, Text)>()
   for _ in 0..300 {
     (family, start) = (rng.below(3), sequence.size)
-    sequence.append(examples[family].first_bytes(examples[family].size - rng.below(3)).char_list())
-    planted.push("{start}..{sequence.size} by {family}")
+    member = examples[family].first_bytes(examples[family].size - rng.below(most_lacking + 1))
+    sequence.append(member.char_list())
+    planted.push((member, "{start}..{sequence.size} by {family}"))
   }
 
-  found = search_all(profiles_of(examples), sequence, 5.0, each(SearchKind.all))
-  expect found.size == 300
-  expect found.map(one => "{one.hit.start}..{one.hit.end} by {one.profile}") == planted
+  // The other kinds take 2 bits off every hit, so this asks the same of a member in each.
+  (kind, threshold) = each((SearchKind.whole, 5.0), (:ends, 3.0), (:anywhere, 3.0))
+  found = search_all(profiles_of(examples), sequence, threshold, kind)
+  (planted, found.map(one => "{one.hit.start}..{one.hit.end} by {one.profile}"))
+}
+
+test "each of 300 slightly shortened members is found, end to end" {
+  (planted, found) = end_to_end(most_lacking: 1)
+  expect found == planted.map(((_, stretch)) => stretch)
+}
+
+// A shortened Short exceeds the threshold by less than a neighbor can gain from two of its symbols.
+test "if they lack more, only a member that's close to the threshold can be lost" {
+  (planted, found) = end_to_end(most_lacking: 2)
+  for (member, stretch) in planted {
+    if member is "QRSTUV" | "QRSTUVW" { continue }
+    expect found.any(line => line.starts_with("{stretch.cut('.').0}.."))
+  }
 }
 
 fn random_dna(edit rng: Rng, size: Size) -> List<Int> { List.filled_by(size, _ => rng.below(4)) }
@@ -166,9 +184,7 @@ fn random_profile(edit rng: Rng) -> Profile<Int> {
   Profile.new(rows, near_identical: kindred.Percent(1 + rng.below(100)), background: sample)
 }
 
-test "hits are apart, are their profiles' own, and only give way to ones that they overlap" (
-  seed: u64,
-) {
+test "hits are apart, and a profile's own only give way to ones that they overlap" (seed: u64) {
   var rng = random.new(seed)
   profiles = List.filled_by(1 + rng.below(5), _ => random_profile(edit rng))
   sequence = random_dna(edit rng, rng.below(80))
@@ -177,13 +193,36 @@ test "hits are apart, are their profiles' own, and only give way to ones that th
   found = search_all(profiles, sequence, threshold, kind)
   alone = profiles.map(profile => profile.search(sequence, threshold, kind))
   for i in 1..found.size { expect found[i - 1].hit.end <= found[i].hit.start }
-  expect found.all(one => alone[one.profile].has(one.hit))
 
   gain = found.sum(one => one.hit.score - threshold)
   for own in alone {
     expect own.all(hit => found.any(one => one.hit.start < hit.end and hit.start < one.hit.end))
     expect gain >= own.sum(hit => hit.score - threshold) - 1e-4
   }
+}
+
+test "where the profiles' own hits don't overlap, they're the answer" (seed: u64) {
+  var rng = random.new(seed)
+  profiles = List.filled_by(2 + rng.below(3), _ => random_profile(edit rng))
+
+  // Unknown symbols keep the hits sparse, and spread them over a longer sequence.
+  pieces =
+    List.filled_by(4, _ => random_dna(edit rng, rng.below(12)) + List.filled(rng.below(90), 9))
+  sequence = pieces.flat_map(piece => piece)
+  (threshold, kind) = (4.0 * rng.float(), each(SearchKind.all))
+
+  var own = List<LabeledHit>()
+  for number, profile in profiles {
+    own.append(profile.search(sequence, threshold, kind)
+      .map(hit => LabeledHit { profile: number, hit }))
+  }
+
+  own.sort_by(one => one.hit.start)
+  for i in 1..own.size {
+    if own[i - 1].hit.end > own[i].hit.start { return }
+  }
+
+  expect search_all(profiles, sequence, threshold, kind) == own
 }
 
 test "a list of one profile gives just its own hits" (seed: u64) {

@@ -24,7 +24,8 @@ proof fn omissions_stay_below_total<S: Key + Owned>(
   }
 }
 
-// Only one row can follow another, so a row that's worked out again is the same.
+// Only one row with a given total can follow another, so a row `a` that's worked out again from the
+// total of `b` is the same.
 pub proof fn one_row_follows<S: Key + Owned>(
   a: Row,
   b: Row,
@@ -36,16 +37,13 @@ pub proof fn one_row_follows<S: Key + Owned>(
 ) {
   require a.follows(previous, symbol, cuts, scores, toll)
     and b.follows(previous, symbol, cuts, scores, toll)
+  require a.total == max(b.total, a.best_end(scores, cuts))
   claim identical(a, b)
 
   spec last = scores.position_count()
 
-  if a.total <= b.total {
-    omissions_stay_below_total(a, b, scores, toll, last)
-  } else {
-    omissions_stay_below_total(b, a, scores, toll, last)
-  }
-
+  omissions_stay_below_total(b, a, scores, toll, last)
+  prove a.total == b.total
   prove every p in 0..last + 1 { a.omitted[p] == b.omitted[p] } by {
     omissions_stay_below_total(a, b, scores, toll, p)
     omissions_stay_below_total(b, a, scores, toll, p)

@@ -156,22 +156,37 @@ proof fn no_hit_beats_the_total<S: Key + Owned>(
 
 // No stretches that end by `end` gain more than the total there.
 proof fn no_choice_beats_the_total<S: Key + Owned>(
-  all: [Row],
-  scores: Scores<S>,
+  lanes: [Lane<S>],
+  rises: [Rise],
+  profiles: [read Scores<S>],
   sequence: [S],
   terms: Terms,
-  rivals: [Alignment],
+  rivals: [Candidate],
   end: Int,
 ) {
-  require are_rows(all, scores, sequence, terms)
-  require are_possible(rivals, terms.kind, scores.position_count(), sequence.size, end)
-    and end <= sequence.size
-  claim end >= 0 and rivals.sum(rival => gain_of(rival, scores, sequence, terms)) <= all[end].total
+  require have_read(lanes, sequence.size, profiles, sequence, terms) and agree(lanes, rises)
+  require are_possible(rivals, profiles, terms.kind, sequence.size)
+  require every rival in rivals { rival.alignment.end <= end }
+  claim rivals.sum(rival => gain_among(rival, profiles, sequence, terms)) <= total_at(rises, end)
   decreases rivals.size
 
+  total_never_falls(rises, end, end)
   if rivals.last() is some(last) {
-    no_choice_beats_the_total(all, scores, sequence, terms, rivals[..rivals.size - 1], last.start)
-    no_hit_beats_the_total(all, scores, sequence, terms, last)
-    totals_rise(all, scores, sequence, terms, last.end, end)
+    spec (earlier, own) = (rivals[..rivals.size - 1], last.alignment)
+    no_choice_beats_the_total(lanes, rises, profiles, sequence, terms, earlier, own.start)
+    no_hit_beats_the_total(lanes[last.profile].all, profiles[last.profile], sequence, terms, own)
+    total_never_falls(rises, own.end, end)
   }
+}
+
+// A candidate that no hit touches could be added to them, so it can't gain anything.
+proof fn the_best_miss_nothing<S: Key + Owned>(
+  found: [LabeledHit],
+  profiles: [read Scores<S>],
+  sequence: [S],
+  terms: Terms,
+) {
+  require never_overlap(found) and every one in found { is_sound(one, profiles, sequence, terms) }
+  require are_best(found, profiles, sequence, terms)
+  claim miss_nothing(found, profiles, sequence, terms)
 }
