@@ -161,6 +161,9 @@ pub fn Profile.search(
     sequence,
     asked,
   )
+
+  // This is what lets `search_all` claim that a list of one profile gives the same hits.
+  claim identical(result, traceback.best_hits([@scores], sequence, asked).map(one => one.hit))
   claim terminates
   claim never panics except [recurrence.total_is_too_high]
 
@@ -199,7 +202,9 @@ pub fn search_all<S: Key + Copy + Owned>(
   claim alignments.miss_nothing(result, scores_of(profiles), sequence, asked)
 
   claim if profiles.size == 1 {
-    identical(result.map(one => one.hit), profiles[0].search(sequence, threshold, kind))
+    if profiles[0].search(sequence, threshold, kind) returns own {
+      identical(result.map(one => one.hit), own)
+    }
   }
 
   claim terminates
@@ -207,6 +212,7 @@ pub fn search_all<S: Key + Copy + Owned>(
 
   bits = threshold else threshold_for(sequence.size, profiles.size, 1.0)
   terms = Terms { kind, threshold: threshold_score(bits) }
+  prove if profiles.size == 1 { identical(scores_of(profiles), [profiles[0].scores]) }
   traceback.best_hits(scores_of(profiles), sequence, terms)
 }
 

@@ -22,6 +22,9 @@ pub spec fn alignment_of(hit: Hit) -> Alignment {
 // An alignment with the profile that has this index in a search's list.
 pub spec data Candidate { profile: Int, alignment: Alignment }
 
+// Unlike a plain list in an `every`, this has no limit on its size.
+pub spec data Choice { candidates: List<Candidate> }
+
 pub spec fn candidate_of(one: LabeledHit) -> Candidate {
   Candidate { profile: one.profile, alignment: alignment_of(one.hit) }
 }
@@ -192,9 +195,9 @@ pub spec fn are_best<S: Key + Owned>(
   terms: Terms,
 ) -> Bool {
   gain = found.sum(one => gain_among(candidate_of(one), profiles, sequence, terms))
-  every rivals: List<Candidate> {
-    if are_possible(rivals, profiles, terms.kind, sequence.size) {
-      rivals.sum(rival => gain_among(rival, profiles, sequence, terms)) <= gain
+  every other: Choice {
+    if are_possible(other.candidates, profiles, terms.kind, sequence.size) {
+      other.candidates.sum(rival => gain_among(rival, profiles, sequence, terms)) <= gain
     }
   }
 }

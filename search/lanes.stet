@@ -114,6 +114,11 @@ internal fn Lane.read_symbol(edit self, at: Size, floor: Int) {
   @all = proof_only(@all + [@row])
 }
 
+// Returns the end of the run of the hit that raised the total with the symbol at `at`.
+pub fn Lane.run_end(self, at: Size) -> Size {
+  @row.finish(@terms.cuts_at(at, @sequence.size), @scores).0
+}
+
 // Raises the total after the last symbol, since another profile's hit ends there.
 internal fn Lane.raise_total(edit self, total: Int) {
   proved require @at() > 0 and @row.total <= total <= max_total

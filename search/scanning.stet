@@ -5,6 +5,7 @@
 
 import ./lanes { Lane }
 import ./rises { Rise, are_rises, total_at, total_never_falls, totals_after }
+import ./rows { max_total }
 import ./scores { Scores }
 import ./terms { Terms }
 
@@ -188,40 +189,102 @@ fn race<S: Key + Owned>(
   claim agree(lanes, rises) and stand_at(lanes, is_racing, from, to)
   claim go_on_from(lanes, old lanes, from) and (old rises).is_prefix_of(rises)
 
+  var total = if rises.last() is some(last) { last.total } else { 0 }
   for at in from..to {
     invariant agree(lanes, rises) and stand_at(lanes, is_racing, from, at)
     invariant go_on_from(lanes, old lanes, from) and (old rises).is_prefix_of(rises)
+    invariant total == total_at(rises, at) == total_at(rises, at + 1)
 
-    if read_together(edit lanes, is_racing, at) is some(profile) {
-      rises.push(Rise { end: at + 1, profile, total: lanes[profile].row.total })
+    spec (earlier_lanes, earlier_rises) = (lanes, rises)
+    prove every rise in rises { rise.end <= at }
+    if read_together(edit lanes, is_racing, at, total) is some(profile) {
+      total = lanes[profile].row.total
+      rises.push(Rise { end: at + 1, profile, total })
+      prove rises[..rises.size - 1] == earlier_rises
     }
+
+    prove every i in 0..at + 1 { total_at(rises, i) == total_at(earlier_rises, i) }
+    prove total == total_at(rises, at + 1) == total_at(rises, at + 2)
+    prove every p, lane in lanes { lane.goes_on_from(earlier_lanes[p], earlier_lanes[p].at()) }
+    prove every lane in lanes { lane.has_totals(rises) }
   }
 }
 
-// Has the racing lanes read the symbol at `at`. Returns the one whose hit raises the total, if any.
-fn read_together<S: Key + Owned>(edit lanes: [Lane<S>], is_racing: [Bool], at: Size) -> Size? {
-  var best: Size? = none
+// The lane has read one more symbol if it's racing, and is otherwise unchanged.
+spec fn has_stepped<S: Key + Owned>(lane: Lane<S>, earlier: Lane<S>, is_racing: Bool) -> Bool {
+  if not is_racing { return identical(lane, earlier) }
+  lane.at() == earlier.at() + 1 and lane.goes_on_from(earlier, earlier.at())
+}
+
+// Has the racing lanes read the symbol at `at`, from the total `before`. Returns the one whose hit
+// raises the total, if any does.
+fn read_together<S: Key + Owned>(
+  edit lanes: [Lane<S>],
+  is_racing: [Bool],
+  at: Size,
+  before: Int,
+) -> Size? {
+  proved require lanes.size == is_racing.size and have_room(lanes, at + 1)
+  proved require every p, lane in lanes {
+    if is_racing[p] { lane.at() == at and lane.row.total == before }
+  }
+
+  claim every p, lane in lanes { has_stepped(lane, (old lanes)[p], is_racing[p]) }
+  claim if result is some(p) {
+    p < lanes.size
+      and is_racing[p]
+      and before < lanes[p].row.total <= max_total
+      and lanes[p].row.total == lanes[p].best_end(at + 1)
+  }
+
+  claim every p, lane in lanes {
+    if is_racing[p] {
+      lane.row.total == if result is some(q) { lanes[q].row.total } else { before }
+    }
+  }
+
+  var best: Size? = none, total = before
   for p in 0..lanes.size {
+    invariant every q, lane in lanes { has_stepped(lane, (old lanes)[q], q < p and is_racing[q]) }
+    invariant every q in 0..p {
+      if is_racing[q] { before <= lanes[q].row.total <= total }
+    }
+
+    invariant if best is some(q) {
+      q < p
+        and is_racing[q]
+        and before < total
+        and total == lanes[q].row.total == lanes[q].best_end(at + 1)
+    } else {
+      total == before
+    }
+
     if not is_racing[p] { continue }
-    before = lanes[p].row.total
     lanes[p].read_symbol(at, before)
-    if lanes[p].row.total == before { continue }
-    if best is some(q) and not ends_better(lanes[p], lanes[q], at) { continue }
-    best = p
+    own = lanes[p].row.total
+
+    // A tie goes to the run that ends first, and then to the first profile.
+    if own > total
+        or (own == total and best is some(q) and lanes[p].run_end(at) < lanes[q].run_end(at)) {
+      (best, total) = (p, own)
+    }
   }
 
   winner = try best
-  total = lanes[winner].row.total
+  spec won = lanes[winner]
+  prove total <= max_total
   for p in 0..lanes.size {
+    invariant every q, lane in lanes { has_stepped(lane, (old lanes)[q], is_racing[q]) }
+    invariant every q, lane in lanes {
+      if is_racing[q] {
+        lane.row.total <= total and (q >= p or lane.row.total == total)
+      }
+    }
+
+    invariant identical(lanes[winner], won)
+
     if is_racing[p] and lanes[p].row.total < total { lanes[p].raise_total(total) }
   }
 
   winner
-}
-
-// Compares two hits that end with the symbol at `at`. A tie goes to the run that ends first.
-fn ends_better<S: Key + Owned>(lane: Lane<S>, rival: Lane<S>, at: Size) -> Bool {
-  if lane.row.total != rival.row.total { return lane.row.total > rival.row.total }
-  cuts = lane.terms.cuts_at(at, lane.sequence.size)
-  lane.row.finish(cuts, lane.scores).0 < rival.row.finish(cuts, rival.scores).0
 }

@@ -5,7 +5,7 @@ part proofs/traceback
 import ../model/moves { Move }
 import ./alignments { alignment_of, earned, is_allowed, is_path, is_scored, step_score }
 import ./alignments {
-  Alignment, Candidate, are_best, are_possible, candidate_of, gain_among, gain_of,
+  Alignment, Candidate, Choice, are_best, are_possible, candidate_of, gain_among, gain_of,
 }
 import ./alignments { is_possible, is_sound, is_touched, miss_nothing }
 import ./hits { Hit, LabeledHit, never_overlap }
@@ -60,13 +60,15 @@ pub fn best_hits<S: Key + Owned>(
   }
 
   proof total_is_the_last_passed(rises, 0, unclaimed)
-  prove every rivals: List<Candidate> {
-    if are_possible(rivals, profiles, terms.kind, sequence.size) {
-      rivals.sum(rival => gain_among(rival, profiles, sequence, terms))
+  prove every other: Choice {
+    if are_possible(other.candidates, profiles, terms.kind, sequence.size) {
+      other.candidates.sum(rival => gain_among(rival, profiles, sequence, terms))
         <= total_at(rises, sequence.size)
     }
   } by {
-    no_choice_beats_the_total(lanes, rises, profiles, sequence, terms, rivals, sequence.size)
+    no_choice_beats_the_total(
+      lanes, rises, profiles, sequence, terms, other.candidates, sequence.size,
+    )
   }
 
   found.reverse()

@@ -189,4 +189,43 @@ proof fn the_best_miss_nothing<S: Key + Owned>(
   require never_overlap(found) and every one in found { is_sound(one, profiles, sequence, terms) }
   require are_best(found, profiles, sequence, terms)
   claim miss_nothing(found, profiles, sequence, terms)
+
+  prove every rival: Candidate {
+    if is_possible(rival, profiles, terms.kind, sequence.size)
+        and not is_touched(rival.alignment, found) {
+      gain_among(rival, profiles, sequence, terms) <= 0
+    }
+  } by {
+    an_untouched_rival_gains_nothing(found, profiles, sequence, terms, rival)
+  }
+}
+
+proof fn an_untouched_rival_gains_nothing<S: Key + Owned>(
+  found: [LabeledHit],
+  profiles: [read Scores<S>],
+  sequence: [S],
+  terms: Terms,
+  rival: Candidate,
+) {
+  require never_overlap(found) and every one in found { is_sound(one, profiles, sequence, terms) }
+  require are_best(found, profiles, sequence, terms)
+  require is_possible(rival, profiles, terms.kind, sequence.size)
+    and not is_touched(rival.alignment, found)
+  claim gain_among(rival, profiles, sequence, terms) <= 0
+
+  spec choice = found.map(one => candidate_of(one))
+  spec i = found.find_where(one => one.hit.start >= rival.alignment.end) else found.size
+  spec other = Choice { candidates: choice[..i] + [rival] + choice[i..] }
+  spec rivals = other.candidates
+  prove are_possible(choice, profiles, terms.kind, sequence.size)
+  prove every j in 0..i { choice[j].alignment.end <= rival.alignment.start }
+  prove every j in i..found.size { rival.alignment.end <= choice[j].alignment.start }
+  prove are_possible(rivals, profiles, terms.kind, sequence.size)
+  prove rivals.sum(each => gain_among(each, profiles, sequence, terms))
+    <= found.sum(one => gain_among(candidate_of(one), profiles, sequence, terms))
+  prove choice.sum(each => gain_among(each, profiles, sequence, terms))
+    == found.sum(one => gain_among(candidate_of(one), profiles, sequence, terms))
+  prove rivals.sum(each => gain_among(each, profiles, sequence, terms))
+    == choice.sum(each => gain_among(each, profiles, sequence, terms))
+      + gain_among(rival, profiles, sequence, terms)
 }
