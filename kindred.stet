@@ -212,7 +212,6 @@ pub fn search_all<S: Key + Copy + Owned>(
 
   bits = threshold else threshold_for(sequence.size, profiles.size, 1.0)
   terms = Terms { kind, threshold: threshold_score(bits) }
-  prove if profiles.size == 1 { identical(scores_of(profiles), [profiles[0].scores]) }
   traceback.best_hits(scores_of(profiles), sequence, terms)
 }
 

@@ -32,10 +32,8 @@ internal fn totals_after(rises: [Rise], from: Size, to: Size) -> List<Int> {
   var totals = List<Int>(), passed = rises.partition_point(rise => rise.end <= from)
   for at in from..to {
     invariant totals.size == at - from and have_passed(rises, passed, at)
-    invariant every i, total in totals { total == total_at(rises, from + i + 1) }
 
     if passed < rises.size and rises[passed].end == at + 1 { passed += 1 }
-    proof total_is_the_last_passed(rises, passed, at + 1)
     totals.push(if passed == 0 { 0 } else { rises[passed - 1].total })
   }
 

@@ -195,6 +195,8 @@ internal fn Row.raise_total<S: Key + Owned>(edit self, total: Int, scores: Score
 
   spec before = self
   @begin_hits(total, toll, scores)
+
+  // The new total can't lead to a still higher one.
   proof omissions_stay_below_total(before, self, scores, toll, last)
 }
 

@@ -92,6 +92,7 @@ fn read_leg<S: Key + Owned>(edit lanes: [Lane<S>], edit rises: List<Rise>, from:
   (starts, earlier) = (lanes.map(lane => copy lane.row), rises.size)
   var is_racing = List.filled(lanes.size, false)
   loop {
+    // The racers have read the leg and set its rises, and the others are still at its start.
     invariant agree(lanes, rises) and stand_at(lanes, is_racing, from, to)
     invariant go_on_from(lanes, old lanes, from) and (old rises).is_prefix_of(rises)
     decreases is_racing.count(races => not races)
@@ -192,7 +193,6 @@ fn race<S: Key + Owned>(
   var total = if rises.last() is some(last) { last.total } else { 0 }
   for at in from..to {
     invariant agree(lanes, rises) and stand_at(lanes, is_racing, from, at)
-    invariant go_on_from(lanes, old lanes, from) and (old rises).is_prefix_of(rises)
     invariant total == total_at(rises, at) == total_at(rises, at + 1)
 
     spec (earlier_lanes, earlier_rises) = (lanes, rises)

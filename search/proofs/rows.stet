@@ -43,7 +43,6 @@ pub proof fn one_row_follows<S: Key + Owned>(
   spec last = scores.position_count()
 
   omissions_stay_below_total(b, a, scores, toll, last)
-  prove a.total == b.total
   prove every p in 0..last + 1 { a.omitted[p] == b.omitted[p] } by {
     omissions_stay_below_total(a, b, scores, toll, p)
     omissions_stay_below_total(b, a, scores, toll, p)

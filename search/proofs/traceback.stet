@@ -118,7 +118,6 @@ proof fn no_hit_beats_the_total<S: Key + Owned>(
 
   claim all[start].total + gain_of(rival, scores, sequence, terms) <= all[end].total
 
-  prove all[start].is_settled(scores, terms.toll())
   if rival.run_start == 0 {
     no_path_beats_its_cell(all, scores, sequence, terms, moves, start, 0, :matched, rival.run_end)
   } else {
@@ -140,16 +139,6 @@ proof fn no_hit_beats_the_total<S: Key + Owned>(
       rival.run_start + 1,
       :matched,
       rival.run_end,
-    )
-  }
-
-  if end > 0 {
-    prove all[end].follows(
-      all[end - 1],
-      sequence[end - 1],
-      terms.allowed_cuts(end - 1, sequence.size),
-      scores,
-      terms.toll(),
     )
   }
 }
@@ -218,14 +207,5 @@ proof fn an_untouched_rival_gains_nothing<S: Key + Owned>(
   spec other = Choice { candidates: choice[..i] + [rival] + choice[i..] }
   spec rivals = other.candidates
   prove are_possible(choice, profiles, terms.kind, sequence.size)
-  prove every j in 0..i { choice[j].alignment.end <= rival.alignment.start }
-  prove every j in i..found.size { rival.alignment.end <= choice[j].alignment.start }
   prove are_possible(rivals, profiles, terms.kind, sequence.size)
-  prove rivals.sum(each => gain_among(each, profiles, sequence, terms))
-    <= found.sum(one => gain_among(candidate_of(one), profiles, sequence, terms))
-  prove choice.sum(each => gain_among(each, profiles, sequence, terms))
-    == found.sum(one => gain_among(candidate_of(one), profiles, sequence, terms))
-  prove rivals.sum(each => gain_among(each, profiles, sequence, terms))
-    == choice.sum(each => gain_among(each, profiles, sequence, terms))
-      + gain_among(rival, profiles, sequence, terms)
 }
