@@ -15,9 +15,9 @@ SlowRepeats is Shown {
   fn text(self) -> LogLine { "repeats took far longer than the examples that they repeat" }
 }
 
-type SlowMerge { trial: Text }
+type SlowTogether { trial: Text }
 
-SlowMerge is Shown {
+SlowTogether is Shown {
   fn text(self) -> LogLine { "{@trial} took far longer together than in turn" }
 }
 
@@ -117,24 +117,53 @@ fn run_several_trial(trial: Str, families: Size, columns: Size, members: Size) {
 
   planted = List.filled_by(members, _ => rng.below(families))
   sequence = planted.flat_map(family => ancestors[family])
+  search_together(trial, profiles, sequence, 5.0, planted, hits_alone: 2 * members)
+}
 
+// The profiles are too many for the processor's cache. Each member lacks its last symbol, so it
+// would take in its neighbor's first if it could.
+fn run_library_trial(trial: Str, families: Size, columns: Size, members: Size) {
+  var rng = random.new(1)
+
+  // No family begins with the symbol that they end with, or a member's edges could be in doubt.
+  ancestors = List.filled_by(families, _ => random_symbols(edit rng, columns - 1, 20) + [20])
+  sample = List.filled_by(21, symbol => symbol)
+  profiles = ancestors.map(ancestor => {
+    Profile.new([ancestor.map(symbol => some(symbol))], background: sample)
+  })
+
+  planted = List.filled_by(members, _ => rng.below(families))
+  sequence = planted.flat_map(family => copy ancestors[family][..columns - 1])
+  search_together(trial, profiles, sequence, 25.0, planted, hits_alone: members)
+}
+
+// The sequence has a member of each planted family, end to end, and they're all the same size.
+fn search_together(
+  trial: Str,
+  profiles: [Profile<Int>],
+  sequence: [Int],
+  threshold: kindred.Threshold,
+  planted: [Int],
+  hits_alone: Int,
+) {
   for kind in SearchKind.all {
     started = Clock.monotonic()
-    alone = profiles.map(profile => profile.search(sequence, 5.0, kind))
+    alone = profiles.map(profile => profile.search(sequence, threshold, kind))
     searched = Clock.monotonic()
-    found = kindred.search_all(profiles, sequence, 5.0, kind)
+    found = kindred.search_all(profiles, sequence, threshold, kind)
     (in_turn, together) = (searched - started, Clock.monotonic() - searched)
     Console.print("{trial}: searched {kind} in {together}, and in turn in {in_turn}")
 
-    if alone.sum(own => own.size) != 2 * members or found.size != members {
+    if alone.sum(own => own.size) != hits_alone or found.size != planted.size {
       fail WrongHits { trial }
     }
 
     for i, one in found {
-      if one.profile != planted[i] or one.hit.start != i * columns { fail WrongHits { trial } }
+      start = i * sequence.size / planted.size
+      if one.profile != planted[i] or one.hit.start != start { fail WrongHits { trial } }
     }
 
-    if together > in_turn * 3 + 1s { fail SlowMerge { trial } }
+    if together > in_turn * 3 + 1s { fail SlowTogether { trial } }
   }
 }
 
@@ -162,5 +191,6 @@ fn main() {
   run_fragments_trial(members: 1000, columns: 300)
   run_several_trial("a dozen profiles", families: 6, columns: 50, members: 10_000)
   run_several_trial("tiny profiles", families: 2, columns: 2, members: 500_000)
+  run_library_trial("10,000 profiles", families: 10_000, columns: 20, members: 50)
   run_repeats_trial(examples: 2000, times: 50, columns: 100)
 }
