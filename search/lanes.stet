@@ -3,6 +3,8 @@
 // Only the first row of each block is kept. Blocks are as long as the square root of the sequence's
 // size, which takes the least memory when one of them is worked out again.
 
+part proofs/lanes
+
 import ./rises { Rise, total_at }
 import ./rows { Row, max_total }
 import ./scores { Scores }
@@ -16,11 +18,14 @@ pub type Lane<S: Key + Owned> {
   pub readonly row: Row,                   // The last of those.
   pub readonly block_size: Size,
   spare: Row,
-  block_starts: List<Row>,  // A row is only added when the next is read, as its total may yet rise.
+  block_count: Size,        // A block only counts once it's begun, as its first total may yet rise.
+  block_starts: List<Int>,  // Their first rows, packed.
 }
   claim are_first_rows(@all, @scores, @sequence, @terms) and identical(@row, @all[@all.size - 1])
   claim @spare.position_count() == @scores.position_count()
-  claim @block_size > 0 and are_block_starts(@block_starts, @all, @block_size)
+  claim @block_size > 0
+    and (@block_count - 1) * @block_size < @all.size - 1 <= @block_count * @block_size
+  claim @block_starts == packed_starts(@all, @block_size, @block_count)
 
 // These are the rows that reading straight through the sequence gives.
 pub spec fn are_rows<S: Key + Owned>(
@@ -54,9 +59,13 @@ spec fn are_first_rows<S: Key + Owned>(
     }
 }
 
-spec fn are_block_starts(starts: [Row], all: [Row], block_size: Int) -> Bool {
-  (starts.size - 1) * block_size < all.size - 1 <= starts.size * block_size
-    and every block, row in starts { identical(all.get(block * block_size), some(row)) }
+// The first rows of the first `count` blocks, packed one after another.
+spec fn packed_starts(all: [Row], block_size: Int, count: Int) -> [Int] {
+  decreases count
+
+  if count <= 0 { return [] }
+  row = all.get((count - 1) * block_size) else return []
+  packed_starts(all, block_size, count - 1) + row.packed()
 }
 
 // How many symbols have been read.
@@ -89,6 +98,8 @@ pub fn Lane.new<S: Key + Owned>(scores: Scores<S>, sequence: [S], terms: Terms) 
 
   row = Row.first(scores, terms.toll())
   block_size = sequence.size.isqrt() + 1
+  var block_starts = List<Int>()
+  block_starts.reserve(block_size * row.packed_size())
   Lane {
     scores,
     sequence,
@@ -97,7 +108,8 @@ pub fn Lane.new<S: Key + Owned>(scores: Scores<S>, sequence: [S], terms: Terms) 
     row,
     block_size,
     spare: row,
-    block_starts: [],
+    block_count: 0,
+    block_starts,
   }
 }
 
@@ -107,7 +119,11 @@ internal fn Lane.read_symbol(edit self, at: Size, floor: Int) {
   claim @at() == at + 1 and @goes_on_from(old self, at)
   claim @row.total == max(floor, @best_end(at + 1))
 
-  if at == @block_starts.size * @block_size { @block_starts.push(@row) }
+  if at == @block_count * @block_size {
+    @row.pack(edit @block_starts)
+    @block_count += 1
+  }
+
   swap(edit @row, edit @spare)
   cuts = @terms.cuts_at(at, @sequence.size)
   @row.follow(@spare, @sequence[at], cuts, @scores, @terms.toll(), floor)
@@ -133,15 +149,24 @@ internal fn Lane.go_back(edit self, at: Size, row: Row) {
   proved require at <= @at() and identical(row, @all[at])
   claim @at() == at and @goes_on_from(old self, at)
 
-  @row = row
-  @block_starts.truncate(at.ceil_div(@block_size))
+  (count, size) = (at.ceil_div(@block_size), row.packed_size())
+  prove (count - 1) * @block_size < at <= count * @block_size and count <= @block_count
+  proof starts_line_up(@all, @block_size, @block_count, count, size)
+  proof later_rows_are_not_packed(@all, @block_size, count, at + 1)
+  @block_starts.truncate(count * size)
+  (@row, @block_count) = (row, count)
   @all = proof_only(@all[..at + 1])
 }
 
 // Returns the first row of a block.
-internal fn Lane.start_of(self, block: Size) -> read Row {
+internal fn Lane.start_of(self, block: Size) -> Row {
   proved require block * @block_size <= @at()
   claim identical(result, @all[block * @block_size])
 
-  if block < @block_starts.size { @block_starts[block] } else { @row }
+  if block == @block_count { return @row }
+  size = @row.packed_size()
+  prove block < @block_count
+  proof starts_line_up(@all, @block_size, @block_count, block + 1, size)
+  proof starts_line_up(@all, @block_size, block + 1, block, size)
+  Row.unpack(@block_starts[block * size..(block + 1) * size], proof_only(@all[block * @block_size]))
 }
