@@ -1,7 +1,7 @@
 # Notes
 
 ## Open questions
-None.
+- **Is it acceptable that a search with many thousands of profiles can pass three times as long as searching in turn?** It does when thousands of them have hits in the same place, as at a very low threshold, since those have to be read side by side. README.md has the figures. Keeping the best total outranks the time.
 
 ## Rules that must always hold
 1. A column is a position exactly when its weighted share of gaps is below the limit. A partial example that doesn't reach the column weighs nothing in that share, among the gaps or in the total.

@@ -126,16 +126,18 @@ fn main() {
 
 It takes one `threshold` and one `kind`, which apply to every profile. The default threshold is log2 of (the sequence's size × the number of profiles), so chance gives at most one hit on average, in all. No profiles, or an empty sequence, give no hits.
 
-**Hits never overlap, even if different profiles found them.** Each is a hit that its profile finds alone, with that threshold and kind. Where those overlap, the ones that exceed the threshold by the most in total are kept, and the others are dropped whole, even for one shared symbol. So a stretch that fits two related families, or both strands, is listed once. To see every profile's hits there, search with each alone.
+**Hits never overlap, even if different profiles found them.** All the hits that the kind of search allows, of all the profiles, compete, and the ones that exceed the threshold by the most in total are listed. Each is scored by its own profile. So members that stand side by side each get their own symbols, and a hit can be shorter than the one that its profile finds alone. If the profiles' own hits don't overlap, they're the answer.
+
+Of two members that really share symbols, one does without them, and a stretch that fits two related families, or both strands, is listed once. To see every profile's hits there, search with each alone. A member that's only just above the threshold can still be lost, if a neighbor gains more by taking in its symbols. A lower threshold keeps it.
 
 To get members, join the hits of one profile, as in `kindred.join_hits(found.filter(one => one.profile == 0).map(one => one.hit), distance: 20)`, where `found` is the whole list.
 
 ## Time and memory
-A whole search takes about 3 ns for each pair of a symbol and a position, so a second for a million symbols and 300 positions, and up to three times that where hits are dense. Besides its hits, it needs about 48 bytes for each position, times the square root of the sequence's size. Hits take about 32 bytes for each of their symbols.
+A whole search takes about 3 ns for each pair of a symbol and a position, so a second for a million symbols and 300 positions, and up to three times that where hits are dense. Besides its hits, it needs about 48 bytes for each position, times the square root of the sequence's size. Hits take about 35 to 50 bytes for each of their symbols, and up to 100 if each has only two.
 
 The other kinds need the same memory, besides their hits. `:ends` is as quick as a whole search, and `:anywhere` typically takes 1.2 to 1.5 times as long. Where fragments fill a sequence in which a whole search finds nothing, it took 2.5 to 3 times as long, and 3.4 times with 8 positions and a hit at every second symbol.
 
-Searching with several profiles takes about as long as searching with each in turn, though it took 1.5 to 1.8 times as long with two positions and a hit at every second symbol. It holds all of their hits until it has chosen among them.
+Searching with several profiles takes about as long as searching with each in turn where hits are rare, and up to three times as long where they're dense. It can take longer still if thousands of profiles all have hits within the same hundred or so symbols, since those no longer fit in the processor's cache. With 20,000 short DNA profiles and a threshold of 5, where nearly all had chance hits, it took 3 to 4 times as long. It needs about the memory that one profile with all their positions would, or less, though up to twice that if they have only a position or two each.
 
 Building compares every pair of examples: with 300 columns, 5,000 examples took 1 to 3 s. 20,000 took 40 s, or 100 s with an alphabet of a million symbols. Exact repeats add next to nothing.
 
@@ -163,10 +165,10 @@ A search counts in whole units of 2^-20 bits, and the rules about scores are pro
 - No other allowed choice of stretches, runs and alignments exceeds the threshold by more in total. So a search only finds nothing if no allowed hit scores above the threshold.
 
 **Searching with several profiles**, in every kind (proved for Int and Char symbols)
-- Each hit is one that the profile with its number finds alone, with that threshold and kind, and is the same in every respect.
+- Each hit is allowed for the profile with its number, and has the score that that profile gives it, as under Searching.
 - Hits come in order and never overlap.
-- A profile's hit is only left out if it overlaps one that's listed. That can lose even an exact member, when the hit beside it takes in one of its symbols.
-- No other choice among the profiles' own hits, without overlaps, exceeds the threshold by more in total. Each score is against its own profile's background, so the closest family may not win. To compare them fairly, give all the profiles the same background sample, with every symbol in it.
+- No other allowed choice of profiles, stretches, runs and alignments exceeds the threshold by more in total. Each score is against its own profile's background, so the closest family may not win. To compare them fairly, give all the profiles the same background sample, with every symbol in it.
+- Whatever any of the profiles could find above the threshold has a symbol in common with a hit that's listed.
 - A list of one profile gives just the hits of that profile's own search, with a threshold or without.
 
 **Joining**
@@ -181,21 +183,21 @@ A search counts in whole units of 2^-20 bits, and the rules about scores are pro
 - Joining doesn't panic, if the distance isn't negative and the hits are in order and apart.
 - In the package's own code for building, no index, lookup or sum can fail, leaving aside counts that go up by one. That doesn't cover the insides of `big` and std, which it calls.
 
-`stet add` still counts some 90 unproved guards, since it doesn't use the claims that prove them. This project's `stet prove` does, and your own release needn't repeat that.
+`stet add` still counts some 110 unproved guards and one loop that may not end, since it doesn't use the claims that prove them. This project's `stet prove` does, and your own release needn't repeat that.
 
 ## What's checked as it runs
 These panic if they don't hold. Running out of memory isn't covered either.
 - The options are in range, and so are the arguments of `symbol_odds`, `alignment_text` and `chance_threshold`. A threshold isn't negative or NaN.
 - `join_hits` gets a distance that isn't negative, and hits that are in order and don't overlap. It can't tell whether they came from one profile and one sequence, and will join them even if they didn't.
 - There are at most 232,792,560 different examples, with fewer than 2^32 different symbols, and a profile has at most 2^27 positions.
-- One profile's hits in a search exceed the threshold by at most 2^41 bits in total.
+- A search's hits, of all its profiles together, exceed the threshold by at most 2^41 bits in total.
 - Each ratio of weights is a finite float.
 
 ## What's only tested
 - The proofs take the arithmetic on floats as it comes. Tests show that the odds match cases worked by hand, add up to 1, and favor a new symbol where the examples varied once they're rounded too. They also cover `symbol_odds`, which reads them.
-- Turning odds, thresholds and the price of a cut into units. The tests compare scores with plain logarithms, and the hits with those of two plain searches, on families of up to 20 columns and with any options and kind of search.
+- Turning odds, thresholds and the price of a cut into units. The tests compare scores with plain logarithms, and the hits with those of two plain searches, one of them also with several profiles, on families of up to 20 columns and with any options and kind of search.
 - The default threshold is log2 of the sequence's size, or of its product with the number of profiles, `chance_threshold` is right for any size and number of hits, and chance hits are as rare as stated, in every kind of search.
-- Which of two tied alignments or hits wins, within a profile or between profiles.
+- Which of two tied alignments or hits wins, within a profile or between profiles, and so that the profiles' own hits are the answer if they don't overlap.
 - The order of the examples doesn't change the profile.
 - `example_from_text` and `alignment_text` read and write what they should.
-- Large sizes finish, repeats take little time, and several profiles take at most three times as long together as in turn, plus a second (test/large.stet, which prints each kind's time but doesn't compare them), and another project can add the package and be released (test/user.sh).
+- Large sizes finish, repeats take little time, and several profiles take at most three times as long together as in turn, plus a second, with up to 10,000 of them (test/large.stet, which prints each kind's time but doesn't compare them), and another project can add the package and be released (test/user.sh).
