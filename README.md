@@ -36,7 +36,7 @@ Exact repeats are dropped, and then the examples are weighed. A crowd is an exam
 
 An example is *partial* if more than half of the different examples each have more than twice as many symbols as it has. The gaps at its ends are then taken for missing data. It *reaches* from its first symbol's column to its last, or nowhere if it has no symbol, while any other example reaches every column. A column's share of gaps is taken among the examples that reach it, and an example only counts toward the moves into a position if it reaches that position and the previous one, if any. Its weight and its symbols count like any other's, and a gap inside it is still a gap.
 
-**Longer pieces, or too many, can still shrink a profile.** A piece with at least half as many symbols as the complete examples isn't partial, and short pieces may not be once they're half of the different examples. Their end gaps then count as omissions, and one such piece can outweigh a whole crowd of near copies. So check `profile.positions.size`, and if it's too small, leave pieces out or raise `gap_limit`.
+**Longer pieces, or too many, can still shrink a profile.** A piece with at least half as many symbols as the complete examples isn't partial, and short pieces may not be once they're half of the different examples. Their end gaps then count as omissions, and one such piece can weigh as much as a whole crowd of near copies. So check `profile.positions.size`, and if it's too small, leave pieces out or raise `gap_limit`.
 
 It fails with a `Problem` if there are no examples, their lengths differ, no column is below the limit, or only one symbol is known.
 
@@ -50,6 +50,8 @@ To inspect the model, read `profile.positions[i].column`, `profile.symbol_odds(i
 - `steps`, the alignment. Each is `:matched(position, at)`, `:inserted(at)` or `:omitted(position)`, where `at` is an index into the sequence.
 
 A hit has to score above a threshold, which you can set in bits, as in `search(sequence, threshold: 12.0)`. It can't be negative. The default is log2 of the sequence's size, at which random background symbols give at most one hit on average. For at most one in 100 searches, pass `kindred.chance_threshold(sequence.size, 0.01)`.
+
+**In a long sequence, the default threshold can exceed a short profile's best score,** and then the search finds nothing, with no warning. The profile of `QRSTUVWZ` gives its own example 16.80 bits, so by default it finds that before 100,000 other symbols, but not before 120,000. A search with several profiles has a higher default, and one for fragments has lower scores. To check, search an example alone with `threshold: 0.0`, and compare its score with `kindred.chance_threshold(sequence.size, 1.0)`. If it's too low, pass a threshold below that score and expect more chance hits, or build the profile from longer examples.
 
 ## Finding fragments
 A hit's beginning is *cut* if its run lacks the profile's first position, and its end is cut if the run lacks the last. A search's `kind` says where that may happen.
@@ -92,12 +94,16 @@ The step at a cut is always a match, and positions outside the run have no steps
 A fragment's edges aren't exact. If it stops near an end of the profile, running on to that end can cost less than a cut. With four symbols and 300 positions, that sometimes took in 20 to 40 unrelated symbols.
 
 ## Joining pieces
-A long insertion or omission splits a member into several hits. To count it once, pass one search's hits to `kindred.join_hits(hits, distance)`, as above, which returns members from left to right. A hit joins the member of the hit just before it when all of these hold, and otherwise begins a new one:
+A long insertion or omission splits a member into several hits. To count it once, pass the hits of one `:anywhere` search to `kindred.join_hits(hits, distance)`, as above, which returns members from left to right. A hit joins the member of the hit just before it when all of these hold, and otherwise begins a new one:
 - At most `distance` symbols lie between the two hits.
 - Its run starts later than the earlier hit's run.
 - The two runs share fewer than half of the shorter run's positions.
 
 A member has its `hits`, a `start` and an `end` that span them, `covered_positions`, which counts each position of their runs once, and a `score`, which is the sum of theirs.
+
+**Joining needs a search with `kind: :anywhere`.** The hits of a `:whole` search, which is the default, or of an `:ends` search are never joined, at any distance, since every hit after the first has a run that starts at 0. Those searches count the member above twice, once for each piece.
+
+**A repeated phrase can have a member counted twice.** A piece that fits two runs of the profile gets the one that scores more, or the earlier if they tie, whatever hits are around it. With the profile `ABCDEFGHIJKLMNOPABCDEFGHQRSTUVWZ`, search `ABCDEFGHIJKLMNOP`, 30 of `x` and `ABCDEFGH`. The last piece gets the run 0..8, which has one cut fewer than 16..24, and so it isn't joined. If your family repeats itself, look for a member that covers little but a repeated phrase and lies within the distance of the one before, and count the two as one. Or, if members are often split at the same place, add an example that has the insertion, so that they're found as one hit.
 
 ## Searching with several profiles
 `kindred.search_all(profiles, sequence)` returns one list, from left to right. Each item is a `LabeledHit`, with a `hit` and the number of the `profile` that found it, which is its index in the list. The profiles need the same type of symbol, but may differ in length, options and background.

@@ -226,7 +226,7 @@ fn scores_of<S: Key + Copy + Owned>(profiles: [Profile<S>]) -> List<read Scores<
 // of the hit just before it if at most `distance` symbols lie between them, its run starts later,
 // and the two runs share fewer than half of the shorter one's positions.
 //
-// The hits have to be in order, and mustn't overlap.
+// The hits have to be in order, and mustn't overlap. Only those of an `:anywhere` search can join.
 pub fn join_hits(found: [Hit], distance: Distance) -> List<Member> {
   require members.are_in_order(found)
   claim identical(result.flat_map(member => member.hits), found)

@@ -50,6 +50,23 @@ test "whole members are never joined" {
   expect members.map(member => "{member.start}..{member.end}") == ["0..16", "16..32"]
 }
 
+test "a split member is only joined after a search anywhere" {
+  text = "ABCDEFGH{insertion}IJKLMNOP"
+  expect join_hits(hits_in(text, each(SearchKind.whole, :ends)), 100).size == 2
+  expect join_hits(hits_in(text, :anywhere), 100).size == 1
+}
+
+test "a piece that fits an earlier run too isn't joined, unless an example has the insertion" {
+  (rest, extra, gaps) = ("ABCDEFGHQRSTUVWZ", "x".repeat(30), "-".repeat(30))
+  sequence = "{letters}{extra}ABCDEFGH".char_list()
+  hits = Profile.new(rows_of(["{letters}{rest}"])).search(sequence, 5.0, :anywhere)
+  expect runs_of(hits) == ["0..16", "0..8"]
+  expect join_hits(hits, 100).size == 2
+
+  taught = Profile.new(rows_of(["{letters}{gaps}{rest}", "{letters}{extra}{rest}"]))
+  expect runs_of(taught.search(sequence, 5.0, :anywhere)) == ["0..24"]
+}
+
 test "no hits give no members" {
   expect members_of(hits_in("", each(SearchKind.all)), 5) == []
 }

@@ -116,6 +116,17 @@ test "the default threshold is log2 of the sequence's size" {
   expect stretches(profile.search("ACGT".pad_end(33, 'N').char_list())) == []
 }
 
+test "the default threshold can exceed a short profile's best score, and a lower one finds it" {
+  profile = Profile.new(rows_of(["QRSTUVWZ"]))
+  near = ("QRSTUVWZ" + "x".repeat(100_000)).char_list()
+  far = near + List.filled(20_000, 'x')
+  expect stretches(profile.search(near)) == [(0, 8)]
+  expect stretches(profile.search(far)) == []
+
+  expect 16.0 < score_of(profile, "QRSTUVWZ") < kindred.chance_threshold(far.size, 1.0)
+  expect stretches(profile.search(far, threshold: 16.0)) == [(0, 8)]
+}
+
 test "the threshold grows by a bit each time the sequence doubles" {
   expect kindred.chance_threshold(1024, 1.0) == 10.0
   expect kindred.chance_threshold(2048, 0.25) == 13.0
