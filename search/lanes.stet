@@ -150,9 +150,7 @@ internal fn Lane.go_back(edit self, at: Size, row: Row) {
   claim @at() == at and @goes_on_from(old self, at)
 
   (count, size) = (at.ceil_div(@block_size), row.packed_size())
-  prove (count - 1) * @block_size < at <= count * @block_size and count <= @block_count
   proof starts_line_up(@all, @block_size, @block_count, count, size)
-  proof later_rows_are_not_packed(@all, @block_size, count, at + 1)
   @block_starts.truncate(count * size)
   (@row, @block_count) = (row, count)
   @all = proof_only(@all[..at + 1])
@@ -165,8 +163,6 @@ internal fn Lane.start_of(self, block: Size) -> Row {
 
   if block == @block_count { return @row }
   size = @row.packed_size()
-  prove block < @block_count
   proof starts_line_up(@all, @block_size, @block_count, block + 1, size)
-  proof starts_line_up(@all, @block_size, block + 1, block, size)
   Row.unpack(@block_starts[block * size..(block + 1) * size], proof_only(@all[block * @block_size]))
 }

@@ -18,11 +18,3 @@ proof fn starts_line_up(all: [Row], block_size: Int, count: Int, block: Int, siz
     starts_line_up(all, block_size, count - 1, min(block, count - 1), size)
   }
 }
-
-proof fn later_rows_are_not_packed(all: [Row], block_size: Int, count: Int, end: Int) {
-  require block_size > 0 and 0 <= end <= all.size and (count - 1) * block_size < end
-  claim packed_starts(all[..end], block_size, count) == packed_starts(all, block_size, count)
-  decreases count
-
-  if count > 0 { later_rows_are_not_packed(all, block_size, count - 1, end) }
-}
