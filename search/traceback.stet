@@ -3,7 +3,7 @@
 part proofs/traceback
 
 import ../model/moves { Move }
-import ./alignments { alignment_of, earned, is_allowed, is_path, is_scored, step_score }
+import ./alignments { alignment_of, earned, earned_by, is_allowed, is_path, is_scored, step_score }
 import ./alignments {
   Alignment, Candidate, Choice, are_best, are_possible, candidate_of, gain_among, gain_of,
 }
@@ -11,9 +11,9 @@ import ./alignments { is_possible, is_sound, is_touched, miss_nothing }
 import ./hits { Hit, LabeledHit, never_overlap }
 import ./lanes { Lane, are_rows }
 import ./rises { Rise, total_at, total_is_the_last_passed, total_never_falls }
-import ./rows as recurrence { Row, max_step }
+import ./rows as recurrence { Row, impossible, max_step }
 import ./scanning { agree, have_read, scan }
-import ./scores { Scores }
+import ./scores { Scores, max_positions }
 import ./terms { Terms }
 import ./trellis { Trellis }
 
@@ -167,8 +167,28 @@ fn trace_back<S: Key + Owned>(
     prove if next != :matched { step_score(scores, sequence, next, at, position, move) < 0 }
   }
 
+  // The hit begins with a cut, or else in the cell that stands for a hit that's about to begin.
   prove all[at].is_settled(scores, terms.toll())
+  prove if position == 0 {
+    is_in_reach(all[at].at(0, move), 0, count) and count <= max_positions
+  }
+
+  prove all[at].at(0, :inserted) == impossible and all[at].at(0, :omitted) == impossible
   prove move == :matched
   moves.reverse()
+
+  // Either way, it earns what the total rises by, plus the threshold and its prices.
+  prove moves == ahead
+  spec alignment = traced(at, position, moves)
+  prove alignment.run_end == run_end and alignment.end == end
+  prove all[at].at(0, :matched) == all[at].total - terms.toll()
+  prove all[at].at(0, :matched)
+        + earned_by(alignment, scores, sequence)
+        - end_price
+        - (if position > 0 { scores.cut_price } else { 0 })
+      == all[end].total by {
+    cases position == 0
+  }
+
   (at, position, moves)
 }
