@@ -33,6 +33,21 @@ test "examples that can't make a profile are refused" {
   expect Profile.new(rows_of(["AAA"])) fails :one_symbol
 }
 
+fn refusal_of(examples: [Str]) -> Text? {
+  _ = Profile.new(rows_of(examples)) catch problem { return "{problem}" }
+  none
+}
+
+test "each refusal says what's wrong with the examples" {
+  expect refusal_of([]) == "a profile needs at least one example"
+  expect refusal_of(["AC", "AC", "ACG"])
+    == "the example at index 2 has 3 columns, but the first has 2"
+  expect refusal_of(["AAA"]) == "only one symbol is known, so give a background that has others"
+
+  // These have only one symbol too.
+  expect refusal_of(["A-", "-A"]) == "no column's share of gaps is below gap_limit"
+}
+
 test "a family of one symbol can be told from a background that has others" {
   expect Profile.new(rows_of(["AAA"]), background: "AC".char_list()).symbol_odds(0, 'A') == 0.75
 }

@@ -67,6 +67,18 @@ test "a piece that fits an earlier run too isn't joined, unless an example has t
   expect runs_of(taught.search(sequence, 5.0, :anywhere)) == ["0..24"]
 }
 
+test "members that are joined for different profiles can overlap" {
+  profiles = [letters, "QRSTUVWZ"].map(example => Profile.new(rows_of([example])))
+  sequence = "ABCDEFGHxxxxxxQRSTUVWZxxxxxxIJKLMNOP".char_list()
+  found = kindred.search_all(profiles, sequence, 5.0, :anywhere)
+  expect found.map(
+    one => "{one.hit.start}..{one.hit.end} by {one.profile} {one.hit.score.to_fixed(2)}"
+  ) == ["0..8 by 0 18.15", "14..22 by 1 14.80", "28..36 by 0 18.18"]
+
+  (profile, member) = each((0, "0..36 covers 16 36.33"), (1, "14..22 covers 8 14.80"))
+  expect members_of(found.filter(one => one.profile == profile).map(one => one.hit), 20) == [member]
+}
+
 test "no hits give no members" {
   expect members_of(hits_in("", each(SearchKind.all)), 5) == []
 }

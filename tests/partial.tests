@@ -28,6 +28,13 @@ test "one piece doesn't shrink the profile" {
   expect found_in(profile, "ABCDEFGHIJKLMNOP") == ["0..16 53.95"]
 }
 
+test "a profile with a partial example finds fragments" {
+  hits = three_and([piece]).search("xxFGHIJ{"x".repeat(10)}LMNOP".char_list(), 5.0, :anywhere)
+  expect hits.map(hit => {
+    "{hit.start}..{hit.end} run {hit.run_start}..{hit.run_end} {hit.score.to_fixed(2)}"
+  }) == ["2..7 run 5..10 7.53", "17..22 run 11..16 10.57"]
+}
+
 test "a piece's repeats don't count toward the half" {
   expect three_and([piece, piece, piece, piece, piece]) == three_and([piece])
 }

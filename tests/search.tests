@@ -29,6 +29,24 @@ test "a change costs less where the examples varied" {
   expect score_of(profile, "TTGNCAGCTAGC") < score_of(profile, "TTGACNGCTAGC") < original
 }
 
+test "with an uneven background, a hit can lose more by a change where the examples varied" {
+  sample = ("A".repeat(1000) + "Z").char_list()
+  profile = Profile.new(rows_of(["ABCDEFGH", "AKLMEFGH"]), background: sample)
+  (text, score) = each(("ABCDEFGH", "61.21"), ("ZBCDEFGH", "59.61"), ("AZCDEFGH", "52.22"))
+  [hit] = profile.search(text.char_list(), 5.0) else panic("there's one hit")
+  expect (hit.start, hit.end) == (0, 8) and hit.score.to_fixed(2) == score
+}
+
+test "a symbol can be shown just like an omission, but the steps tell them apart" {
+  (text, score, step) =
+    each(("ABC-EFGH", "13.63", kindred.Step.matched(3, 3)), ("ABCEFGH", "8.60", :omitted(3)))
+  sequence = text.char_list()
+  [hit] = Profile.new(rows_of(["ABCDEFGH"])).search(sequence, 5.0) else panic("there's one hit")
+  expect (hit.start, hit.end) == (0, text.size) and hit.score.to_fixed(2) == score
+  expect hit.steps[3] == step
+  expect hit.alignment_text(sequence, "") == "ABC-EFGH"
+}
+
 test "a gap costs less where an example has one" {
   profile = Profile.new(rows_of(["AB-CDEFGH", "ABxCDEFGH", "AB-CDE-GH"]))
   expect score_of(profile, "ABxCDEFGH") > score_of(profile, "ABCDxEFGH")

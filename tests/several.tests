@@ -140,6 +140,22 @@ test "of rivals for one stretch, only the best is listed" {
   expect found_in("xx{long}xx", [long, "ABCDEFGHIJKLMNPO", long]) == ["2..18 by 0 48.25"]
 }
 
+test "the closest family may only win once the rivals have one background" {
+  (examples, dna) = (["AATTATATTTAATA", "AATTATGTTTAATC"], "GGCCAATTATATTTAATAGGCC")
+  expect found_in(dna, examples) == ["4..18 by 1 12.86"]
+
+  fair = examples.map(example => Profile.new(rows_of([example]), background: "ACGT".char_list()))
+  expect shown(search_all(fair, dna.char_list(), 5.0)) == ["4..18 by 0 17.51"]
+}
+
+test "a long hit leaves its neighbors their symbols" {
+  example = long.repeat(20)
+  text = "{short}{example.first_bytes(319)}{short}"
+  expect found_in(text, [example, short])
+    == ["0..8 by 1 16.80", "8..327 by 0 956.01", "327..335 by 1 16.80"]
+  expect alignments_in(text, [example, short]) == [short, "{example.first_bytes(319)}-", short]
+}
+
 // Lays 300 members end to end, each without up to `most_lacking` of its last symbols. Returns them
 // with their stretches, and the stretches that are found.
 fn end_to_end(most_lacking: Int) -> (List<(Str, Text)>, List<Text>) {
