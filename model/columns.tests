@@ -1,4 +1,5 @@
-import ./helpers { SmallRows, lists_of, plain_weight, plainly_reaches, row_of, rows_of }
+import ../kindred { example_from_text }
+import ./helpers { SmallRows, lists_of, plain_weight, plainly_reaches, rows_of }
 
 fn chosen(rows: [List<Char?>], gap_limit: Percent) -> List<Size> {
   choose(weights.weigh(rows, 80).examples, rows[0].size, gap_limit)
@@ -21,8 +22,9 @@ test "three near copies are outvoted by two different examples" {
 
 test "a crowd of any size ties exactly with one different example" {
   (crowd_cell, loner) = each(("-", "XBBBBBBBBB"), ("X", "-BBBBBBBBB"))
-  crowd = List.filled_by(each(1..50), i => row_of("{crowd_cell}AAAAAAAA{Char(u8(65 + i))}"))
-  rows = crowd + [row_of(loner)]
+  crowd =
+    List.filled_by(each(1..50), i => example_from_text("{crowd_cell}AAAAAAAA{Char(u8(65 + i))}"))
+  rows = crowd + rows_of([loner])
   expect not chosen(rows, 50).has(0)
   expect chosen(rows, 51).has(0)
 }

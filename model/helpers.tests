@@ -1,9 +1,7 @@
-// Reads rows of letters, in which "-" is a gap.
-pub fn rows_of(texts: [Str]) -> List<List<Char?>> { texts.map(text => row_of(text)) }
+import ../kindred { example_from_text }
 
-pub fn row_of(text: Str) -> List<Char?> {
-  text.char_list().map(c => if c == '-' { none } else { some(c) })
-}
+// Reads rows of letters, in which "-" is a gap.
+pub fn rows_of(texts: [Str]) -> List<List<Char?>> { texts.map(text => example_from_text(text)) }
 
 // With so few symbols and columns, generated rows often agree, tie or repeat.
 pub type Note = low | middle | high

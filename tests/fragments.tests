@@ -1,31 +1,17 @@
 // Searches for fragments, as a user of the package sees them.
 
-import kindred { Profile, SearchKind }
-import ../model/helpers { rows_of }
-
-const letters = "ABCDEFGHIJKLMNOP"
-
-// Shows each hit's stretch, run and score.
-fn found_in(
-  text: Str,
-  kind: SearchKind,
-  threshold: F64 = 5.0,
-  example: Str = letters,
-) -> List<Text> {
-  Profile.new(rows_of([example])).search(text.char_list(), threshold, kind).map(hit => {
-    "{hit.start}..{hit.end} run {hit.run_start}..{hit.run_end} {hit.score.to_fixed(2)}"
-  })
-}
+import kindred { SearchKind }
+import ./common { found_in, hits_in, long, profile_of }
 
 test "a whole member pays 2 bits where cuts are allowed" {
-  (text, kind) = ("xx{letters}xx", each(SearchKind.ends, :anywhere))
+  (text, kind) = ("xx{long}xx", each(SearchKind.ends, :anywhere))
   expect found_in(text, :whole, each(5.0, 47.0)) == ["2..18 run 0..16 48.25"]
   expect found_in(text, kind) == ["2..18 run 0..16 46.25"]
   expect found_in(text, kind, 47.0) == []
 }
 
 test "a search is whole unless another kind is chosen" {
-  (profile, sequence) = (Profile.new(rows_of([letters])), "LMNOPxx{letters}".char_list())
+  (profile, sequence) = (profile_of([long]), "LMNOPxx{long}".char_list())
   expect profile.search(sequence) == profile.search(sequence, kind: :whole)
 }
 
@@ -34,7 +20,7 @@ test "a fragment is found where its cuts are allowed" {
   expect found_in("xxFGHIJKxx", :anywhere) == ["2..8 run 5..11 8.15"]
   expect found_in("FGHIJK", each(SearchKind.ends, :anywhere)) == ["0..6 run 5..11 8.15"]
 
-  hits = Profile.new(rows_of([letters])).search("xxFGHIJKxx".char_list(), 5.0, :anywhere)
+  hits = hits_in("xxFGHIJKxx", :anywhere)
   expect hits[0].steps == List.filled_by(6, i => kindred.Step.matched(5 + i, 2 + i))
 }
 
@@ -50,28 +36,28 @@ test "a fragment may have gaps inside it" {
   (text, kind) = ("DEFGxHIJLMN", each(SearchKind.ends, :anywhere))
   expect found_in(text, kind, 0.0) == ["0..11 run 3..14 7.99"]
 
-  hits = Profile.new(rows_of([letters])).search(text.char_list(), 0.0, kind)
+  hits = hits_in(text, kind, 0.0)
   expect hits[0].alignment_text(text.char_list(), "") == "DEFG[x]HIJ-LMN"
 }
 
 test "a fragment that fits two runs gets the first" {
-  expect found_in("xxABCDxx", :anywhere, 0.0, "GHIABCDJKABCDLMN") == ["2..6 run 3..7 0.58"]
+  profile = profile_of(["GHIABCDJKABCDLMN"])
+  expect found_in("xxABCDxx", :anywhere, 0.0, profile) == ["2..6 run 3..7 0.58"]
 }
 
 test "every kind finds members that touch, and nothing in an empty sequence" {
   kind = each(SearchKind.all)
   score = if kind == :whole { "48.25" } else { "46.25" }
-  expect found_in(letters.repeat(2), kind)
-    == ["0..16 run 0..16 {score}", "16..32 run 0..16 {score}"]
+  expect found_in(long.repeat(2), kind) == ["0..16 run 0..16 {score}", "16..32 run 0..16 {score}"]
   expect found_in("", kind, each(0.0, 5.0)) == []
 }
 
 test "nothing is above an infinite threshold, whatever the prices" {
-  expect found_in(letters, each(SearchKind.all), F64.infinity()) == []
+  expect found_in(long, each(SearchKind.all), F64.infinity()) == []
 }
 
 test "a profile of one position is never cut, though its hits pay" {
-  profile = Profile.new(rows_of(["A"]), background: letters.char_list())
+  profile = profile_of(["A"], background: long)
   whole = profile.search("BAB".char_list(), 0.0)
   hits = profile.search("BAB".char_list(), 0.0, each(SearchKind.ends, :anywhere))
   expect hits.map(hit => (hit.steps, hit.score + 2.0)) == whole.map(hit => (hit.steps, hit.score))

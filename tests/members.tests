@@ -1,18 +1,11 @@
 // Joins hits into members, as a user of the package sees it.
 
-import kindred { Distance, Hit, Profile, SearchKind, join_hits }
+import kindred { Distance, Hit, SearchKind, join_hits }
 import sim
 import tasks
-import ../model/helpers { rows_of }
+import ./common { hits_in, long, profile_of, profiles_of, runs_of, short, shown }
 
-const letters = "ABCDEFGHIJKLMNOP"
 const insertion = "x".repeat(20)
-
-fn hits_in(text: Str, kind: SearchKind = :anywhere) -> List<Hit> {
-  Profile.new(rows_of([letters])).search(text.char_list(), 5.0, kind)
-}
-
-fn runs_of(hits: [Hit]) -> List<Text> { hits.map(hit => "{hit.run_start}..{hit.run_end}") }
 
 // Shows each member's stretch, the positions that it covers, and its score.
 fn members_of(hits: [Hit], distance: Distance) -> List<Text> {
@@ -22,7 +15,7 @@ fn members_of(hits: [Hit], distance: Distance) -> List<Text> {
 }
 
 test "a long insertion is bridged, up to the distance" {
-  hits = hits_in("ABCDEFGH{insertion}IJKLMNOP")
+  hits = hits_in("ABCDEFGH{insertion}IJKLMNOP", :anywhere)
   expect runs_of(hits) == ["0..8", "8..16"]
   expect members_of(hits, each(20, Int.max_value())) == ["0..36 covers 16 36.33"]
   expect members_of(hits, 19) == ["0..8 covers 8 18.15", "28..36 covers 8 18.18"]
@@ -30,22 +23,22 @@ test "a long insertion is bridged, up to the distance" {
 }
 
 test "runs may share fewer than half of the shorter one's positions" {
-  hits = hits_in("ABCDEFGHIJ{insertion}GHIJKLMNOP")
+  hits = hits_in("ABCDEFGHIJ{insertion}GHIJKLMNOP", :anywhere)
   expect runs_of(hits) == ["0..10", "6..16"]
   expect members_of(hits, 20) == ["0..40 covers 16 48.38"]
 
-  sharing_half = hits_in("ABCDEFGHIJ{insertion}FGHIJKLMNOP")
+  sharing_half = hits_in("ABCDEFGHIJ{insertion}FGHIJKLMNOP", :anywhere)
   expect runs_of(sharing_half) == ["0..10", "5..16"]
   expect join_hits(sharing_half, 20).size == 2
 }
 
 test "pieces whose runs go backward are separate members" {
-  expect members_of(hits_in("LMNOPxxFGHIJKxxABCDE"), 10)
+  expect members_of(hits_in("LMNOPxxFGHIJKxxABCDE", :anywhere), 10)
     == ["0..5 covers 5 9.14", "7..13 covers 6 8.15", "15..20 covers 5 9.10"]
 }
 
 test "whole members are never joined" {
-  hits = hits_in(letters.repeat(2), each(SearchKind.all))
+  hits = hits_in(long.repeat(2), each(SearchKind.all))
   members = join_hits(hits, each(0, 16, Int.max_value()))
   expect members.map(member => "{member.start}..{member.end}") == ["0..16", "16..32"]
 }
@@ -58,22 +51,20 @@ test "a split member is only joined after a search anywhere" {
 
 test "a piece that fits an earlier run too isn't joined, unless an example has the insertion" {
   (rest, extra, gaps) = ("ABCDEFGHQRSTUVWZ", "x".repeat(30), "-".repeat(30))
-  sequence = "{letters}{extra}ABCDEFGH".char_list()
-  hits = Profile.new(rows_of(["{letters}{rest}"])).search(sequence, 5.0, :anywhere)
+  sequence = "{long}{extra}ABCDEFGH".char_list()
+  hits = profile_of(["{long}{rest}"]).search(sequence, 5.0, :anywhere)
   expect runs_of(hits) == ["0..16", "0..8"]
   expect join_hits(hits, 100).size == 2
 
-  taught = Profile.new(rows_of(["{letters}{gaps}{rest}", "{letters}{extra}{rest}"]))
+  taught = profile_of(["{long}{gaps}{rest}", "{long}{extra}{rest}"])
   expect runs_of(taught.search(sequence, 5.0, :anywhere)) == ["0..24"]
 }
 
 test "members that are joined for different profiles can overlap" {
-  profiles = [letters, "QRSTUVWZ"].map(example => Profile.new(rows_of([example])))
+  profiles = profiles_of([long, short])
   sequence = "ABCDEFGHxxxxxxQRSTUVWZxxxxxxIJKLMNOP".char_list()
   found = kindred.search_all(profiles, sequence, 5.0, :anywhere)
-  expect found.map(
-    one => "{one.hit.start}..{one.hit.end} by {one.profile} {one.hit.score.to_fixed(2)}"
-  ) == ["0..8 by 0 18.15", "14..22 by 1 14.80", "28..36 by 0 18.18"]
+  expect shown(found) == ["0..8 by 0 18.15", "14..22 by 1 14.80", "28..36 by 0 18.18"]
 
   (profile, member) = each((0, "0..36 covers 16 36.33"), (1, "14..22 covers 8 14.80"))
   expect members_of(found.filter(one => one.profile == profile).map(one => one.hit), 20) == [member]
@@ -90,9 +81,9 @@ fn is_refused(hits: [Hit]) -> Bool {
 
 test "hits that are out of order or overlap are refused" {
   sim.allow_panics(3)
-  hits = hits_in("ABCDEFGH{insertion}IJKLMNOP")
+  hits = hits_in("ABCDEFGH{insertion}IJKLMNOP", :anywhere)
   expect not is_refused(hits)
   expect is_refused(hits.reversed())
   expect is_refused([hits[0], hits[0]])
-  expect is_refused([hits[0]] + hits_in("xxxxxxxIJKLMNOP"))
+  expect is_refused([hits[0]] + hits_in("xxxxxxxIJKLMNOP", :anywhere))
 }

@@ -2,37 +2,29 @@
 
 import kindred { Move, Percent, Profile }
 import random { Rng }
+import ./common { found_in, long, profile_of }
 import ../model/helpers { Note, plain_unit, plain_weight, plainly_reaches, rows_of }
 
-const three: List<Text> = ["ABCDEFGHIJKLMNOP", "AzCDEFGHIJKLMNOP", "ABCDEFGHIJKLMNzP"]
+const three: List<Str> = [long, "AzCDEFGHIJKLMNOP", "ABCDEFGHIJKLMNzP"]
 const piece = "-----FGHIJ------"
 
-fn three_and(others: [Str]) -> Profile<Char> {
-  Profile.new(three.map(text => kindred.example_from_text(text)) + rows_of(others))
-}
+fn three_and(others: [Str]) -> Profile<Char> { profile_of(three + others) }
 
 fn columns_of<S: Key + Copy + Owned>(profile: Profile<S>) -> List<Size> {
   profile.positions.map(position => position.column)
 }
 
-// Shows each hit's stretch and score.
-fn found_in(profile: Profile<Char>, text: Str) -> List<Text> {
-  profile.search(text.char_list(), 5.0)
-    .map(hit => { "{hit.start}..{hit.end} {hit.score.to_fixed(2)}" })
-}
-
 test "one piece doesn't shrink the profile" {
   profile = three_and([piece])
   expect profile.positions.size == 16 and profile.effective_examples == 2.0
-  expect found_in(profile, "ABCDEzzzzzKLMNOP") == ["0..16 28.30"]
-  expect found_in(profile, "ABCDEFGHIJKLMNOP") == ["0..16 53.95"]
+  expect found_in("ABCDEzzzzzKLMNOP", profile: profile) == ["0..16 run 0..16 28.30"]
+  expect found_in(long, profile: profile) == ["0..16 run 0..16 53.95"]
 }
 
 test "a profile with a partial example finds fragments" {
-  hits = three_and([piece]).search("xxFGHIJ{"x".repeat(10)}LMNOP".char_list(), 5.0, :anywhere)
-  expect hits.map(hit => {
-    "{hit.start}..{hit.end} run {hit.run_start}..{hit.run_end} {hit.score.to_fixed(2)}"
-  }) == ["2..7 run 5..10 7.53", "17..22 run 11..16 10.57"]
+  text = "xxFGHIJ" + "x".repeat(10) + "LMNOP"
+  expect found_in(text, :anywhere, profile: three_and([piece]))
+    == ["2..7 run 5..10 7.53", "17..22 run 11..16 10.57"]
 }
 
 test "a piece's repeats don't count toward the half" {
@@ -42,13 +34,13 @@ test "a piece's repeats don't count toward the half" {
 test "two pieces don't shrink the profile" {
   profile = three_and([piece, "-------HIJKL----"])
   expect profile.positions.size == 16
-  expect found_in(profile, "ABCDEzzzzzKLMNOP") == ["0..16 28.13"]
+  expect found_in("ABCDEzzzzzKLMNOP", profile: profile) == ["0..16 run 0..16 28.13"]
 }
 
 test "an example with no symbols reaches nowhere" {
   profile = three_and(["----------------"])
   expect profile.positions.size == 16
-  expect found_in(profile, "ABCDEzzzzzKLMNOP") == ["0..16 28.20"]
+  expect found_in("ABCDEzzzzzKLMNOP", profile: profile) == ["0..16 run 0..16 28.20"]
 }
 
 test "a partial example has fewer than half as many symbols" {
@@ -57,12 +49,12 @@ test "a partial example has fewer than half as many symbols" {
 }
 
 test "more than half of the examples have to be that much longer" {
-  expect Profile.new(rows_of(["ABCDEFGHIJKLMNOP", piece])).positions.size == 5
+  expect profile_of([long, piece]).positions.size == 5
 }
 
 test "pieces that are too long or too many still shrink a profile, unless the limit is raised" {
   pieces: List<Str> = each(["ABCDEFGH--------"], [piece, "-------HIJKL----", "---DEFGH--------"])
-  rows = three.map(text => kindred.example_from_text(text)) + rows_of(pieces)
+  rows = rows_of(three + pieces)
   expect Profile.new(rows).positions.size < 16
   expect Profile.new(rows, gap_limit: 80).positions.size == 16
 }

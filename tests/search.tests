@@ -1,26 +1,14 @@
 // Searches, as a user of the package sees them.
 
-import kindred { Hit, Profile, SearchKind }
+import kindred { Profile, SearchKind }
 import random
+import ./common { hits_in, profile_of, random_dna, score_of, short, stretches_of }
 import ../model/helpers { rows_of }
 
 const gene = ["TTGACAGCTAGC", "TTGACGATTCGC", "TTGACTCATGGC", "TTGACCTGTTGC"]
 
-fn stretches(hits: [Hit]) -> List<(Int, Int)> { hits.map(hit => (Int(hit.start), Int(hit.end))) }
-
-fn score_of(profile: Profile<Char>, text: Str) -> F64 {
-  hits = profile.search(text.char_list(), threshold: 0.0)
-  expect stretches(hits) == [(0, text.size)]
-  hits[0].score
-}
-
-fn random_dna(size: Size, seed: u64) -> List<Char> {
-  var rng = random.new(seed)
-  List.filled_by(size, _ => ['A', 'C', 'G', 'T'][rng.below(4)])
-}
-
 test "a change costs less where the examples varied" {
-  profile = Profile.new(rows_of(gene))
+  profile = profile_of(gene)
   original = score_of(profile, "TTGACAGCTAGC")
   expect score_of(profile, "TTGACTGCTAGC") == original
   expect score_of(profile, "TTGTCAGCTAGC") < original
@@ -30,10 +18,9 @@ test "a change costs less where the examples varied" {
 }
 
 test "with an uneven background, a hit can lose more by a change where the examples varied" {
-  sample = ("A".repeat(1000) + "Z").char_list()
-  profile = Profile.new(rows_of(["ABCDEFGH", "AKLMEFGH"]), background: sample)
+  profile = profile_of(["ABCDEFGH", "AKLMEFGH"], background: "A".repeat(1000) + "Z")
   (text, score) = each(("ABCDEFGH", "61.21"), ("ZBCDEFGH", "59.61"), ("AZCDEFGH", "52.22"))
-  [hit] = profile.search(text.char_list(), 5.0) else panic("there's one hit")
+  [hit] = hits_in(text, profile: profile) else panic("there's one hit")
   expect (hit.start, hit.end) == (0, 8) and hit.score.to_fixed(2) == score
 }
 
@@ -41,14 +28,14 @@ test "a symbol can be shown just like an omission, but the steps tell them apart
   (text, score, step) =
     each(("ABC-EFGH", "13.63", kindred.Step.matched(3, 3)), ("ABCEFGH", "8.60", :omitted(3)))
   sequence = text.char_list()
-  [hit] = Profile.new(rows_of(["ABCDEFGH"])).search(sequence, 5.0) else panic("there's one hit")
+  [hit] = profile_of(["ABCDEFGH"]).search(sequence, 5.0) else panic("there's one hit")
   expect (hit.start, hit.end) == (0, text.size) and hit.score.to_fixed(2) == score
   expect hit.steps[3] == step
   expect hit.alignment_text(sequence, "") == "ABC-EFGH"
 }
 
 test "a gap costs less where an example has one" {
-  profile = Profile.new(rows_of(["AB-CDEFGH", "ABxCDEFGH", "AB-CDE-GH"]))
+  profile = profile_of(["AB-CDEFGH", "ABxCDEFGH", "AB-CDE-GH"])
   expect score_of(profile, "ABxCDEFGH") > score_of(profile, "ABCDxEFGH")
   expect score_of(profile, "ABCDEGH") > score_of(profile, "ABCEFGH")
 }
@@ -86,38 +73,43 @@ test "nor do they when one more example lies between them and the different one"
 }
 
 test "one example is enough to find itself" {
-  expect stretches(Profile.new(rows_of(["ACGT"])).search("TTACGTTT".char_list())) == [(2, 6)]
+  expect stretches_of(profile_of(["ACGT"]).search("TTACGTTT".char_list())) == [(2, 6)]
 }
 
 test "a profile may have just one position" {
-  profile = Profile.new(rows_of(["A"]), background: "ACGT".char_list())
-  expect stretches(profile.search("AACA".char_list(), threshold: 0.0)) == [(0, 1), (1, 2), (3, 4)]
+  profile = profile_of(["A"], background: "ACGT")
+  expect stretches_of(profile.search("AACA".char_list(), threshold: 0.0))
+    == [(0, 1), (1, 2), (3, 4)]
 }
 
 test "nothing is found in an empty sequence, or in unknown symbols" {
   sequence = each("", "NNNNNNNNNNNNNNNN").char_list()
-  expect Profile.new(rows_of(gene)).search(sequence).is_empty()
-  expect Profile.new(rows_of(gene)).search(sequence, threshold: 0.0).is_empty()
+  expect profile_of(gene).search(sequence).is_empty()
+  expect profile_of(gene).search(sequence, threshold: 0.0).is_empty()
 }
 
 test "members are found in a long sequence, and score the same wherever they are" {
-  member = random_dna(40, 1)
+  var rng = random.new(1)
+  member = random_dna(edit rng, 40)
   profile = Profile.new([member.map(symbol => some(symbol))])
-  sequence = member + random_dna(5000, 2) + member + member + random_dna(5000, 3) + member
+  (left, right) = (random_dna(edit rng, 5000), random_dna(edit rng, 5000))
+  sequence = member + left + member + member + right + member
   hits = profile.search(sequence)
-  expect stretches(hits) == [(0, 40), (5040, 5080), (5080, 5120), (10_120, 10_160)]
+  expect stretches_of(hits) == [(0, 40), (5040, 5080), (5080, 5120), (10_120, 10_160)]
   expect hits.all(hit => hit.score == hits[0].score)
 }
 
 test "chance gives no more hits than the threshold was set for" {
-  sequence = random_dna(50_000, 4)
+  var rng = random.new(4)
+  sequence = random_dna(edit rng, 50_000)
   threshold = kindred.chance_threshold(sequence.size, 100.0)
-  expect 0 < Profile.new(rows_of(gene)).search(sequence, threshold).size <= 100
+  expect 0 < profile_of(gene).search(sequence, threshold).size <= 100
 }
 
 test "nor does it where hits may be cut, in a long sequence or in many short ones" {
-  profile = Profile.new(rows_of(gene))
-  sequence = random_dna(20_000, 7)
+  profile = profile_of(gene)
+  var rng = random.new(7)
+  sequence = random_dna(edit rng, 20_000)
   threshold = kindred.chance_threshold(sequence.size, 1000.0)
   (size, kind) = each((sequence.size, SearchKind.anywhere), (10, :anywhere), (10, :ends))
   counts = sequence.chunks(size).map(piece => profile.search(piece, threshold, kind).size)
@@ -125,24 +117,24 @@ test "nor does it where hits may be cut, in a long sequence or in many short one
 }
 
 test "the default threshold is log2 of the sequence's size" {
-  profile = Profile.new(rows_of(["ACGT"]))
+  profile = profile_of(["ACGT"])
   score = score_of(profile, "ACGT")
   expect F64(32).log2() < score < F64(33).log2()
 
   // One more symbol tips it.
-  expect stretches(profile.search("ACGT".pad_end(32, 'N').char_list())) == [(0, 4)]
-  expect stretches(profile.search("ACGT".pad_end(33, 'N').char_list())) == []
+  expect stretches_of(profile.search("ACGT".pad_end(32, 'N').char_list())) == [(0, 4)]
+  expect stretches_of(profile.search("ACGT".pad_end(33, 'N').char_list())) == []
 }
 
 test "the default threshold can exceed a short profile's best score, and a lower one finds it" {
-  profile = Profile.new(rows_of(["QRSTUVWZ"]))
-  near = ("QRSTUVWZ" + "x".repeat(100_000)).char_list()
+  profile = profile_of([short])
+  near = (short + "x".repeat(100_000)).char_list()
   far = near + List.filled(20_000, 'x')
-  expect stretches(profile.search(near)) == [(0, 8)]
-  expect stretches(profile.search(far)) == []
+  expect stretches_of(profile.search(near)) == [(0, 8)]
+  expect stretches_of(profile.search(far)) == []
 
-  expect 16.0 < score_of(profile, "QRSTUVWZ") < kindred.chance_threshold(far.size, 1.0)
-  expect stretches(profile.search(far, threshold: 16.0)) == [(0, 8)]
+  expect 16.0 < score_of(profile, short) < kindred.chance_threshold(far.size, 1.0)
+  expect stretches_of(profile.search(far, threshold: 16.0)) == [(0, 8)]
 }
 
 test "the threshold grows by a bit each time the sequence doubles" {
@@ -153,10 +145,11 @@ test "the threshold grows by a bit each time the sequence doubles" {
 }
 
 test "a strong member is found, however few chance hits are allowed" {
-  member = random_dna(2000, 5)
+  var rng = random.new(5)
+  member = random_dna(edit rng, 2000)
   profile = Profile.new([member.map(symbol => some(symbol))])
   threshold = kindred.chance_threshold(member.size, each(1e-300, 1e-306, 5e-324))
-  expect stretches(profile.search(member, threshold)) == [(0, 2000)]
+  expect stretches_of(profile.search(member, threshold)) == [(0, 2000)]
 }
 
 // The bits of any float that's positive and finite.

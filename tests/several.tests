@@ -1,157 +1,149 @@
 // Searches with several profiles at once, as a user of the package sees it.
 
-import kindred { LabeledHit, Profile, SearchKind, search_all }
+import kindred { Hit, LabeledHit, Profile, SearchKind, search_all }
 import random { Rng }
-import ../model/helpers { rows_of }
+import ./common { long, profile_of, profiles_of, random_dna, runs_of, short, shown }
 
-const long = "ABCDEFGHIJKLMNOP"
-const short = "QRSTUVWZ"
 const digits = "0123456789"
 const two_families = "xx{short}xx{long}xx{short}"
 
-fn profiles_of(examples: [Str]) -> List<Profile<Char>> {
-  examples.map(example => Profile.new(rows_of([example])))
-}
-
-// Shows each hit's stretch, profile and score.
-fn shown(found: [LabeledHit]) -> List<Text> {
-  found.map(one => "{one.hit.start}..{one.hit.end} by {one.profile} {one.hit.score.to_fixed(2)}")
-}
-
-fn runs_of(found: [LabeledHit]) -> List<Text> {
-  found.map(one => "{one.hit.run_start}..{one.hit.run_end}")
-}
-
-fn found_in(
+// Searches a text with a profile of each example.
+fn search_text(
   text: Str,
   examples: [Str] = [long, short],
   threshold: kindred.Threshold? = 5.0,
   kind: SearchKind = :whole,
-) -> List<Text> {
-  shown(search_all(profiles_of(examples), text.char_list(), threshold, kind))
+) -> List<LabeledHit> {
+  search_all(profiles_of(examples), text.char_list(), threshold, kind)
 }
 
+fn hits_of(found: [LabeledHit]) -> List<Hit> { found.map(one => one.hit) }
+
 test "two families' hits come in one list, from left to right" {
-  expect found_in(two_families) == ["2..10 by 1 16.80", "12..28 by 0 48.25", "30..38 by 1 16.80"]
-  expect found_in(two_families, threshold: 20.0) == ["12..28 by 0 48.25"]
+  expect shown(search_text(two_families))
+    == ["2..10 by 1 16.80", "12..28 by 0 48.25", "30..38 by 1 16.80"]
+  expect shown(search_text(two_families, threshold: 20.0)) == ["12..28 by 0 48.25"]
 }
 
 test "the numbers follow the list" {
-  expect found_in(two_families, [short, long])
+  expect shown(search_text(two_families, [short, long]))
     == ["2..10 by 0 16.80", "12..28 by 1 48.25", "30..38 by 0 16.80"]
-  expect found_in(two_families, [digits, long, short])
+  expect shown(search_text(two_families, [digits, long, short]))
     == ["2..10 by 2 16.80", "12..28 by 1 48.25", "30..38 by 2 16.80"]
-  expect found_in(two_families, [short]) == ["2..10 by 0 16.80", "30..38 by 0 16.80"]
+  expect shown(search_text(two_families, [short])) == ["2..10 by 0 16.80", "30..38 by 0 16.80"]
 }
 
 test "hits may be side by side" {
-  expect found_in("{long}{short}") == ["0..16 by 0 48.25", "16..24 by 1 16.80"]
+  expect shown(search_text("{long}{short}")) == ["0..16 by 0 48.25", "16..24 by 1 16.80"]
 }
 
 test "the kind applies to every profile, and is whole unless another is chosen" {
   text = "TUVWZxxFGHIJKxx"
-  expect found_in(text, kind: :whole) == []
-  expect found_in(text, kind: :ends) == ["0..5 by 1 5.55"]
-  expect found_in(text, kind: :anywhere) == ["0..5 by 1 5.55", "7..13 by 0 8.15"]
+  expect shown(search_text(text, kind: :whole)) == []
+  expect shown(search_text(text, kind: :ends)) == ["0..5 by 1 5.55"]
+  expect shown(search_text(text, kind: :anywhere)) == ["0..5 by 1 5.55", "7..13 by 0 8.15"]
 
-  (profiles, sequence) = (profiles_of([long, short]), text.char_list())
-  expect search_all(profiles, sequence, 5.0).is_empty()
-  expect runs_of(search_all(profiles, sequence, 5.0, :ends)) == ["3..8"]
-  expect runs_of(search_all(profiles, sequence, 5.0, :anywhere)) == ["3..8", "5..11"]
+  expect search_all(profiles_of([long, short]), text.char_list(), 5.0).is_empty()
+  expect runs_of(hits_of(search_text(text, kind: :ends))) == ["3..8"]
+  expect runs_of(hits_of(search_text(text, kind: :anywhere))) == ["3..8", "5..11"]
 }
 
 test "the default threshold rises with the number of profiles" {
   text = "x".repeat(46) + "QRxTxVxZ" + "x".repeat(46)
-  expect found_in(text, [short], none) == ["46..54 by 0 7.30"]
-  expect found_in(text, [long, short], none) == []
-  expect found_in(text, [long, short], 7.0) == ["46..54 by 1 7.30"]
+  expect shown(search_text(text, [short], none)) == ["46..54 by 0 7.30"]
+  expect shown(search_text(text, [long, short], none)) == []
+  expect shown(search_text(text, [long, short], 7.0)) == ["46..54 by 1 7.30"]
 }
 
 test "it's log2 of the sequence's size times the number of profiles" {
   // The hit scores between log2 of 157 and of 158, so one more symbol tips it.
   count = each(1, 2, 3, 7)
   examples = [short] + List.filled(count - 1, digits)
-  expect found_in("QRxTxVxZ".pad_end(157 / count, 'x'), examples, none) == ["0..8 by 0 7.30"]
-  expect found_in("QRxTxVxZ".pad_end(157 / count + 1, 'x'), examples, none) == []
+  expect shown(search_text("QRxTxVxZ".pad_end(157 / count, 'x'), examples, none))
+    == ["0..8 by 0 7.30"]
+  expect shown(search_text("QRxTxVxZ".pad_end(157 / count + 1, 'x'), examples, none)) == []
 }
 
 test "each strand has its own profile" {
-  forward = rows_of(["TTGACAGC-TATAAT", "TTGACATAGTATAAT", "TTGACACG-TATGAT", "TTTACAAT-TATAAT"])
-  backward = rows_of(["ATTATA-GCTGTCAA", "ATTATACTATGTCAA", "ATCATA-CGTGTCAA", "ATTATA-ATTGTAAA"])
+  forward = profile_of(["TTGACAGC-TATAAT", "TTGACATAGTATAAT", "TTGACACG-TATGAT", "TTTACAAT-TATAAT"])
+  backward =
+    profile_of(["ATTATA-GCTGTCAA", "ATTATACTATGTCAA", "ATCATA-CGTGTCAA", "ATTATA-ATTGTAAA"])
   dna = "GCGCCTTGACACCTATAATGGCGGCCGCATCATATTTTGTCAACCG".char_list()
-  expect shown(search_all([Profile.new(forward), Profile.new(backward)], dna))
-    == ["5..19 by 0 18.34", "28..43 by 1 14.44"]
+  expect shown(search_all([forward, backward], dna)) == ["5..19 by 0 18.34", "28..43 by 1 14.44"]
 }
 
 test "no profiles, or an empty sequence, give no hits" {
   (threshold, kind) = (each(none, some(0.0), some(5.0)), each(SearchKind.all))
-  expect found_in(two_families, [], threshold, kind) == []
-  expect found_in("", [long, short], threshold, kind) == []
+  expect shown(search_text(two_families, [], threshold, kind)) == []
+  expect shown(search_text("", [long, short], threshold, kind)) == []
 }
 
 test "where two profiles' hits overlap, the weaker does without the shared symbol" {
-  expect found_in("{long}RSTUVWZ", ["PRSTUVWZ"]) == ["15..23 by 0 16.80"]
-  expect found_in("{long}RSTUVWZ", ["PRSTUVWZ", long]) == ["0..16 by 1 48.25", "16..23 by 0 8.56"]
+  expect shown(search_text("{long}RSTUVWZ", ["PRSTUVWZ"])) == ["15..23 by 0 16.80"]
+  expect shown(search_text("{long}RSTUVWZ", ["PRSTUVWZ", long]))
+    == ["0..16 by 1 48.25", "16..23 by 0 8.56"]
 }
 
 test "two hits displace a better one that overlaps both, until the threshold outweighs them" {
   examples = ["ABCDEFGH", "IJKLMNOP", "DEFGHIJKLM"]
-  expect found_in(long, examples) == ["0..8 by 0 16.80", "8..16 by 1 16.80"]
-  expect found_in(long, examples, 12.0).map(line => line.starts_with("3..13 by 2")) == [true]
+  expect shown(search_text(long, examples)) == ["0..8 by 0 16.80", "8..16 by 1 16.80"]
+  expect shown(search_text(long, examples, 12.0)).map(line => line.starts_with("3..13 by 2"))
+    == [true]
 }
 
 test "a profile that's listed twice has each hit once, under its first number" {
-  expect found_in(two_families, [digits, short, short]) == ["2..10 by 1 16.80", "30..38 by 1 16.80"]
+  expect shown(search_text(two_families, [digits, short, short]))
+    == ["2..10 by 1 16.80", "30..38 by 1 16.80"]
 }
 
 test "a member that lacks its last symbol doesn't take its neighbor's first" {
-  expect found_in("ABCDEFGHIJKLMNOQRSTUVWZ") == ["0..15 by 0 39.92", "15..23 by 1 16.80"]
+  expect shown(search_text("ABCDEFGHIJKLMNOQRSTUVWZ")) == ["0..15 by 0 39.92", "15..23 by 1 16.80"]
 }
 
 const neighbors = "ABCDEFGHIJKLMNOQRSTUVWZBCDEFGHIJKLMNOP"
 
 fn alignments_in(text: Str, examples: [Str], kind: SearchKind = :whole) -> List<Text> {
   sequence = text.char_list()
-  found = search_all(profiles_of(examples), sequence, 5.0, kind)
-  found.map(one => one.hit.alignment_text(sequence, ""))
+  search_text(text, examples, kind: kind).map(one => one.hit.alignment_text(sequence, ""))
 }
 
 test "neighbors on both sides omit what they lack" {
-  expect found_in(neighbors) == ["0..15 by 0 39.92", "15..23 by 1 16.80", "23..38 by 0 39.09"]
-  expect found_in(neighbors, kind: :ends)
+  expect shown(search_text(neighbors))
+    == ["0..15 by 0 39.92", "15..23 by 1 16.80", "23..38 by 0 39.09"]
+  expect shown(search_text(neighbors, kind: :ends))
     == ["0..15 by 0 37.92", "15..23 by 1 14.80", "23..38 by 0 37.09"]
   expect alignments_in(neighbors, [long, short], each(SearchKind.whole, :ends))
     == ["ABCDEFGHIJKLMNO-", short, "-BCDEFGHIJKLMNOP"]
 }
 
 test "neighbors are cut instead, in a search anywhere" {
-  found = search_all(profiles_of([long, short]), neighbors.char_list(), 5.0, :anywhere)
+  found = search_text(neighbors, kind: :anywhere)
   expect shown(found) == ["0..15 by 0 39.24", "15..23 by 1 14.80", "23..38 by 0 39.28"]
-  expect runs_of(found) == ["0..15", "0..8", "1..16"]
+  expect runs_of(hits_of(found)) == ["0..15", "0..8", "1..16"]
 }
 
 test "of two members that really share symbols, one omits them" {
   (text, examples) = ("{long}{short}", [long, "OPQRSTUVWZ"])
-  expect found_in(text, examples) == ["0..16 by 0 48.25", "16..24 by 1 11.65"]
+  expect shown(search_text(text, examples)) == ["0..16 by 0 48.25", "16..24 by 1 11.65"]
   expect alignments_in(text, examples) == [long, "--{short}"]
 }
 
 test "of rivals for one stretch, only the best is listed" {
-  expect found_in("xx{long}xx", [long, "ABCDEFGHIJKLMNPO", long]) == ["2..18 by 0 48.25"]
+  expect shown(search_text("xx{long}xx", [long, "ABCDEFGHIJKLMNPO", long])) == ["2..18 by 0 48.25"]
 }
 
 test "the closest family may only win once the rivals have one background" {
   (examples, dna) = (["AATTATATTTAATA", "AATTATGTTTAATC"], "GGCCAATTATATTTAATAGGCC")
-  expect found_in(dna, examples) == ["4..18 by 1 12.86"]
+  expect shown(search_text(dna, examples)) == ["4..18 by 1 12.86"]
 
-  fair = examples.map(example => Profile.new(rows_of([example]), background: "ACGT".char_list()))
+  fair = profiles_of(examples, background: "ACGT")
   expect shown(search_all(fair, dna.char_list(), 5.0)) == ["4..18 by 0 17.51"]
 }
 
 test "a long hit leaves its neighbors their symbols" {
   example = long.repeat(20)
   text = "{short}{example.first_bytes(319)}{short}"
-  expect found_in(text, [example, short])
+  expect shown(search_text(text, [example, short]))
     == ["0..8 by 1 16.80", "8..327 by 0 956.01", "327..335 by 1 16.80"]
   expect alignments_in(text, [example, short]) == [short, "{example.first_bytes(319)}-", short]
 }
@@ -189,14 +181,12 @@ test "if they lack more, only a member that's close to the threshold can be lost
   }
 }
 
-fn random_dna(edit rng: Rng, size: Size) -> List<Int> { List.filled_by(size, _ => rng.below(4)) }
-
 // Short profiles of DNA often find the same stretches. Each has its own length, options and
 // background.
-fn random_profile(edit rng: Rng) -> Profile<Int> {
+fn random_profile(edit rng: Rng) -> Profile<Char> {
   width = 1 + rng.below(8)
   rows = List.filled_by(1 + rng.below(3), _ => random_dna(edit rng, width).map(base => some(base)))
-  sample = [0, 1, 2, 3] + random_dna(edit rng, rng.below(10))
+  sample = "ACGT".char_list() + random_dna(edit rng, rng.below(10))
   Profile.new(rows, near_identical: kindred.Percent(1 + rng.below(100)), background: sample)
 }
 
@@ -223,7 +213,7 @@ test "where the profiles' own hits don't overlap, they're the answer" (seed: u64
 
   // Unknown symbols keep the hits sparse, and spread them over a longer sequence.
   pieces =
-    List.filled_by(4, _ => random_dna(edit rng, rng.below(12)) + List.filled(rng.below(90), 9))
+    List.filled_by(4, _ => random_dna(edit rng, rng.below(12)) + List.filled(rng.below(90), 'N'))
   sequence = pieces.flat_map(piece => piece)
   (threshold, kind) = (4.0 * rng.float(), each(SearchKind.all))
 
@@ -253,7 +243,7 @@ test "a list of one profile gives just its own hits" (seed: u64) {
 test "by default, chance gives at most one hit on average, in all" {
   var rng = random.new(1)
   examples = List.filled_by(120, _ => random_dna(edit rng, 12).map(base => some(base)))
-  profiles = examples.map(example => Profile.new([example], background: [0, 1, 2, 3]))
+  profiles = examples.map(example => Profile.new([example], background: "ACGT".char_list()))
   sequences = List.filled_by(100, _ => random_dna(edit rng, 60))
   expect sequences.sum(sequence => search_all(profiles, sequence).size) <= sequences.size
 
