@@ -1,6 +1,6 @@
 // Compares the search with a plain table, on families that are too large to try every alignment.
 
-import kindred { Move, Percent, Profile, SearchKind }
+import kindred { LabeledHit, Move, Percent, Profile, SearchKind }
 import random { Rng }
 import ./scoring {
   cut_price, earned, hit_price, move_score, rounding_of, rounding_per_step, symbol_score,
@@ -94,38 +94,20 @@ fn random_profile(edit rng: Rng, family: [List<Int?>], alphabet: Int) -> Profile
   Profile.new(family, gap_limit, near_identical, sample) catch :no_positions { return none }
 }
 
-test "hits score what they earn, and none do better, whatever the options" (seed: u64) {
-  var rng = random.new(seed)
+// A search of a sequence that's made from the profiles' own examples.
+data Trial { profiles: List<Profile<Int>>, sequence: List<Int>, threshold: F64, kind: SearchKind }
+
+fn random_trial(edit rng: Rng, family_count: Size, kind: SearchKind) -> Trial {
   alphabet = 2 + rng.below(20)
-  family = random_family(edit rng, alphabet)
-  profile = random_profile(edit rng, family, alphabet) else return
-
-  sequence = random_sequence(edit rng, family, alphabet)
-  threshold = 6.0 * rng.float() * F64(rng.below(2))
-  kind = each(SearchKind.all)
-  hits = profile.search(sequence, threshold, kind)
-  for hit in hits {
-    expect hit.score > threshold
-    loss = earned(profile, sequence, hit, kind) - hit.score
-    expect -1e-9 <= loss <= rounding_of(hit, profile.positions.size)
-  }
-
-  gain = hits.sum(hit => hit.score - threshold)
-  most_steps = sequence.size * (profile.positions.size + 1)
-  expect (gain - best_gain([profile], sequence, threshold, kind)).abs()
-    <= F64(most_steps) * rounding_per_step
+  families = List.filled_by(family_count, _ => random_family(edit rng, alphabet))
+  profiles = families.filter_map(family => random_profile(edit rng, family, alphabet))
+  sequence = random_sequence(edit rng, families.flat_map(family => family), alphabet)
+  Trial { profiles, sequence, threshold: 6.0 * rng.float() * F64(rng.below(2)), kind }
 }
 
-test "nor does any choice among all that several profiles allow" (seed: u64) {
-  var rng = random.new(seed)
-  alphabet = 2 + rng.below(20)
-  families = List.filled_by(2 + rng.below(3), _ => random_family(edit rng, alphabet))
-  profiles = families.filter_map(family => random_profile(edit rng, family, alphabet))
-
-  sequence = random_sequence(edit rng, families.flat_map(family => family), alphabet)
-  threshold = 6.0 * rng.float() * F64(rng.below(2))
-  kind = each(SearchKind.all)
-  found = kindred.search_all(profiles, sequence, threshold, kind)
+// The hits are apart and score what they earn, and no other choice gains more.
+fn expect_best(found: [LabeledHit], trial: Trial) {
+  Trial { profiles, sequence, threshold, kind } = trial
   for i, one in found {
     (profile, hit) = (profiles[one.profile], one.hit)
     expect hit.score > threshold and (i == 0 or found[i - 1].hit.end <= hit.start)
@@ -137,4 +119,24 @@ test "nor does any choice among all that several profiles allow" (seed: u64) {
   most_steps = sequence.size * ((profiles.map(profile => profile.positions.size).max() else 0) + 1)
   expect (gain - best_gain(profiles, sequence, threshold, kind)).abs()
     <= F64(most_steps) * rounding_per_step
+}
+
+test "one profile's hits score what they earn, and none do better, whatever the options" (
+  seed: u64,
+) {
+  var rng = random.new(seed)
+  trial = random_trial(edit rng, 1, each(SearchKind.all))
+  [profile] = trial.profiles else return
+  hits = profile.search(trial.sequence, trial.threshold, trial.kind)
+  expect_best(hits.map(hit => LabeledHit { profile: 0, hit }), trial)
+}
+
+test "several profiles' hits score what they earn, and no choice among them does better" (
+  seed: u64,
+) {
+  var rng = random.new(seed)
+  family_count = 2 + rng.below(3)
+  trial = random_trial(edit rng, family_count, each(SearchKind.all))
+  found = kindred.search_all(trial.profiles, trial.sequence, trial.threshold, trial.kind)
+  expect_best(found, trial)
 }
