@@ -56,7 +56,7 @@ fn profile_or_none(rows: [List<Note?>], gap_limit: Percent, near: Percent) -> Pr
   Profile.new(rows, gap_limit, near) catch _ { return none }
 }
 
-test "a repeat changes nothing, wherever it's put" (
+test "a repeated example doesn't change the profile, wherever it's put" (
   small: SmallRows,
   limit: Percent,
   near: Percent,
@@ -67,7 +67,11 @@ test "a repeat changes nothing, wherever it's put" (
   expect profile_or_none(repeated, limit, near) == profile_or_none(rows, limit, near)
 }
 
-test "the examples' order changes nothing" (small: SmallRows, limit: Percent, near: Percent) {
+test "the examples' order doesn't change the profile" (
+  small: SmallRows,
+  limit: Percent,
+  near: Percent,
+) {
   rows = lists_of(small)
   var swapped = copy rows
   swapped.swap(0, Sim.below(rows.size))

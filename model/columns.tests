@@ -29,7 +29,11 @@ test "a crowd of any size ties exactly with one different example" {
   expect chosen(rows, 51).has(0)
 }
 
-test "the choice agrees with a plain version" (rows: SmallRows, near: Percent, limit: Percent) {
+test "the choice of columns agrees with a plain version" (
+  rows: SmallRows,
+  near: Percent,
+  limit: Percent,
+) {
   distinct = Set.of(lists_of(rows)).keys()
   positions = choose(weights.weigh(distinct, near).examples, 5, limit)
   for column in 0..5 {

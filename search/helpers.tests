@@ -5,7 +5,7 @@ import ./scores { Scores }
 
 // Scores for a word that are easy to add up by hand. The right symbol earns 4 bits and a wrong one
 // costs `wrong_cost`. Inserting a symbol costs 1, and omitting a position costs 2.
-pub fn whole_scores(word: Str = "ABC", wrong_cost: Int = 3) -> Scores<Char> {
+pub fn simple_scores(word: Str = "ABC", wrong_cost: Int = 3) -> Scores<Char> {
   letters = word.char_list()
   novelty = 1.0 / F64(1 << wrong_cost)
   positions = List.filled_by(letters.size, column => {

@@ -1,9 +1,9 @@
-import ./helpers { whole_scores }
+import ./helpers { simple_scores }
 import ./scores { in_bits, threshold_score }
 
 fn total_of(text: Str, bits: F64, word: Str = "ABC", cuts: Cuts = Cuts {}) -> F64 {
   threshold = threshold_score(bits)
-  scores = whole_scores(word)
+  scores = simple_scores(word)
   var row = Row.first(scores, threshold), next = Row.first(scores, threshold)
   for symbol in text.chars {
     next.follow(row, symbol, cuts, scores, threshold, row.total)
@@ -58,7 +58,7 @@ test "a hit may begin right after a cut end" {
 }
 
 test "a hit begins from a total that another profile has raised" {
-  scores = whole_scores()
+  scores = simple_scores()
   var row = Row.first(scores, 0), next = Row.first(scores, 0)
   row.raise_total(threshold_score(20.0), scores, 0)
   for symbol in "ABC".chars {

@@ -1,8 +1,8 @@
-import ./helpers { whole_scores }
+import ./helpers { simple_scores }
 
 test "a cut costs log2 of the number of positions" {
-  expect in_bits(whole_scores("A").cut_price) == 0.0
-  expect in_bits(whole_scores("ABCDEFGH").cut_price) == 3.0
+  expect in_bits(simple_scores("A").cut_price) == 0.0
+  expect in_bits(simple_scores("ABCDEFGH").cut_price) == 3.0
 }
 
 test "a cut's price is rounded against the hit" {

@@ -1,7 +1,7 @@
 // Compares the search with one that lists every alignment, on scores that often tie.
 
 import ../model/moves { Move }
-import ./helpers { whole_scores }
+import ./helpers { simple_scores }
 import ./hits { LabeledHit, from_moves }
 import ./scores { Scores, one_bit }
 import ./terms { SearchKind, Terms }
@@ -85,7 +85,7 @@ fn text_of(letters: [Letter]) -> List<Char> { letters.map(letter => ['A', 'B', '
 
 fn expect_plain_hits(words: [List<Char>], text: [Char], threshold: Int) {
   kind = each(SearchKind.all)
-  owned = words.map(word => whole_scores(word.map(letter => "{letter}").join("")))
+  owned = words.map(word => simple_scores(word.map(letter => "{letter}").join("")))
   profiles: List<read Scores<Char>> = owned.map(scores => scores)
   expect best_hits(profiles, text, Terms { kind, threshold: threshold * one_bit })
     == plain_hits(words.map(word => Puzzle { word, text, kind }), threshold)
@@ -99,7 +99,7 @@ test "ties are settled by the rules, in every kind of search" (
   expect_plain_hits([text_of(word)], text_of(text), threshold)
 }
 
-test "so are ties between profiles" (
+test "ties between profiles are settled by the rules, in every kind of search" (
   words: [([Letter; 4], Bool); 3],
   text: Letters,
   threshold: Bits,

@@ -1,4 +1,4 @@
-import ./helpers { whole_scores }
+import ./helpers { simple_scores }
 import ./scores { threshold_score }
 import ./terms { SearchKind }
 
@@ -11,7 +11,7 @@ fn found_in(
 ) -> List<Text> {
   sequence = text.char_list()
   asked = Terms { kind, threshold: threshold_score(threshold) }
-  scores = whole_scores(word, wrong_cost)
+  scores = simple_scores(word, wrong_cost)
   best_hits([scores], sequence, asked).map(one => {
     hit = one.hit
     "{hit.start}..{hit.end} {hit.alignment_text(sequence, "")} {hit.score}"
@@ -23,7 +23,7 @@ test "each kind of step is traced" {
   expect found_in("BCxAB", 1.0) == ["0..2 -BC 6", "3..5 AB- 6"]
 }
 
-test "a tie goes to a match" {
+test "a tie between alignments goes to a match" {
   expect found_in("AxC", 1.0) == ["0..3 AxC 5"]  // "A[x]-C" scores 5 too.
 }
 
@@ -57,7 +57,7 @@ fn fragments_in(text: Str, word: Str = "ABCDEFGHIJKLMNOP") -> List<Text> {
   found_in(text, 0.0, word, kind: :anywhere)
 }
 
-test "going on wins a tie with a cut beginning" {
+test "an alignment that goes on wins a tie with one whose beginning is cut" {
   expect fragments_in("CDEF") == ["0..4 --CDEF 6"]
   expect fragments_in("DEFG") == ["0..4 DEFG 6"]
   expect fragments_in("DGHIJ") == ["0..5 D--GHIJ 6"]  // "GHIJ" scores 6 too.

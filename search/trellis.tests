@@ -1,4 +1,4 @@
-import ./helpers { whole_scores }
+import ./helpers { simple_scores }
 import ./scanning { scan }
 import ./scores { Scores, one_bit }
 import ./terms { SearchKind, Terms }
@@ -23,7 +23,7 @@ fn plain_rows(profiles: [read Scores<Char>], sequence: [Char], asked: Terms) -> 
 
 test "each row is the one that reading straight through gives" {
   words = each(["ABC"][..], ["ABC", "xBC", "DEF", "CA"][..])
-  owned = words.map(word => whole_scores(word))
+  owned = words.map(word => simple_scores(word))
   profiles: List<read Scores<Char>> = owned.map(scores => scores)
 
   // The longer sequences have several legs, with hits in some of them and across their ends.
@@ -44,7 +44,7 @@ test "each row is the one that reading straight through gives" {
 }
 
 test "a scan notes where the total rises" {
-  scores = whole_scores()
+  scores = simple_scores()
   sequence = "xABCxxBC".char_list()
   rises = scan([scores], sequence, Terms { kind: :whole, threshold: one_bit }).1
   expect rises.map(rise => "{rise.end} {rise.total / one_bit}") == ["3 5", "4 11", "8 16"]

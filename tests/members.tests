@@ -22,7 +22,7 @@ test "a long insertion is bridged, up to the distance" {
   expect join_hits(hits, 20)[0].hits == hits
 }
 
-test "runs may share fewer than half of the shorter one's positions" {
+test "hits only join if their runs share fewer than half of the shorter one's positions" {
   hits = hits_in("ABCDEFGHIJ{insertion}GHIJKLMNOP", :anywhere)
   expect runs_of(hits) == ["0..10", "6..16"]
   expect members_of(hits, 20) == ["0..40 covers 16 48.38"]

@@ -27,7 +27,7 @@ test "a profile with a partial example finds fragments" {
     == ["2..7 run 5..10 7.53", "17..22 run 11..16 10.57"]
 }
 
-test "a piece's repeats don't count toward the half" {
+test "a piece's repeats don't count in deciding which examples are partial" {
   expect three_and([piece, piece, piece, piece, piece]) == three_and([piece])
 }
 
@@ -43,12 +43,12 @@ test "an example with no symbols reaches nowhere" {
   expect found_in("ABCDEzzzzzKLMNOP", profile: profile) == ["0..16 run 0..16 28.20"]
 }
 
-test "a partial example has fewer than half as many symbols" {
+test "a partial example has fewer than half as many symbols as the complete ones" {
   expect three_and(["ABCDEFG---------"]).positions.size == 16
   expect three_and(["ABCDEFGH--------"]).positions.size == 8
 }
 
-test "more than half of the examples have to be that much longer" {
+test "an example is only partial if more than half of the examples are far longer" {
   expect profile_of([long, piece]).positions.size == 5
 }
 

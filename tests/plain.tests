@@ -89,7 +89,7 @@ test "hits are apart, and score what their steps earn" (
   }
 }
 
-test "no other choice of hits does better" (
+test "no other choice of hits does better than a search's" (
   rows: SmallRows,
   tune: ShortTune,
   tenths: Tenths,

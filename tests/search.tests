@@ -3,7 +3,6 @@
 import kindred { Profile, SearchKind }
 import random
 import ./common { hits_in, profile_of, random_dna, score_of, short, stretches_of }
-import ../model/helpers { rows_of }
 
 const gene = ["TTGACAGCTAGC", "TTGACGATTCGC", "TTGACTCATGGC", "TTGACCTGTTGC"]
 
@@ -40,38 +39,6 @@ test "a gap costs less where an example has one" {
   expect score_of(profile, "ABCDEGH") > score_of(profile, "ABCEFGH")
 }
 
-test "many near copies don't drown out one different example" {
-  crowd = List.filled_by(100, i => kindred.example_from_text("ABCDEFGHI") + [Char.of(u32(256 + i))])
-  profile = Profile.new(crowd + rows_of(["JKLMNOPQRS"]))
-  expect score_of(profile, "JKLMNOPQRS") == score_of(profile, "ABCDEFGHIS")
-}
-
-test "nor do copies that are near their original, but not near each other" {
-  original = kindred.example_from_text("ABCDEFGHIJ")
-  var rows = rows_of(["KLMNOPQRST"]) + [original]
-  for first in 1..10 {
-    for second in first + 1..10 {
-      var changed = copy original
-      changed[first] = Char.of(u32(256 + rows.size))
-      changed[second] = Char.of(u32(512 + rows.size))
-      rows.push(changed)
-    }
-  }
-
-  profile = Profile.new(rows)
-  expect rows.size == 38 and profile.effective_examples == 2.0
-  expect profile.symbol_odds(0, 'A') == profile.symbol_odds(0, 'K')
-}
-
-test "nor do they when one more example lies between them and the different one" {
-  crowd = List.filled_by(100, i => kindred.example_from_text("ABCDEFGHI") + [Char.of(u32(256 + i))])
-  (between, different) = ("JBCDEFGHIM", "JKLDEFGHIM")
-  profile = Profile.new(crowd + rows_of([between, different]))
-
-  // Only the different example has K, and it shares its influence with just one other.
-  expect (profile.symbol_odds(1, 'K') else 0.0) > (profile.symbol_odds(1, 'B') else 1.0) / 3.0
-}
-
 test "one example is enough to find itself" {
   expect stretches_of(profile_of(["ACGT"]).search("TTACGTTT".char_list())) == [(2, 6)]
 }
@@ -106,7 +73,7 @@ test "chance gives no more hits than the threshold was set for" {
   expect 0 < profile_of(gene).search(sequence, threshold).size <= 100
 }
 
-test "nor does it where hits may be cut, in a long sequence or in many short ones" {
+test "cuts add no chance hits beyond what the threshold was set for, in long or short sequences" {
   profile = profile_of(gene)
   var rng = random.new(7)
   sequence = random_dna(edit rng, 20_000)

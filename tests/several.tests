@@ -25,7 +25,7 @@ test "two families' hits come in one list, from left to right" {
   expect shown(search_text(two_families, threshold: 20.0)) == ["12..28 by 0 48.25"]
 }
 
-test "the numbers follow the list" {
+test "a hit is labeled with its profile's index in the list" {
   expect shown(search_text(two_families, [short, long]))
     == ["2..10 by 0 16.80", "12..28 by 1 48.25", "30..38 by 0 16.80"]
   expect shown(search_text(two_families, [digits, long, short]))
@@ -33,7 +33,7 @@ test "the numbers follow the list" {
   expect shown(search_text(two_families, [short])) == ["2..10 by 0 16.80", "30..38 by 0 16.80"]
 }
 
-test "hits may be side by side" {
+test "different profiles' hits may be side by side" {
   expect shown(search_text("{long}{short}")) == ["0..16 by 0 48.25", "16..24 by 1 16.80"]
 }
 
@@ -55,7 +55,7 @@ test "the default threshold rises with the number of profiles" {
   expect shown(search_text(text, [long, short], 7.0)) == ["46..54 by 1 7.30"]
 }
 
-test "it's log2 of the sequence's size times the number of profiles" {
+test "the default threshold is log2 of the sequence's size times the number of profiles" {
   // The hit scores between log2 of 157 and of 158, so one more symbol tips it.
   count = each(1, 2, 3, 7)
   examples = [short] + List.filled(count - 1, digits)
@@ -116,7 +116,7 @@ test "neighbors on both sides omit what they lack" {
     == ["ABCDEFGHIJKLMNO-", short, "-BCDEFGHIJKLMNOP"]
 }
 
-test "neighbors are cut instead, in a search anywhere" {
+test "in a search anywhere, neighbors are cut where they lack symbols" {
   found = search_text(neighbors, kind: :anywhere)
   expect shown(found) == ["0..15 by 0 39.24", "15..23 by 1 14.80", "23..38 by 0 39.28"]
   expect runs_of(hits_of(found)) == ["0..15", "0..8", "1..16"]
@@ -173,7 +173,7 @@ test "each of 300 slightly shortened members is found, end to end" {
 }
 
 // A shortened Short exceeds the threshold by less than a neighbor can gain from two of its symbols.
-test "if they lack more, only a member that's close to the threshold can be lost" {
+test "of members that lack up to two symbols, only one that's close to the threshold is lost" {
   (planted, found) = end_to_end(most_lacking: 2)
   for (member, stretch) in planted {
     if member is "QRSTUV" | "QRSTUVW" { continue }
@@ -190,7 +190,9 @@ fn random_profile(edit rng: Rng) -> Profile<Char> {
   Profile.new(rows, near_identical: kindred.Percent(1 + rng.below(100)), background: sample)
 }
 
-test "hits are apart, and a profile's own only give way to ones that they overlap" (seed: u64) {
+test "several profiles' hits are apart, and one's own only give way to hits that they overlap" (
+  seed: u64,
+) {
   var rng = random.new(seed)
   profiles = List.filled_by(1 + rng.below(5), _ => random_profile(edit rng))
   sequence = random_dna(edit rng, rng.below(80))
