@@ -5,8 +5,10 @@ pub module
 
 import ./model/columns
 import ./model/crowds
+import ./model/fractions { is_rounded }
 import ./model/moves
 import ./model/positions
+import ./model/repeats
 import ./model/symbols
 import ./model/weights
 import ./search/alignments
@@ -86,7 +88,7 @@ pub fn Profile.new(
   near_identical: Percent = 80,
   background: [S] = [],
 ) -> Profile<S> fails Problem {
-  spec rows = weights.first_occurrences(examples)
+  spec rows = repeats.first_occurrences(examples)
 
   claim (fails :no_examples) == examples.is_empty()
   claim (fails :uneven(_, _, _)) == any example in examples { example.size != examples[0].size }
@@ -105,7 +107,7 @@ pub fn Profile.new(
   claim terminates
 
   width = common_width(examples)
-  from_distinct(weights.without_repeats(examples), width, gap_limit, near_identical, background)
+  from_distinct(repeats.without_repeats(examples), width, gap_limit, near_identical, background)
 }
 
 // All of the profile's odds come from these rows, with their weights, and from the sample.
@@ -117,7 +119,7 @@ spec fn is_learned_from<S: Key + Copy + Owned>(
 ) -> Bool {
   symbols.is_background(profile.background, rows, sample) and any family: weights.Family<S> {
     family.is_weighing_of(rows, near_identical)
-      and weights.is_rounded(profile.effective_examples, family.total.value(), family.unit.value())
+      and is_rounded(profile.effective_examples, family.total.value(), family.unit.value())
       and positions.are_estimates(profile.positions, family, profile.background)
   }
 }

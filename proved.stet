@@ -1,7 +1,7 @@
 // Laws that compare two calls. This file is only here for its proofs.
 
 import ./kindred { Percent, Profile }
-import ./model/weights { first_occurrences }
+import ./model/repeats { first_occurrences }
 
 fn profile_or_none(
   examples: [List<Int?>],

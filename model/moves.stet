@@ -1,7 +1,8 @@
 // Estimates the odds of matching a position, of inserting a symbol before it, and of omitting it.
 
 import big { Integer }
-import ./weights { Example, Family, have_column, is_rounded }
+import ./fractions { is_rounded }
+import ./weights { Example, Family, have_column }
 
 pub type Move = matched | inserted | omitted
 
@@ -224,7 +225,7 @@ fn move_at<S>(cell: S?) -> Move {
 type Counts { by_move: [Integer; 3] }
 
 fn Counts.new() -> Counts {
-  Counts { by_move: [weights.zero(), weights.zero(), weights.zero()] }
+  Counts { by_move: [fractions.zero(), fractions.zero(), fractions.zero()] }
 }
 
 spec fn Counts.of(self, move: Move) -> Int { @by_move[Int(move)].value() }

@@ -4,7 +4,8 @@ part proofs/symbols
 
 import big { Integer }
 import ./crowds { Percent }
-import ./weights { Example, Family, have_column, is_rounded }
+import ./fractions { is_rounded }
+import ./weights { Example, Family, have_column }
 
 // Only the symbols that the examples have at this position are listed, so that a large alphabet
 // costs no more memory than its examples do. Any other symbol is `novelty` times as likely here as
@@ -189,7 +190,7 @@ internal fn estimate<S: Key + Copy + Owned>(
 fn mix(count: Integer, total: Integer, novelty: F64, usual: F64) -> F64 {
   claim is_mixture(result, count.value(), total.value(), novelty, usual)
 
-  (1.0 - novelty) * weights.ratio(count, total) + novelty * usual
+  (1.0 - novelty) * fractions.ratio(count, total) + novelty * usual
 }
 
 // Returns the column's symbols, and the weight of each.
@@ -218,7 +219,7 @@ fn count_symbols<S: Key + Copy + Owned>(
     }
 
     symbol = example.cells[column] else continue
-    edit count = counts.get_or_insert(symbol, weights.zero())
+    edit count = counts.get_or_insert(symbol, fractions.zero())
     count = count.add(example.weight)
   }
 
@@ -231,7 +232,7 @@ fn total_and_novelty<S: Owned>(counts: [Integer], family: Family<S>) -> (Integer
 
   claim result.0.value() == tallies.sum() and is_rounded(result.1, exact.part, exact.whole)
 
-  var total = weights.zero(), squares = weights.zero()
+  var total = fractions.zero(), squares = fractions.zero()
   for i, count in counts {
     invariant squares.value() == tallies[..i].sum(tally => tally * tally)
 
@@ -242,5 +243,5 @@ fn total_and_novelty<S: Owned>(counts: [Integer], family: Family<S>) -> (Integer
   // They're weighed against the whole family, and not just the examples with a symbol here, or gaps
   // could make a column that agrees more forgiving than one that varies.
   imaginary = total.mul(total).mul(family.unit)
-  (total, weights.ratio(imaginary, squares.mul(family.total).add(imaginary)))
+  (total, fractions.ratio(imaginary, squares.mul(family.total).add(imaginary)))
 }

@@ -1,4 +1,5 @@
 import ./helpers { Note, SmallRows, lists_of, rows_of }
+import ./repeats
 
 fn odds_at(texts: [Str], column: Size) -> SymbolOdds<Char> {
   rows = rows_of(texts)
@@ -35,7 +36,7 @@ test "a crowd of near copies has no more say than one different example" {
 }
 
 test "the odds of all known symbols add up to 1" (small: SmallRows, sample: List<Note>) {
-  rows = weights.without_repeats(lists_of(small))
+  rows = repeats.without_repeats(lists_of(small))
   usual = background(rows, sample)
   for column in 0..5 {
     if rows.all(row => row[column] is none) { continue }  // This can't be a position.

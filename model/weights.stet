@@ -4,6 +4,7 @@ part proofs/weights
 
 import big { Integer }
 import ./crowds { Percent, Share, crowd, full_stake, is_near, largest_pot, pot, stake }
+import ./fractions
 import ./reach { Reach, is_reach_of }
 
 // A cell is none where the example has a gap. Outside its reach, that's missing data.
@@ -22,60 +23,19 @@ pub spec fn have_column<S: Owned>(examples: [Example<S>], column: Int) -> Bool {
 }
 
 // Returns how many independent examples a weight is worth.
-pub fn Family.worth(self, weight: Integer) -> F64 { ratio(weight, @unit) }
-
-// The float is this exact fraction, as `big` rounds it.
-pub spec fn is_rounded(float: F64, part: Int, whole: Int) -> Bool {
-  opaque
-  any a: Integer {
-    any b: Integer {
-      a.value() == part and b.value() == whole and identical(a.divide_to_float(b), some(float))
-    }
-  }
-}
-
-pub fn ratio(part: Integer, whole: Integer) -> F64 {
-  claim is_rounded(result, part.value(), whole.value())
-
-  part.divide_to_float(whole) else panic("weights are positive")
-}
-
-pub fn zero() -> Integer { Integer.from_int(0) }
+pub fn Family.worth(self, weight: Integer) -> F64 { fractions.ratio(weight, @unit) }
 
 // Adds up the weights of the examples that pass a test.
 pub fn weight_where<S: Owned>(examples: [Example<S>], passes: fn(Example<S>) -> Bool) -> Integer {
   claim result.value()
     == examples.sum(example => if passes(example) { example.weight.value() } else { 0 })
 
-  var total = zero()
+  var total = fractions.zero()
   for example in examples {
     if passes(example) { total = total.add(example.weight) }
   }
 
   total
-}
-
-pub spec fn first_occurrences<T: Exact>(items: [T]) -> [T] {
-  claim every item in items { result.has(item) }, every item in result { items.has(item) }
-  claim if items.size > 0 { result.size > 0 and identical(result[0], items[0]) }
-
-  last = items.last() else return []
-  earlier = items[..items.size - 1]
-  if earlier.has(last) { first_occurrences(earlier) } else { first_occurrences(earlier) + [last] }
-}
-
-// Keeps the first of each set of equal rows.
-pub fn without_repeats<S: Key + Copy + Owned>(rows: [List<S?>]) -> List<List<S?>> {
-  claim result == first_occurrences(rows)
-
-  var kept = Set<List<S?>>()
-  for i, row in rows {
-    invariant kept.keys() == first_occurrences(rows[..i])
-
-    kept.add(row)
-  }
-
-  kept.into_list()
 }
 
 // The family holds these rows with their reaches, and each one weighs its stake's share of the

@@ -1,4 +1,5 @@
 import ./helpers { Note, SmallRows, are_plainly_near, lists_of, plain_unit, plain_weight, rows_of }
+import ./repeats
 
 fn worths(texts: [Str], near_identical: Percent = 80) -> List<F64> {
   family = weigh(rows_of(texts), near_identical)
@@ -20,7 +21,7 @@ test "a long chain of near copies is worth more than one example" {
 }
 
 test "no example and its near copies outweigh a lone one" (rows: SmallRows, near: Percent) {
-  family = weigh(without_repeats(lists_of(rows)), near)
+  family = weigh(repeats.without_repeats(lists_of(rows)), near)
   for example in family.examples {
     shared =
       weight_where(family.examples, other => are_plainly_near(example.cells, other.cells, near))
@@ -69,17 +70,13 @@ test "shared gaps don't make examples alike" {
   expect worths(["A---------", "C---------", "----------"]) == [1.0, 1.0, 1.0]
 }
 
-test "repeats are dropped, and the order is kept" {
-  expect without_repeats(rows_of(["C-", "AB", "C-", "-C", "AB"])) == rows_of(["C-", "AB", "-C"])
-}
-
 test "the common denominator may be too large for an Int" {
   expect least_common_multiple(List.filled_by(50, i => i + 1)).decimal() == "3099044504245996706400"
 }
 
 test "weights agree with a plain version" (rows: SmallRows, near_identical: Percent) {
   all = lists_of(rows)
-  family = weigh(without_repeats(all), near_identical)
+  family = weigh(repeats.without_repeats(all), near_identical)
   unit = Integer.from_i128(plain_unit(all, near_identical))
   for example in family.examples {
     expected = Integer.from_i128(plain_weight(example.cells, all, near_identical))
