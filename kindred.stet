@@ -5,12 +5,12 @@ pub module
 
 import ./model/columns
 import ./model/crowds
+import ./model/families
 import ./model/fractions { is_rounded }
 import ./model/moves
 import ./model/positions
 import ./model/repeats
 import ./model/symbols
-import ./model/weights
 import ./search/alignments
 import ./search/hits
 import ./search/members
@@ -117,7 +117,7 @@ spec fn is_learned_from<S: Key + Copy + Owned>(
   near_identical: Int,
   sample: [S],
 ) -> Bool {
-  symbols.is_background(profile.background, rows, sample) and any family: weights.Family<S> {
+  symbols.is_background(profile.background, rows, sample) and any family: families.Family<S> {
     family.is_weighing_of(rows, near_identical)
       and is_rounded(profile.effective_examples, family.total.value(), family.unit.value())
       and positions.are_estimates(profile.positions, family, profile.background)
@@ -285,7 +285,7 @@ fn from_distinct<S: Key + Copy + Owned>(
 
   claim if succeeds { is_learned_from(result, rows, near_identical, sample) }
 
-  family = weights.weigh(rows, near_identical)
+  family = families.weigh(rows, near_identical)
   chosen = columns.choose(family.examples, width, gap_limit)
   if chosen.is_empty() { fail :no_positions }
 

@@ -2,8 +2,9 @@
 
 import big { Integer }
 import ./crowds { Percent }
+import ./fairness
+import ./families { Example, Family }
 import ./reach { is_partial, spans }
-import ./weights { Example, Family }
 
 // The column's weighted share of gaps is below the limit, among the examples that reach it.
 pub spec fn has_few_gaps<S: Owned>(examples: [Example<S>], column: Int, gap_limit: Int) -> Bool {
@@ -44,8 +45,8 @@ pub fn choose<S: Owned>(examples: [Example<S>], width: Size, gap_limit: Percent)
     invariant chosen
       == range_list(0, column).filter(each => has_few_gaps(examples, each, gap_limit))
 
-    total = weights.weight_where(examples, example => example.reach.has(column))
-    gaps = weights.weight_where(examples, example => {
+    total = families.weight_where(examples, example => example.reach.has(column))
+    gaps = families.weight_where(examples, example => {
       example.reach.has(column) and example.cells.get(column) is some(none)
     })
 
@@ -73,7 +74,7 @@ pub proof fn missing_data_takes_no_column<S: Owned>(
 
   reach.some_row_is_complete(rows)
   prove every i in 0..rows.size { family.examples[i].weight.value() > 0 } by {
-    weights.no_crowd_outweighs_a_lone_row(family, rows, near_identical, i)
+    fairness.no_crowd_outweighs_a_lone_row(family, rows, near_identical, i)
   }
 }
 

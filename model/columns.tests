@@ -2,7 +2,7 @@ import ../kindred { example_from_text }
 import ./helpers { SmallRows, lists_of, plain_weight, plainly_reaches, rows_of }
 
 fn chosen(rows: [List<Char?>], gap_limit: Percent) -> List<Size> {
-  choose(weights.weigh(rows, 80).examples, rows[0].size, gap_limit)
+  choose(families.weigh(rows, 80).examples, rows[0].size, gap_limit)
 }
 
 test "a column that's exactly at the limit isn't a position" {
@@ -35,7 +35,7 @@ test "the choice of columns agrees with a plain version" (
   limit: Percent,
 ) {
   distinct = Set.of(lists_of(rows)).keys()
-  positions = choose(weights.weigh(distinct, near).examples, 5, limit)
+  positions = choose(families.weigh(distinct, near).examples, 5, limit)
   for column in 0..5 {
     reaching = distinct.filter(row => plainly_reaches(row, distinct, column))
     total = reaching.sum(row => plain_weight(row, distinct, near))

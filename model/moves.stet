@@ -1,8 +1,8 @@
 // Estimates the odds of matching a position, of inserting a symbol before it, and of omitting it.
 
 import big { Integer }
+import ./families { Example, Family, have_column }
 import ./fractions { is_rounded }
-import ./weights { Example, Family, have_column }
 
 pub type Move = matched | inserted | omitted
 

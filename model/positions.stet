@@ -1,8 +1,8 @@
 // Puts together the odds at each position of a profile.
 
+import ./families { Family }
 import ./moves { Moves }
 import ./symbols { SymbolOdds }
-import ./weights { Family }
 
 pub data Position<S: Key + Owned> {
   column: Size,  // The column of the examples that this position stands for.

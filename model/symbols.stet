@@ -4,8 +4,9 @@ part proofs/symbols
 
 import big { Integer }
 import ./crowds { Percent }
+import ./fairness
+import ./families { Example, Family, have_column }
 import ./fractions { is_rounded }
-import ./weights { Example, Family, have_column }
 
 // Only the symbols that the examples have at this position are listed, so that a large alphabet
 // costs no more memory than its examples do. Any other symbol is `novelty` times as likely here as

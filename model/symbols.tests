@@ -3,7 +3,7 @@ import ./repeats
 
 fn odds_at(texts: [Str], column: Size) -> SymbolOdds<Char> {
   rows = rows_of(texts)
-  estimate(weights.weigh(rows, 80), column, background(rows, []))
+  estimate(families.weigh(rows, 80), column, background(rows, []))
 }
 
 test "without a sample, the examples' symbols are equally likely" {
@@ -40,7 +40,7 @@ test "the odds of all known symbols add up to 1" (small: SmallRows, sample: List
   usual = background(rows, sample)
   for column in 0..5 {
     if rows.all(row => row[column] is none) { continue }  // This can't be a position.
-    odds = estimate(weights.weigh(rows, 80), column, usual)
+    odds = estimate(families.weigh(rows, 80), column, usual)
     chances = usual.map((note, chance) => odds.seen.get(note) else (odds.novelty * chance))
     expect chances.all(chance => chance > 0.0) and chances.sum().is_near(1.0, 1e-12)
   }

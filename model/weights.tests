@@ -1,3 +1,4 @@
+import ./families { weigh, weight_where }
 import ./helpers { Note, SmallRows, are_plainly_near, lists_of, plain_unit, plain_weight, rows_of }
 import ./repeats
 

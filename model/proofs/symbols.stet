@@ -25,7 +25,7 @@ pub proof fn variety_is_forgiven<S: Key + Copy + Owned>(
 
   // Every example has some weight, so each of a column's symbols does too.
   prove every i in 0..rows.size { family.examples[i].weight.value() > 0 } by {
-    weights.no_crowd_outweighs_a_lone_row(family, rows, percent, i)
+    fairness.no_crowd_outweighs_a_lone_row(family, rows, percent, i)
   }
 
   tallies_are_positive(varied, family, varied_column, usual)

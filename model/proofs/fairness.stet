@@ -1,6 +1,6 @@
 // Lemmas about stakes, pots and the weights that they give.
 
-part of weights
+part of fairness
 
 // Rounding a stake down takes less than half of it.
 proof fn stake_is_about_a_share<S: Exact>(rows: [List<S?>], i: Int, percent: Percent) {
