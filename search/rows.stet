@@ -1,6 +1,9 @@
 // The Viterbi recurrence, which reads one symbol at a time.
+//
+// Two other jobs need a row's private lists, and each has a part of its own. origins.stet says
+// where a row's scores came from, and packing.stet stores a row in one list.
 
-part proofs/rows
+part origins, packing, proofs/rows
 
 import ../model/moves { Move }
 import ./scores { Bonus, LogOdds, MoveScores, Price, Scores, Toll }
@@ -149,37 +152,6 @@ pub fn Row.first<S: Key + Owned>(scores: Scores<S>, toll: Toll) -> Row {
   row
 }
 
-// A row's numbers in one list, which for a short profile takes far less memory than three do.
-pub spec fn Row.packed(self) -> [Int] { [@total] + @matched + @inserted + @omitted }
-
-pub fn Row.packed_size(self) -> Size {
-  claim result == @packed().size == 3 * @position_count() + 4
-
-  1 + 3 * @matched.size
-}
-
-pub fn Row.pack(self, edit numbers: List<Int>) {
-  claim numbers == old numbers + @packed()
-
-  numbers.push(@total)
-  numbers.extend(@matched)
-  numbers.extend(@inserted)
-  numbers.extend(@omitted)
-}
-
-internal fn Row.unpack(numbers: [Int], original: ProofOnly<Row>) -> Row {
-  proved require numbers == original.packed()
-  claim identical(result, original)
-
-  (lists, size) = (numbers[1..], numbers.size / 3)
-  Row {
-    total: numbers[0],
-    matched: copy lists[..size],
-    inserted: copy lists[size..2 * size],
-    omitted: copy lists[2 * size..],
-  }
-}
-
 // Overwrites this row with the one that follows `previous` when the symbol is read. Its total is at
 // least `floor`.
 internal fn Row.follow<S: Key + Owned>(
@@ -233,72 +205,6 @@ internal fn Row.raise_total<S: Key + Owned>(edit self, total: Int, scores: Score
 
 pub fn total_is_too_high() -> never {
   panic("one search's hits can score at most 2^41 bits in all")
-}
-
-// Returns the end of the run and the last move of the hit that raised this row's total.
-pub fn Row.finish<S: Key + Owned>(self, cuts: Cuts, scores: Scores<S>) -> (Size, Move) {
-  spec count = @position_count()
-
-  claim 0 < result.0 <= count
-  claim if result.0 < count {
-    cuts.end and result.1 == :matched and @at(result.0, :matched) - scores.cut_price == @total
-  }
-
-  // A tie goes to the run that ends first, and then to a match.
-  claim if cuts.end {
-    every p in 1..result.0 { @at(p, :matched) - scores.cut_price != @total }
-  }
-
-  claim if result.0 == count {
-    result.1 == if @at(count, :omitted) > @at(count, :matched) { :omitted } else { :matched }
-  }
-
-  last = @matched.size - 1
-  if cuts.end and @matched[1..last].find(@total + scores.cut_price) is some(i) {
-    return (i + 1, :matched)
-  }
-
-  (last, if @matched[last] >= @omitted[last] { :matched } else { :omitted })
-}
-
-// Returns whether the best way to match this position is to cut a hit's beginning there.
-internal fn Row.begins_with_cut<S: Key + Owned>(
-  self,
-  position: Size,
-  cuts: Cuts,
-  scores: Scores<S>,
-) -> Bool {
-  proved require @is_in_range() and position < @position_count() == scores.position_count()
-
-  // A tie goes to going on.
-  claim result == (@best_match(scores, position, cuts) > @best_way(scores.matching, position))
-
-  if not cuts.beginning or position == 0 { return false }
-  by_cut = @matched[0] - scores.cut_price + scores.matching_at_cut[position]
-  by_cut > @matched[position] + scores.matching.after_match[position]
-    and by_cut > @inserted[position] + scores.matching.after_insertion[position]
-    and by_cut > @omitted[position] + scores.matching.after_omission[position]
-}
-
-// Returns the move that leads best to the one that `next` scores.
-internal fn Row.move_before(self, next: MoveScores, position: Size) -> Move {
-  proved require @is_in_range()
-    and next.has_size(@position_count())
-    and position < @position_count()
-  claim @at(position, result) + next.at(position, result) == @best_way(next, position)
-
-  // A tie goes to a match first, and then to an insertion.
-  claim every other: Move {
-    if Int(other) < Int(result) {
-      @at(position, other) + next.at(position, other) < @best_way(next, position)
-    }
-  }
-
-  by_match = @matched[position] + next.after_match[position]
-  by_insertion = @inserted[position] + next.after_insertion[position]
-  by_omission = @omitted[position] + next.after_omission[position]
-  if by_match >= max(by_insertion, by_omission) { return :matched }
-  if by_insertion >= by_omission { :inserted } else { :omitted }
 }
 
 // Works out the matches and insertions, which read the symbol.
