@@ -16,6 +16,7 @@ import ./search/hits
 import ./search/members
 import ./search/rows as recurrence
 import ./search/scores { Scores, threshold_score }
+import ./search/stretches { are_apart }
 import ./search/terms { Terms }
 import ./search/traceback
 
@@ -151,7 +152,7 @@ pub fn Profile.search(
     threshold: threshold_score(threshold else chance_threshold(sequence.size, 1.0)),
   }
 
-  claim hits.are_apart(result)
+  claim are_apart(result)
   claim every hit in result {
     alignments.is_allowed(alignments.alignment_of(hit), kind, @positions.size, sequence.size)
   }
@@ -193,7 +194,7 @@ pub fn search_all<S: Key + Copy + Owned>(
     threshold: threshold_score(threshold else threshold_for(sequence.size, profiles.size, 1.0)),
   }
 
-  claim hits.never_overlap(result)
+  claim are_apart(result)
   claim every one in result {
     alignments.is_sound(one, scores_of(profiles), sequence, asked)
   }
@@ -230,9 +231,9 @@ fn scores_of<S: Key + Copy + Owned>(profiles: [Profile<S>]) -> List<read Scores<
 //
 // The hits have to be in order, and mustn't overlap. Only those of an `:anywhere` search can join.
 pub fn join_hits(found: [Hit], distance: Distance) -> List<Member> {
-  require members.are_in_order(found)
+  require hits.neighbors_are_apart(found)
   claim identical(result.flat_map(member => member.hits), found)
-  claim members.never_overlap(result) and members.follow_the_rule(result, distance)
+  claim are_apart(result) and members.follow_the_rule(result, distance)
   claim terminates
   claim never panics
 

@@ -4,6 +4,7 @@
 import ../model/moves { Move }
 import ./hits { Hit, LabeledHit, moves_of, symbols_read }
 import ./scores { Scores }
+import ./stretches { Bounds, Stretch, are_apart }
 import ./terms { SearchKind, Terms }
 
 // A stretch, a run of a profile's positions, and the moves that align them.
@@ -21,6 +22,10 @@ pub spec fn alignment_of(hit: Hit) -> Alignment {
 
 // An alignment with the profile that has this index in a search's list.
 pub spec data Candidate { profile: Int, alignment: Alignment }
+
+pub Candidate is Stretch {
+  spec fn bounds(self) -> Bounds { Bounds { start: @alignment.start, end: @alignment.end } }
+}
 
 // Unlike a plain list in an `every`, this has no limit on its size.
 pub spec data Choice { candidates: List<Candidate> }
@@ -142,17 +147,14 @@ pub spec fn is_possible<S: Key + Owned>(
     and is_allowed(candidate.alignment, kind, profiles[candidate.profile].position_count(), size)
 }
 
-// Each candidate is possible, and ends before any later one starts.
+// Each candidate is possible, and they're apart.
 pub spec fn are_possible<S: Key + Owned>(
   choice: [Candidate],
   profiles: [read Scores<S>],
   kind: SearchKind,
   size: Int,
 ) -> Bool {
-  (every candidate in choice { is_possible(candidate, profiles, kind, size) })
-    and every j in 0..choice.size {
-      every i in 0..j { choice[i].alignment.end <= choice[j].alignment.start }
-    }
+  (every candidate in choice { is_possible(candidate, profiles, kind, size) }) and are_apart(choice)
 }
 
 // The hit is allowed for the profile that it names, and has the score that that one gives it.

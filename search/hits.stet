@@ -2,6 +2,7 @@
 
 import ../model/moves { Move }
 import ./scores { in_bits }
+import ./stretches { Bounds, Stretch, are_apart }
 
 // One step of an alignment. `position` is an index into the profile's positions, and `at` is an
 // index into the sequence that was searched.
@@ -47,21 +48,26 @@ pub type Hit {
 
 Hit is Equal
 
+pub Hit is Stretch {
+  spec fn bounds(self) -> Bounds { Bounds { start: @start, end: @end } }
+}
+
 // A hit, and the number of the profile that found it, which is that profile's index in the list.
 pub data LabeledHit { profile: Size, hit: Hit }
 
-// Each hit ends before any later one starts.
-pub spec fn are_apart(hits: [Hit]) -> Bool {
-  every i in 0..hits.size {
-    every j in i + 1..hits.size { hits[i].end <= hits[j].start }
-  }
+pub LabeledHit is Stretch {
+  spec fn bounds(self) -> Bounds { @hit.bounds() }
 }
 
-// The same, whichever profiles found them.
-pub spec fn never_overlap(found: [LabeledHit]) -> Bool {
-  every j in 0..found.size {
-    every i in 0..j { found[i].hit.end <= found[j].hit.start }
+// Tests for `are_apart` as the program runs. No hit is empty, so it's enough to compare neighbors.
+pub fn neighbors_are_apart(found: [Hit]) -> Bool {
+  claim result == are_apart(found)
+
+  for i in 1..found.size {
+    if found[i - 1].end > found[i].start { return false }
   }
+
+  true
 }
 
 pub spec fn moves_of(hit: Hit) -> [Move] { hit.steps.map(step => move_of(step)) }

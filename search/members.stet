@@ -2,7 +2,8 @@
 
 part proofs/members
 
-import ./hits { Hit, are_apart }
+import ./hits { Hit, neighbors_are_apart }
+import ./stretches { Bounds, Stretch, are_apart }
 
 // A number of symbols.
 pub type Distance = Int where it >= 0
@@ -22,6 +23,10 @@ pub type Member {
   claim identical(@score, total_score(@hits))
 
 Member is Equal
+
+pub Member is Stretch {
+  spec fn bounds(self) -> Bounds { Bounds { start: @start, end: @end } }
+}
 
 // How many of the positions below `end` are in the run of any of these hits.
 spec fn covered_below(pieces: [Hit], end: Int) -> Int {
@@ -58,27 +63,10 @@ spec fn are_chained(pieces: [Hit], distance: Int) -> Bool {
   every i in 1..pieces.size { belong_together(pieces[i - 1], pieces[i], distance) }
 }
 
-// Each member ends before any later one starts.
-pub spec fn never_overlap(members: [Member]) -> Bool {
-  every j in 0..members.size {
-    every i in 0..j { members[i].end <= members[j].start }
-  }
-}
-
-pub fn are_in_order(found: [Hit]) -> Bool {
-  claim result == are_apart(found)
-
-  for i in 1..found.size {
-    if found[i - 1].end > found[i].start { return false }
-  }
-
-  true
-}
-
 pub fn join(found: [Hit], distance: Distance) -> List<Member> {
-  require are_in_order(found)
+  require neighbors_are_apart(found)
   claim identical(result.flat_map(member => member.hits), found)
-  claim never_overlap(result) and follow_the_rule(result, distance)
+  claim are_apart(result) and follow_the_rule(result, distance)
 
   var members = List<Member>(), first = 0
   for i, hit in found {
@@ -86,7 +74,7 @@ pub fn join(found: [Hit], distance: Distance) -> List<Member> {
 
     // The hits before `first` are in finished members, which are apart and follow the rule.
     invariant identical(members.flat_map(member => member.hits), found[..first])
-    invariant never_overlap(members) and follow_the_rule(members, distance)
+    invariant are_apart(members) and follow_the_rule(members, distance)
 
     // The hits from `first` on are one member so far, and aren't part of the one before.
     invariant if first < found.size {

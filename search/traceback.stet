@@ -8,12 +8,13 @@ import ./alignments {
   Alignment, Candidate, Choice, are_best, are_possible, candidate_of, gain_among, gain_of,
 }
 import ./alignments { is_possible, is_sound, is_touched, miss_nothing }
-import ./hits { Hit, LabeledHit, never_overlap }
+import ./hits { Hit, LabeledHit }
 import ./lanes { Lane, are_rows }
 import ./rises { Rise, total_at, total_is_the_last_passed, total_never_falls }
 import ./rows as recurrence { Row, impossible, max_step }
 import ./scanning { agree, have_read, scan }
 import ./scores { Scores, max_positions }
+import ./stretches { are_apart }
 import ./terms { Terms }
 import ./trellis { Trellis }
 
@@ -24,7 +25,7 @@ pub fn best_hits<S: Key + Owned>(
   sequence: [S],
   terms: Terms,
 ) -> List<LabeledHit> {
-  claim never_overlap(result) and every one in result { is_sound(one, profiles, sequence, terms) }
+  claim are_apart(result) and every one in result { is_sound(one, profiles, sequence, terms) }
   claim are_best(result, profiles, sequence, terms)
   claim miss_nothing(result, profiles, sequence, terms)
 

@@ -175,7 +175,7 @@ proof fn the_best_miss_nothing<S: Key + Owned>(
   sequence: [S],
   terms: Terms,
 ) {
-  require never_overlap(found) and every one in found { is_sound(one, profiles, sequence, terms) }
+  require are_apart(found) and every one in found { is_sound(one, profiles, sequence, terms) }
   require are_best(found, profiles, sequence, terms)
   claim miss_nothing(found, profiles, sequence, terms)
 
@@ -196,7 +196,7 @@ proof fn an_untouched_rival_gains_nothing<S: Key + Owned>(
   terms: Terms,
   rival: Candidate,
 ) {
-  require never_overlap(found) and every one in found { is_sound(one, profiles, sequence, terms) }
+  require are_apart(found) and every one in found { is_sound(one, profiles, sequence, terms) }
   require are_best(found, profiles, sequence, terms)
   require is_possible(rival, profiles, terms.kind, sequence.size)
     and not is_touched(rival.alignment, found)
