@@ -153,17 +153,11 @@ pub fn Profile.search(
   }
 
   claim are_apart(result)
-  claim every hit in result {
-    alignments.is_allowed(alignments.alignment_of(hit), kind, @positions.size, sequence.size)
-  }
+  claim every one in labeled(result) { alignments.is_sound(one, [@scores], sequence, asked) }
+  claim alignments.are_best(labeled(result), [@scores], sequence, asked)
 
-  claim every hit in result { alignments.is_scored(hit, @scores, sequence, asked) }
-  claim alignments.are_best(
-    result.map(hit => LabeledHit { profile: 0, hit }),
-    [@scores],
-    sequence,
-    asked,
-  )
+  // A hit is only lost to one that overlaps it.
+  claim alignments.miss_nothing(labeled(result), [@scores], sequence, asked)
 
   // This is what lets `search_all` claim that a list of one profile gives the same hits.
   claim identical(result, traceback.best_hits([@scores], sequence, asked).map(one => one.hit))
@@ -176,6 +170,9 @@ pub fn Profile.search(
   for one in take traceback.best_hits([@scores], sequence, terms) { found.push(one.hit) }
   found
 }
+
+// One profile's hits, as they'd be labeled if it were the only one in a list.
+spec fn labeled(found: [Hit]) -> [LabeledHit] { found.map(hit => LabeledHit { profile: 0, hit }) }
 
 // Searches with all the profiles at once, and returns one list of hits, from left to right. Each is
 // scored by one profile, and is labeled with that one's index. Where stretches compete for symbols,

@@ -131,9 +131,8 @@ pub spec fn is_scored<S: Key + Owned>(
   sequence: [S],
   terms: Terms,
 ) -> Bool {
-  hit.units == score_of(alignment_of(hit), scores, sequence, terms.kind)
-    and hit.units > terms.threshold
-    and identical(hit.score, F64(hit.units) / 1_048_576.0)
+  units = score_of(alignment_of(hit), scores, sequence, terms.kind)
+  terms.threshold < units <= Int.max_value() and identical(hit.score, F64(units) / 1_048_576.0)
 }
 
 // The candidate names one of the profiles, and is allowed for that one.

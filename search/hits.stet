@@ -37,8 +37,6 @@ pub type Hit {
   pub readonly run_end: Size,
   pub readonly score: F64,
   pub readonly steps: List<Step>,
-  // The score as the search worked it out, so that several hits' scores can be added up exactly.
-  internal readonly units: Int,
 } where start < end and run_start < run_end
   // Every symbol of the stretch is assigned once, in order, and no other symbol is.
   claim @steps.filter_map(step => step.symbol_index()) == range_list(@start, @end)
@@ -84,10 +82,10 @@ pub spec fn symbols_read(moves: [Move]) -> Int { moves.count(move => move != :om
 pub spec fn positions_passed(moves: [Move]) -> Int { moves.count(move => move != :inserted) }
 
 // Numbers the moves of an alignment, from the symbol at `start` and the position at `run_start`.
+// `units` is its score as the search counts it.
 internal fn from_moves(start: Size, run_start: Size, moves: [Move], units: Int) -> Hit {
   proved require symbols_read(moves) > 0 and positions_passed(moves) > 0
-  claim moves_of(result) == moves and result.units == units
-  claim identical(result.score, in_bits(units))
+  claim moves_of(result) == moves and identical(result.score, in_bits(units))
   claim result.start == start and result.end == start + symbols_read(moves)
   claim result.run_start == run_start and result.run_end == run_start + positions_passed(moves)
 
@@ -111,7 +109,7 @@ internal fn from_moves(start: Size, run_start: Size, moves: [Move], units: Int) 
     if move != :inserted { position += 1 }
   }
 
-  Hit { start, end: at, run_start, run_end: position, score: in_bits(units), steps, units }
+  Hit { start, end: at, run_start, run_end: position, score: in_bits(units), steps }
 }
 
 // Shows the alignment on one line, with an insertion in brackets and "-" for an omission, as in

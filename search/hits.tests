@@ -5,7 +5,7 @@ const sample_moves: List<Move> = [:omitted, :matched, :inserted, :inserted, :omi
 
 test "moves are numbered by symbol and by position" {
   hit = from_moves(2, 0, sample_moves, sample_units)
-  expect (hit.start, hit.end, hit.score, hit.units) == (2, 6, 1.5, sample_units)
+  expect (hit.start, hit.end, hit.score) == (2, 6, 1.5)
   expect hit.steps
     == [:omitted(0), :matched(1, 2), :inserted(3), :inserted(4), :omitted(2), :matched(3, 5)]
   expect hit.steps.filter_map(step => step.symbol_index()) == [2, 3, 4, 5]
