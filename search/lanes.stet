@@ -27,16 +27,7 @@ pub type Lane<S: Key + Owned> {
     and (@block_count - 1) * @block_size < @all.size - 1 <= @block_count * @block_size
   claim @block_starts == packed_starts(@all, @block_size, @block_count)
 
-// These are the rows that reading straight through the sequence gives.
-pub spec fn are_rows<S: Key + Owned>(
-  all: [Row],
-  scores: Scores<S>,
-  sequence: [S],
-  terms: Terms,
-) -> Bool {
-  all.size == sequence.size + 1 and are_first_rows(all, scores, sequence, terms)
-}
-
+// These are the rows that reading straight through the sequence gives, as far as they go.
 spec fn are_first_rows<S: Key + Owned>(
   all: [Row],
   scores: Scores<S>,
@@ -70,6 +61,8 @@ spec fn packed_starts(all: [Row], block_size: Int, count: Int) -> [Int] {
 
 // How many symbols have been read.
 pub spec fn Lane.at(self) -> Int { @all.size - 1 }
+
+pub spec fn Lane.is_finished(self) -> Bool { @at() == @sequence.size }
 
 // The best total for ending one of this profile's hits after `end` symbols.
 pub spec fn Lane.best_end(self, end: Int) -> Int {

@@ -1,17 +1,17 @@
 // Finds the best set of hits, by following the profiles' trellises back from the end.
 
-part proofs/traceback
+part proofs/traceback, proofs/walk
 
 import ../model/moves { Move }
-import ./alignments { alignment_of, earned, earned_by, is_allowed, is_path, is_scored, step_score }
 import ./alignments {
-  Alignment, Candidate, Choice, are_best, are_possible, candidate_of, gain_among, gain_of,
+  Alignment, Candidate, Choice, alignment_of, are_best, are_possible, candidate_of, earned,
+  earned_by, gain_among, gain_of, is_allowed, is_path, is_possible, is_scored, is_sound, is_touched,
+  miss_nothing, step_score,
 }
-import ./alignments { is_possible, is_sound, is_touched, miss_nothing }
 import ./hits { Hit, LabeledHit }
-import ./lanes { Lane, are_rows }
+import ./lanes { Lane }
 import ./rises { Rise, total_at, total_is_the_last_passed, total_never_falls }
-import ./rows as recurrence { Row, impossible, max_step }
+import ./rows { impossible, max_step }
 import ./scanning { agree, have_read, scan }
 import ./scores { Scores, max_positions }
 import ./stretches { are_apart }
@@ -51,15 +51,18 @@ pub fn best_hits<S: Key + Owned>(
 
     if rise.end > unclaimed { continue }
 
+    // This rise is where the total that's left was reached, from a lower one.
     proof total_is_the_last_passed(rises, k + 1, unclaimed)
     proof total_is_the_last_passed(rises, k + 1, rise.end)
     proof total_is_the_last_passed(rises, k, rise.end - 1)
+
     for edit trellis in trellises { trellis.release_if_past(rise.end) }
-    hit = hit_ending_at(rise.end, edit trellises[rise.profile], profiles[rise.profile])
+    hit = hit_ending_at(rise.end, edit trellises[rise.profile])
     unclaimed = hit.start
     found.push(LabeledHit { profile: rise.profile, hit })
   }
 
+  // No rise is left, so the hits gain the whole total, and no other choice can gain more than that.
   proof total_is_the_last_passed(rises, 0, unclaimed)
   prove every other: Choice {
     if are_possible(other.candidates, profiles, terms.kind, sequence.size) {
@@ -77,119 +80,70 @@ pub fn best_hits<S: Key + Owned>(
   found
 }
 
-fn hit_ending_at<S: Key + Owned>(end: Size, edit rows: Trellis<S>, scores: Scores<S>) -> Hit {
-  spec all = (old rows).lane.all
-  spec sequence = (old rows).lane.sequence
-  spec terms = (old rows).lane.terms
+// Returns the hit that raised the total at `end`.
+fn hit_ending_at<S: Key + Owned>(end: Size, edit trellis: Trellis<S>) -> Hit {
+  spec lane = (old trellis).lane
 
-  proved require identical(rows.lane.scores, scores) and 0 < end <= sequence.size
-  proved require all[end - 1].total < all[end].total == rows.lane.best_end(end)
-  claim rows.is_like(old rows) and result.end == end
-  claim is_allowed(alignment_of(result), terms.kind, scores.position_count(), sequence.size)
-  claim is_scored(result, scores, sequence, terms)
-  claim gain_of(alignment_of(result), scores, sequence, terms)
-    == all[end].total - all[result.start].total
+  proved require raises_total_at(lane, end)
+  claim trellis.is_like(old trellis) and explains_rise(lane, alignment_of(result), end)
+  claim is_scored(result, lane.scores, lane.sequence, lane.terms)
 
-  rows.seek(end)
-  total_after = rows.row(end).total
-  (start, run_start, moves) = trace_back(end, edit rows, scores)
-  proof totals_rise(all, scores, sequence, terms, start, end - 1)
-  units = total_after - rows.row(start).total + rows.lane.terms.threshold
+  trellis.seek(end)
+  total_after = trellis.row(end).total
+  (start, run_start, moves) = trace_back(end, edit trellis)
+
+  // The hit gains something, so its score is above the threshold.
+  proof total_never_falls(trellis.rises, start, end - 1)
+  units = total_after - trellis.row(start).total + trellis.lane.terms.threshold
   hits.from_moves(start, run_start, moves, units)
 }
 
+// One of a trellis's scores: the best for a hit that has come to the row after `at` symbols, has
+// passed this many positions, and last made this move.
+data Cell { at: Size, position: Size, move: Move }
+
 // Returns the start of the best alignment that ends here, the start of its run, and its moves.
-fn trace_back<S: Key + Owned>(
-  end: Size,
-  edit rows: Trellis<S>,
-  scores: Scores<S>,
-) -> (Size, Size, List<Move>) {
-  spec all = (old rows).lane.all
-  spec sequence = (old rows).lane.sequence
-  spec count = scores.position_count()
+//
+// It walks back from the hit's last cell, each time to the cell that gave this one its score. It
+// stops at a cut beginning, or once it has undone the first position.
+fn trace_back<S: Key + Owned>(end: Size, edit trellis: Trellis<S>) -> (Size, Size, List<Move>) {
+  spec lane = (old trellis).lane
 
-  proved require identical(rows.lane.scores, scores) and rows.has_loaded(end)
-  proved require 0 < end and all[end - 1].total < all[end].total == rows.lane.best_end(end)
-  claim rows.is_like(old rows) and rows.has_loaded(result.0)
-  claim result.0 < end and hits.positions_passed(result.2) > 0
-  claim is_allowed(traced(result.0, result.1, result.2), rows.lane.terms.kind, count, sequence.size)
-  claim result.0 + hits.symbols_read(result.2) == end
-  claim gain_of(traced(result.0, result.1, result.2), scores, sequence, rows.lane.terms)
-    == all[end].total - all[result.0].total
+  proved require raises_total_at(lane, end) and trellis.has_loaded(end)
+  claim trellis.is_like(old trellis) and trellis.has_loaded(result.0)
+  claim explains_rise(lane, traced(result.0, result.1, result.2), end)
 
-  (terms, size) = (rows.lane.terms, rows.lane.sequence.size)
-  prove all[end].follows(
-    all[end - 1],
-    sequence[end - 1],
-    terms.cuts_at(end - 1, size),
-    scores,
-    terms.toll(),
-  )
-  prove all[end - 1].is_settled(scores, terms.toll())
-  (run_end, last_move) = rows.row(end).finish(terms.cuts_at(end - 1, size), scores)
-  var moves = List<Move>(), move = last_move, at = end, position = run_end
-  spec end_price = if run_end < count { scores.cut_price } else { 0 }
-  spec var ahead: List<Move> = []
-  while position > 0 {
-    invariant rows.is_like(old rows) and rows.has_loaded(at)
-    invariant ahead == moves.reversed() and (ahead.last() else move) == last_move
-    invariant at + hits.symbols_read(ahead) == end
-    invariant 0 <= position <= run_end, position + hits.positions_passed(ahead) == run_end
-    invariant is_path(ahead, position, run_end)
+  (scores, terms, size) = (trellis.lane.scores, trellis.lane.terms, trellis.lane.sequence.size)
+  (run_end, move) = trellis.row(end).finish(terms.cuts_at(end - 1, size), scores)
+  last = Cell { at: end, position: run_end, move }
+  proof the_walk_can_start(lane, last)
 
-    // The cell that we're in and the moves ahead of it make up the total.
-    invariant all[at].at(position, move)
-        + earned(scores, sequence, ahead, at, position, move)
-        - end_price
-      == all[end].total
-    invariant is_in_reach(all[at].at(position, move), position, count)
+  var cell = last, moves = List<Move>()
+  while cell.position > 0 {
+    invariant trellis.is_like(old trellis) and trellis.has_loaded(cell.at)
+    invariant leads_to(lane, cell, moves.reversed(), last)
+    decreases cell.at + cell.position
 
-    // Omissions alone only lose, so the hit can't be empty.
-    invariant if at == end and position < run_end {
-      earned(scores, sequence, ahead, at, position, move) < 0
+    spec ahead = moves.reversed()
+    proof a_cell_comes_from_the_one_before(lane, cell)
+    moves.push(cell.move)
+    at = cell.at - Int(cell.move != :omitted)
+    position = cell.position - Int(cell.move != :inserted)
+
+    trellis.seek(at)
+    row = trellis.row(at)
+    if cell.move == :matched and row.begins_with_cut(position, terms.cuts_at(at, size), scores) {
+      proof the_walk_can_stop_at_a_cut(lane, cell, ahead, last)
+      moves.reverse()
+      return (at, position, moves)
     }
 
-    decreases at + position
-
-    proof step_back(all, scores, sequence, terms, at, position, move)
-    spec next = move
-    spec later = ahead
-    spec ahead = [move] + ahead
-    prove ahead[1..] == later
-    moves.push(move)
-    if move != :omitted { at -= 1 }
-    if move != :inserted { position -= 1 }
-    rows.seek(at)
-    prove all[at].is_settled(scores, terms.toll())
-    row = rows.row(at)
-    if move == :matched and row.begins_with_cut(position, terms.cuts_at(at, size), scores) { break }
-    move = row.move_before(scores.of(move), position)
-    prove -max_step <= step_score(scores, sequence, next, at, position, move) <= max_step
-    prove if next != :matched { step_score(scores, sequence, next, at, position, move) < 0 }
+    earlier = Cell { at, position, move: row.move_before(scores.of(cell.move), position) }
+    proof the_walk_can_step_back(lane, earlier, cell, ahead, last)
+    cell = earlier
   }
 
-  // The hit begins with a cut, or else in the cell that stands for a hit that's about to begin.
-  prove all[at].is_settled(scores, terms.toll())
-  prove if position == 0 {
-    is_in_reach(all[at].at(0, move), 0, count) and count <= max_positions
-  }
-
-  prove all[at].at(0, :inserted) == impossible and all[at].at(0, :omitted) == impossible
-  prove move == :matched
+  proof the_walk_can_stop_uncut(lane, cell, moves.reversed(), last)
   moves.reverse()
-
-  // Either way, it earns what the total rises by, plus the threshold and its prices.
-  prove moves == ahead
-  spec alignment = traced(at, position, moves)
-  prove alignment.run_end == run_end and alignment.end == end
-  prove all[at].at(0, :matched) == all[at].total - terms.toll()
-  prove all[at].at(0, :matched)
-        + earned_by(alignment, scores, sequence)
-        - end_price
-        - (if position > 0 { scores.cut_price } else { 0 })
-      == all[end].total by {
-    cases position == 0
-  }
-
-  (at, position, moves)
+  (cell.at, 0, moves)
 }

@@ -9,11 +9,11 @@ import ./rows { Row }
 
 pub type Trellis<S: Key + Owned> {
   pub readonly lane: read Lane<S>,
-  rises: [Rise],
+  pub readonly rises: [Rise],
   loaded: List<Row>,  // The rows of one block.
   loaded_block: Size?,
 }
-  claim @lane.at() == @lane.sequence.size and are_rises(@rises) and @lane.has_totals(@rises)
+  claim @lane.is_finished() and are_rises(@rises) and @lane.has_totals(@rises)
   claim every row in @loaded { row.position_count() == @lane.scores.position_count() }
   claim @loaded.size == if @loaded_block is none { 0 } else { @lane.block_size }
   claim if @loaded_block is some(block) { are_from(@loaded, @lane.all, block * @lane.block_size) }
@@ -26,7 +26,7 @@ spec fn are_from(some_rows: [Row], all: [Row], start: Int) -> Bool {
 }
 
 internal fn Trellis.new<S: Key + Owned>(lane: Lane<S>, rises: [Rise]) -> Trellis<S> {
-  proved require lane.at() == lane.sequence.size and are_rises(rises) and lane.has_totals(rises)
+  proved require lane.is_finished() and are_rises(rises) and lane.has_totals(rises)
   claim identical(result.lane, lane)
 
   Trellis { lane, rises, loaded: [], loaded_block: none }

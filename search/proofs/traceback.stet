@@ -1,78 +1,25 @@
-// Lemmas about following a trellis back.
+// Why no other choice of hits gains more than the total, or finds what the hits have missed.
 
 part of traceback
 
-spec fn traced(start: Int, run_start: Int, moves: [Move]) -> Alignment {
-  end = start + hits.symbols_read(moves)
-  Alignment { start, end, run_start, run_end: run_start + hits.positions_passed(moves), moves }
-}
-
-// A hit can be under way in this cell, since the positions that are left could make up its score.
-spec fn is_in_reach(score: Int, position: Int, count: Int) -> Bool {
-  score >= (position - count) * max_step
-}
-
-// A cell that's in reach holds the best way to it from the cell before.
-proof fn step_back<S: Key + Owned>(
-  all: [Row],
-  scores: Scores<S>,
-  sequence: [S],
-  terms: Terms,
-  at: Int,
-  position: Int,
-  move: Move,
-) {
-  spec count = scores.position_count()
-  spec earlier = at - Int(move != :omitted)
-  spec passed = position - Int(move != :inserted)
-
-  require are_rows(all, scores, sequence, terms)
-  require 0 <= at <= sequence.size and 0 < position <= count
-  require is_in_reach(all[at].at(position, move), position, count)
-
-  claim earlier >= 0 and passed < count
-  claim all[at].at(position, move)
-    == if move == :matched {
-      all[earlier].best_match(scores, passed, terms.allowed_cuts(earlier, sequence.size))
-        + scores.bonus(sequence[earlier], passed)
-    } else {
-      all[earlier].best_way(scores.of(move), passed)
-    }
-}
-
-// A later row's total is never lower.
-proof fn totals_rise<S: Key + Owned>(
-  all: [Row],
-  scores: Scores<S>,
-  sequence: [S],
-  terms: Terms,
-  from: Int,
-  to: Int,
-) {
-  require are_rows(all, scores, sequence, terms) and 0 <= from <= to <= sequence.size
-  claim all[from].total <= all[to].total
-  decreases to
-
-  if from < to { totals_rise(all, scores, sequence, terms, from, to - 1) }
-}
-
 // However a hit goes on from a cell, the cell that it reaches is at least as high.
 proof fn no_path_beats_its_cell<S: Key + Owned>(
-  all: [Row],
-  scores: Scores<S>,
-  sequence: [S],
-  terms: Terms,
+  lane: Lane<S>,
   moves: [Move],
   at: Int,
   position: Int,
   last: Move,
   run_end: Int,
 ) {
-  require are_rows(all, scores, sequence, terms)
+  spec (all, scores, sequence, terms) = (lane.all, lane.scores, lane.sequence, lane.terms)
+
+  require lane.is_finished()
   require is_path(moves, position, run_end) and run_end <= scores.position_count()
   require 0 <= at and at + hits.symbols_read(moves) <= sequence.size
+
   claim all[at].at(position, last) + earned(scores, sequence, moves, at, position, last)
     <= all[at + hits.symbols_read(moves)].at(run_end, moves.last() else last)
+
   decreases moves.size
 
   if moves.first() is some(move) {
@@ -89,37 +36,22 @@ proof fn no_path_beats_its_cell<S: Key + Owned>(
       )
     }
 
-    no_path_beats_its_cell(
-      all,
-      scores,
-      sequence,
-      terms,
-      moves[1..],
-      next_at,
-      next_position,
-      move,
-      run_end,
-    )
+    no_path_beats_its_cell(lane, moves[1..], next_at, next_position, move, run_end)
   }
 }
 
 // An allowed hit gains no more than the total rises along its stretch.
-proof fn no_hit_beats_the_total<S: Key + Owned>(
-  all: [Row],
-  scores: Scores<S>,
-  sequence: [S],
-  terms: Terms,
-  rival: Alignment,
-) {
+proof fn no_hit_beats_the_total<S: Key + Owned>(lane: Lane<S>, rival: Alignment) {
+  spec (all, scores, sequence, terms) = (lane.all, lane.scores, lane.sequence, lane.terms)
   spec (start, end, moves) = (rival.start, rival.end, rival.moves)
 
-  require are_rows(all, scores, sequence, terms)
+  require lane.is_finished()
   require is_allowed(rival, terms.kind, scores.position_count(), sequence.size)
 
   claim all[start].total + gain_of(rival, scores, sequence, terms) <= all[end].total
 
   if rival.run_start == 0 {
-    no_path_beats_its_cell(all, scores, sequence, terms, moves, start, 0, :matched, rival.run_end)
+    no_path_beats_its_cell(lane, moves, start, 0, :matched, rival.run_end)
   } else {
     prove hits.symbols_read(moves) == 1 + hits.symbols_read(moves[1..])
     prove all[start + 1].follows(
@@ -130,10 +62,7 @@ proof fn no_hit_beats_the_total<S: Key + Owned>(
       terms.toll(),
     )
     no_path_beats_its_cell(
-      all,
-      scores,
-      sequence,
-      terms,
+      lane,
       moves[1..],
       start + 1,
       rival.run_start + 1,
@@ -163,7 +92,7 @@ proof fn no_choice_beats_the_total<S: Key + Owned>(
   if rivals.last() is some(last) {
     spec (earlier, own) = (rivals[..rivals.size - 1], last.alignment)
     no_choice_beats_the_total(lanes, rises, profiles, sequence, terms, earlier, own.start)
-    no_hit_beats_the_total(lanes[last.profile].all, profiles[last.profile], sequence, terms, own)
+    no_hit_beats_the_total(lanes[last.profile], own)
     total_never_falls(rises, own.end, end)
   }
 }
