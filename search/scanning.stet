@@ -2,6 +2,19 @@
 //
 // Each profile has its own lane of rows, but they share one total. So a hit can begin wherever any
 // profile's hit ends, and all of them compete.
+//
+// The plain way to share it is to race the lanes. They all read one symbol, and if any hits end
+// there and beat the total, the best of those raises it for every lane. But racing them all takes
+// up to nine times as long once they don't fit in the processor's cache. So the sequence is cut
+// into short legs, and each leg is read in up to three passes, which give the same rows:
+//
+// 1. Each lane tries the leg alone. If none finds a hit, the leg is done. Otherwise the total will
+//    rise, which changes every lane's rows, so they all go back to the leg's start.
+// 2. The lanes that found a hit race, and that settles where the total rises.
+// 3. Each of the others keeps pace: it reads the leg alone, with the totals from the race. It found
+//    no hit that beats the old total, so it can't find one that beats those.
+
+part proofs/scanning
 
 import ./lanes { Lane }
 import ./rises { Rise, are_rises, total_at, total_never_falls, totals_after }
@@ -35,21 +48,6 @@ pub spec fn have_read<S: Key + Owned>(
   }
 }
 
-// The racing lanes have read `to` symbols and the others `from`.
-spec fn stand_at<S: Key + Owned>(lanes: [Lane<S>], is_racing: [Bool], from: Int, to: Int) -> Bool {
-  lanes.size == is_racing.size and from <= to and every p, lane in lanes {
-    lane.at() == if is_racing[p] { to } else { from }
-  }
-}
-
-spec fn have_room<S: Key + Owned>(lanes: [Lane<S>], to: Int) -> Bool {
-  every lane in lanes { to <= lane.sequence.size }
-}
-
-spec fn go_on_from<S: Key + Owned>(lanes: [Lane<S>], earlier: [Lane<S>], at: Int) -> Bool {
-  lanes.size == earlier.size and every p, lane in lanes { lane.goes_on_from(earlier[p], at) }
-}
-
 // Reads the whole sequence. Returns each profile's lane, and the places where the total rises.
 pub fn scan<S: Key + Owned>(
   profiles: [read Scores<S>],
@@ -59,6 +57,8 @@ pub fn scan<S: Key + Owned>(
   claim have_read(result.0, sequence.size, profiles, sequence, terms) and agree(result.0, result.1)
 
   var lanes = profiles.map(scores => Lane.new(scores, sequence, terms)), rises = List<Rise>()
+
+  // A single lane stays in the cache, so trying a leg first would only have it read its hits twice.
   if lanes.size == 1 {
     race(edit lanes, [true], edit rises, 0, sequence.size)
     return (lanes, rises)
@@ -78,103 +78,68 @@ pub fn scan<S: Key + Owned>(
   (lanes, rises)
 }
 
-// Reads the symbols `from..to` in every lane.
-//
-// Racing all the lanes would give the same rows, but takes up to nine times as long once they don't
-// fit in the cache. So each first reads the leg alone, and only those that find a hit then race.
-// The others can't raise the total whatever the racers find, so there's at most one more round.
+// Reads the symbols `from..to` in every lane, and adds the rises there.
 fn read_leg<S: Key + Owned>(edit lanes: [Lane<S>], edit rises: List<Rise>, from: Size, to: Size) {
   proved require agree(lanes, rises) and have_room(lanes, to) and from <= to
   proved require every lane in lanes { lane.at() == from }
   claim agree(lanes, rises) and go_on_from(lanes, old lanes, from)
   claim every lane in lanes { lane.at() == to }
 
-  (starts, earlier) = (lanes.map(lane => copy lane.row), rises.size)
-  var is_racing = List.filled(lanes.size, false)
-  loop {
-    // The racers have read the leg and set its rises, and the others are still at its start.
-    invariant agree(lanes, rises) and stand_at(lanes, is_racing, from, to)
-    invariant go_on_from(lanes, old lanes, from) and (old rises).is_prefix_of(rises)
-    decreases is_racing.count(races => not races)
+  starts = lanes.map(lane => copy lane.row)
+  is_racing = try_leg(edit lanes, rises, from, to)
+  if not is_racing.has(true) { return }
 
-    if keep_pace(edit lanes, edit is_racing, rises, from, to) { return }
+  spec tried = lanes
+  for p, row in starts {
+    invariant go_on_from(lanes, old lanes, from) and every q in 0..p { lanes[q].at() == from }
 
-    rises.truncate(earlier)
-    for p, row in starts {
-      invariant go_on_from(lanes, old lanes, from) and every q in 0..p { lanes[q].at() == from }
-
-      lanes[p].go_back(from, row)
-    }
-
-    race(edit lanes, is_racing, edit rises, from, to)
+    lanes[p].go_back(from, row)
   }
+
+  race(edit lanes, is_racing, edit rises, from, to)
+  keep_pace(edit lanes, is_racing, rises, from, to, proof_only(tried))
 }
 
-// Has each lane that isn't racing read the leg alone, with the totals that the rises give. Returns
-// false if any finds a hit that beats those, and marks each such lane as racing.
-fn keep_pace<S: Key + Owned>(
+// Has each lane read the symbols `from..to` alone, or up to its first hit. Returns which found one.
+fn try_leg<S: Key + Owned>(
   edit lanes: [Lane<S>],
-  edit is_racing: [Bool],
   rises: [Rise],
   from: Size,
   to: Size,
-) -> Bool {
-  proved require agree(lanes, rises)
-    and stand_at(lanes, is_racing, from, to)
-    and have_room(lanes, to)
-  claim go_on_from(lanes, old lanes, from)
-  claim if result {
-    agree(lanes, rises) and every lane in lanes { lane.at() == to }
-  } else {
-    is_racing.count(races => not races) < (old is_racing).count(races => not races)
+) -> List<Bool> {
+  proved require agree(lanes, rises) and have_room(lanes, to) and from <= to
+  proved require every lane in lanes { lane.at() == from }
+  claim result.size == lanes.size and go_on_from(lanes, old lanes, from)
+  claim every p, lane in lanes {
+    result[p] or (finds_nothing(lane, from, to) and lane.has_totals(rises))
   }
 
-  totals = totals_after(rises, from, to)
-  var have_kept_pace = true
+  var has_hit = List.filled(lanes.size, false)
   for p in 0..lanes.size {
-    invariant lanes.size == is_racing.size == (old lanes).size
-    invariant every q in p..lanes.size {
-      identical(lanes[q], (old lanes)[q]) and is_racing[q] == (old is_racing)[q]
-    }
+    invariant has_hit.size == lanes.size and go_on_from(lanes, old lanes, from)
+    invariant every q in p..lanes.size { identical(lanes[q], (old lanes)[q]) }
+    invariant every q in 0..p { has_hit[q] or finds_nothing(lanes[q], from, to) }
 
-    invariant every q, lane in lanes { lane.goes_on_from((old lanes)[q], (old lanes)[q].at()) }
-    invariant if have_kept_pace {
-      every q in 0..p { lanes[q].at() == to and lanes[q].has_totals(rises) }
-    }
-
-    invariant is_racing.count(races => not races) + Int(not have_kept_pace)
-      <= (old is_racing).count(races => not races)
-
-    if is_racing[p] or stays_within(edit lanes[p], totals, from, proof_only(rises)) { continue }
-    is_racing[p] = true
-    have_kept_pace = false
+    has_hit[p] = finds_hit(edit lanes[p], from, to)
   }
 
-  have_kept_pace
+  has_hit
 }
 
-// Reads a symbol for each total. Stops and returns false if one of the lane's own hits beats it.
-fn stays_within<S: Key + Owned>(
-  edit lane: Lane<S>,
-  totals: [Int],
-  from: Size,
-  rises: ProofOnly<List<Rise>>,
-) -> Bool {
-  proved require lane.at() == from and from + totals.size <= lane.sequence.size
-  proved require are_rises(rises) and lane.has_totals(rises)
-  proved require every i, total in totals { total == total_at(rises, from + i + 1) }
-  claim lane.goes_on_from(old lane, from)
-  claim if result { lane.at() == from + totals.size and lane.has_totals(rises) }
+// Reads the symbols `from..to`, but stops and returns true if a hit raises the lane's total.
+fn finds_hit<S: Key + Owned>(edit lane: Lane<S>, from: Size, to: Size) -> Bool {
+  proved require lane.at() == from <= to <= lane.sequence.size
+  claim lane.goes_on_from(old lane, from) and (result or finds_nothing(lane, from, to))
 
-  for i, total in totals {
-    invariant lane.goes_on_from(old lane, from) and lane.at() == from + i and lane.has_totals(rises)
+  total = lane.row.total
+  for at in from..to {
+    invariant lane.goes_on_from(old lane, from) and finds_nothing(lane, from, at)
 
-    proof total_never_falls(rises, from + i, from + i + 1)
-    lane.read_symbol(from + i, total)
-    if lane.row.total > total { return false }
+    lane.read_symbol(at, total)
+    if lane.row.total > total { return true }
   }
 
-  true
+  false
 }
 
 // Has the racing lanes read the symbols `from..to` side by side, and adds the rises there.
@@ -197,12 +162,15 @@ fn race<S: Key + Owned>(
 
     spec (earlier_lanes, earlier_rises) = (lanes, rises)
     prove every rise in rises { rise.end <= at }
-    if read_together(edit lanes, is_racing, at, total) is some(profile) {
-      total = lanes[profile].row.total
-      rises.push(Rise { end: at + 1, profile, total })
+    highest = read_together(edit lanes, is_racing, at, total)
+    if highest > total {
+      total = highest
+      rises.push(Rise { end: at + 1, profile: winner(lanes, is_racing, at, total), total })
+      raise_totals(edit lanes, is_racing, total)
       prove rises[..rises.size - 1] == earlier_rises
     }
 
+    // A rise here changes no earlier total, so every lane still has the totals that the rises give.
     prove every i in 0..at + 1 { total_at(rises, i) == total_at(earlier_rises, i) }
     prove total == total_at(rises, at + 1) == total_at(rises, at + 2)
     prove every p, lane in lanes { lane.goes_on_from(earlier_lanes[p], earlier_lanes[p].at()) }
@@ -210,81 +178,136 @@ fn race<S: Key + Owned>(
   }
 }
 
-// The lane has read one more symbol if it's racing, and is otherwise unchanged.
-spec fn has_stepped<S: Key + Owned>(lane: Lane<S>, earlier: Lane<S>, is_racing: Bool) -> Bool {
-  if not is_racing { return identical(lane, earlier) }
-  lane.at() == earlier.at() + 1 and lane.goes_on_from(earlier, earlier.at())
-}
-
-// Has the racing lanes read the symbol at `at`, from the total `before`. Returns the one whose hit
-// raises the total, if any does.
+// Has the racing lanes read the symbol at `at`, from the total `before`. Returns the highest total
+// that any of them then has.
 fn read_together<S: Key + Owned>(
   edit lanes: [Lane<S>],
   is_racing: [Bool],
   at: Size,
   before: Int,
-) -> Size? {
+) -> Int {
   proved require lanes.size == is_racing.size and have_room(lanes, at + 1)
   proved require every p, lane in lanes {
     if is_racing[p] { lane.at() == at and lane.row.total == before }
   }
 
   claim every p, lane in lanes { has_stepped(lane, (old lanes)[p], is_racing[p]) }
-  claim if result is some(p) {
-    p < lanes.size
-      and is_racing[p]
-      and before < lanes[p].row.total <= max_total
-      and lanes[p].row.total == lanes[p].best_end(at + 1)
-  }
-
   claim every p, lane in lanes {
     if is_racing[p] {
-      lane.row.total == if result is some(q) { lanes[q].row.total } else { before }
+      lane.row.total == max(before, lane.best_end(at + 1)) <= result
     }
   }
 
-  var best: Size? = none, total = before
+  claim result == before or any p, lane in lanes { is_racing[p] and lane.row.total == result }
+
+  var highest = before
   for p in 0..lanes.size {
     invariant every q, lane in lanes { has_stepped(lane, (old lanes)[q], q < p and is_racing[q]) }
     invariant every q in 0..p {
-      if is_racing[q] { before <= lanes[q].row.total <= total }
-    }
-
-    invariant if best is some(q) {
-      q < p
-        and is_racing[q]
-        and before < total
-        and total == lanes[q].row.total == lanes[q].best_end(at + 1)
-    } else {
-      total == before
-    }
-
-    if not is_racing[p] { continue }
-    lanes[p].read_symbol(at, before)
-    own = lanes[p].row.total
-
-    // A tie goes to the run that ends first, and then to the first profile.
-    if own > total
-        or (own == total and best is some(q) and lanes[p].run_end(at) < lanes[q].run_end(at)) {
-      (best, total) = (p, own)
-    }
-  }
-
-  winner = try best
-  spec won = lanes[winner]
-  prove total <= max_total
-  for p in 0..lanes.size {
-    invariant every q, lane in lanes { has_stepped(lane, (old lanes)[q], is_racing[q]) }
-    invariant every q, lane in lanes {
       if is_racing[q] {
-        lane.row.total <= total and (q >= p or lane.row.total == total)
+        lanes[q].row.total == max(before, lanes[q].best_end(at + 1)) <= highest
       }
     }
 
-    invariant identical(lanes[winner], won)
+    invariant highest == before or any q in 0..p { is_racing[q] and lanes[q].row.total == highest }
+
+    if not is_racing[p] { continue }
+    lanes[p].read_symbol(at, before)
+    highest = max(highest, lanes[p].row.total)
+  }
+
+  highest
+}
+
+// Returns the racing lane whose hit raised the total to `total` with the symbol at `at`. A tie goes
+// to the run that ends first, and then to the first profile.
+fn winner<S: Key + Owned>(lanes: [Lane<S>], is_racing: [Bool], at: Size, total: Int) -> Size {
+  proved require lanes.size == is_racing.size
+  proved require any p, lane in lanes { is_racing[p] and lane.row.total == total }
+  claim result < lanes.size and is_racing[result] and lanes[result].row.total == total
+
+  var best: Size? = none
+  for p, lane in lanes {
+    invariant if best is some(q) {
+      q < p and is_racing[q] and lanes[q].row.total == total
+    } else {
+      every q in 0..p { not is_racing[q] or lanes[q].row.total != total }
+    }
+
+    if not is_racing[p] or lane.row.total != total { continue }
+    if best is some(q) and lanes[q].run_end(at) <= lane.run_end(at) { continue }
+    best = p
+  }
+
+  best else never
+}
+
+// Raises every racing lane to the winner's total, so that its next hit can begin from there.
+fn raise_totals<S: Key + Owned>(edit lanes: [Lane<S>], is_racing: [Bool], total: Int) {
+  proved require lanes.size == is_racing.size and total <= max_total
+  proved require every p, lane in lanes {
+    if is_racing[p] { lane.at() > 0 and lane.row.total <= total }
+  }
+
+  claim every p, lane in lanes { is_raised(lane, (old lanes)[p], is_racing[p], total) }
+
+  for p in 0..lanes.size {
+    invariant every q, lane in lanes {
+      is_raised(lane, (old lanes)[q], q < p and is_racing[q], total)
+    }
 
     if is_racing[p] and lanes[p].row.total < total { lanes[p].raise_total(total) }
   }
+}
 
-  winner
+// Has each lane that didn't race read the symbols `from..to` alone, with the totals that the rises
+// give. `tried` has the lanes as they were once they had tried the leg.
+fn keep_pace<S: Key + Owned>(
+  edit lanes: [Lane<S>],
+  is_racing: [Bool],
+  rises: [Rise],
+  from: Size,
+  to: Size,
+  tried: ProofOnly<List<Lane<S>>>,
+) {
+  proved require agree(lanes, rises) and stand_at(lanes, is_racing, from, to)
+  proved require have_room(lanes, to) and go_on_from(lanes, tried, from)
+  proved require every p, lane in tried { is_racing[p] or finds_nothing(lane, from, to) }
+  claim agree(lanes, rises) and go_on_from(lanes, old lanes, from)
+  claim every lane in lanes { lane.at() == to }
+
+  totals = totals_after(rises, from, to)
+  for p in 0..lanes.size {
+    invariant every q in p..lanes.size { identical(lanes[q], (old lanes)[q]) }
+    invariant every q, lane in lanes { lane.goes_on_from((old lanes)[q], (old lanes)[q].at()) }
+    invariant every q in 0..p { lanes[q].at() == to and lanes[q].has_totals(rises) }
+
+    if is_racing[p] { continue }
+    read_with_totals(edit lanes[p], totals, from, proof_only(rises), proof_only(tried[p]))
+  }
+}
+
+// Reads a symbol for each total, in a lane that found nothing when it tried them.
+fn read_with_totals<S: Key + Owned>(
+  edit lane: Lane<S>,
+  totals: [Int],
+  from: Size,
+  rises: ProofOnly<List<Rise>>,
+  tried: ProofOnly<Lane<S>>,
+) {
+  spec to = from + totals.size
+
+  proved require lane.at() == from and lane.goes_on_from(tried, from)
+  proved require finds_nothing(tried, from, to) and are_rises(rises) and lane.has_totals(rises)
+  proved require every i, total in totals { total == total_at(rises, from + i + 1) }
+  claim lane.goes_on_from(old lane, from) and lane.at() == to and lane.has_totals(rises)
+
+  for i, total in totals {
+    invariant lane.goes_on_from(old lane, from) and lane.at() == from + i and lane.has_totals(rises)
+    invariant lane.row.trails(tried.all[from + i])
+
+    proof total_never_falls(rises, from + i, from + i + 1)
+    lane.read_symbol(from + i, total)
+    proof a_higher_total_finds_nothing_new(lane, tried, from + i)
+  }
 }
