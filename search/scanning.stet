@@ -116,7 +116,6 @@ fn try_leg<S: Key + Owned>(
 
   var has_hit = List.filled(lanes.size, false)
   for p in 0..lanes.size {
-    invariant has_hit.size == lanes.size and go_on_from(lanes, old lanes, from)
     invariant every q in p..lanes.size { identical(lanes[q], (old lanes)[q]) }
     invariant every q in 0..p { has_hit[q] or finds_nothing(lanes[q], from, to) }
 
@@ -133,8 +132,6 @@ fn finds_hit<S: Key + Owned>(edit lane: Lane<S>, from: Size, to: Size) -> Bool {
 
   total = lane.row.total
   for at in from..to {
-    invariant lane.goes_on_from(old lane, from) and finds_nothing(lane, from, at)
-
     lane.read_symbol(at, total)
     if lane.row.total > total { return true }
   }
@@ -203,13 +200,6 @@ fn read_together<S: Key + Owned>(
   var highest = before
   for p in 0..lanes.size {
     invariant every q, lane in lanes { has_stepped(lane, (old lanes)[q], q < p and is_racing[q]) }
-    invariant every q in 0..p {
-      if is_racing[q] {
-        lanes[q].row.total == max(before, lanes[q].best_end(at + 1)) <= highest
-      }
-    }
-
-    invariant highest == before or any q in 0..p { is_racing[q] and lanes[q].row.total == highest }
 
     if not is_racing[p] { continue }
     lanes[p].read_symbol(at, before)
@@ -279,7 +269,6 @@ fn keep_pace<S: Key + Owned>(
   totals = totals_after(rises, from, to)
   for p in 0..lanes.size {
     invariant every q in p..lanes.size { identical(lanes[q], (old lanes)[q]) }
-    invariant every q, lane in lanes { lane.goes_on_from((old lanes)[q], (old lanes)[q].at()) }
     invariant every q in 0..p { lanes[q].at() == to and lanes[q].has_totals(rises) }
 
     if is_racing[p] { continue }

@@ -13,7 +13,7 @@ import ./lanes { Lane }
 import ./rises { Rise, total_at, total_is_the_last_passed, total_never_falls }
 import ./rows { impossible, max_step }
 import ./scanning { agree, have_read, scan }
-import ./scores { Scores, max_positions }
+import ./scores { Scores }
 import ./stretches { are_apart }
 import ./terms { Terms }
 import ./trellis { Trellis }

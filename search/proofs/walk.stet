@@ -109,11 +109,10 @@ proof fn the_walk_can_step_back<S: Key + Owned>(
 
   claim leads_to(lane, earlier, [cell.move] + ahead, last)
 
-  a_cell_comes_from_the_one_before(lane, cell)
-  prove ([cell.move] + ahead)[1..] == ahead
-
-  // A step gains little enough that the earlier cell is in reach, and only a match gains at all.
+  // A step gains little enough that the earlier cell is in reach.
   prove -max_step <= step <= max_step
+
+  // Only a match can gain at all.
   prove if cell.move != :matched { step < 0 }
 }
 
@@ -134,7 +133,6 @@ proof fn the_walk_can_stop_at_a_cut<S: Key + Owned>(
   claim explains_rise(lane, traced(at, position, [cell.move] + ahead), last.at)
 
   a_cell_comes_from_the_one_before(lane, cell)
-  prove ([cell.move] + ahead)[1..] == ahead
 }
 
 // Before the first position, the only cell in reach stands for a hit that's about to begin.
@@ -148,6 +146,4 @@ proof fn the_walk_can_stop_uncut<S: Key + Owned>(
   claim explains_rise(lane, traced(cell.at, 0, ahead), last.at)
 
   prove lane.all[cell.at].is_settled(lane.scores, lane.terms.toll())
-  prove lane.scores.position_count() <= max_positions
-  prove cell.move == :matched
 }
