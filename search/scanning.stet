@@ -86,7 +86,7 @@ fn read_leg<S: Key + Owned>(edit lanes: [Lane<S>], edit rises: List<Rise>, from:
   claim every lane in lanes { lane.at() == to }
 
   starts = lanes.map(lane => copy lane.row)
-  is_racing = try_leg(edit lanes, rises, from, to)
+  is_racing = try_leg(edit lanes, from, to)
   if not is_racing.has(true) { return }
 
   spec tried = lanes
@@ -101,18 +101,10 @@ fn read_leg<S: Key + Owned>(edit lanes: [Lane<S>], edit rises: List<Rise>, from:
 }
 
 // Has each lane read the symbols `from..to` alone, or up to its first hit. Returns which found one.
-fn try_leg<S: Key + Owned>(
-  edit lanes: [Lane<S>],
-  rises: [Rise],
-  from: Size,
-  to: Size,
-) -> List<Bool> {
-  proved require agree(lanes, rises) and have_room(lanes, to) and from <= to
-  proved require every lane in lanes { lane.at() == from }
+fn try_leg<S: Key + Owned>(edit lanes: [Lane<S>], from: Size, to: Size) -> List<Bool> {
+  proved require from <= to and have_room(lanes, to) and every lane in lanes { lane.at() == from }
   claim result.size == lanes.size and go_on_from(lanes, old lanes, from)
-  claim every p, lane in lanes {
-    result[p] or (finds_nothing(lane, from, to) and lane.has_totals(rises))
-  }
+  claim every p, lane in lanes { result[p] or finds_nothing(lane, from, to) }
 
   var has_hit = List.filled(lanes.size, false)
   for p in 0..lanes.size {
@@ -157,8 +149,10 @@ fn race<S: Key + Owned>(
     invariant agree(lanes, rises) and stand_at(lanes, is_racing, from, at)
     invariant total == total_at(rises, at) == total_at(rises, at + 1)
 
-    spec (earlier_lanes, earlier_rises) = (lanes, rises)
+    // Every rise so far is before this symbol's, so a new one goes at the end.
     prove every rise in rises { rise.end <= at }
+    spec (earlier_lanes, earlier_rises) = (lanes, rises)
+
     highest = read_together(edit lanes, is_racing, at, total)
     if highest > total {
       total = highest

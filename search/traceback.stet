@@ -39,9 +39,7 @@ pub fn best_hits<S: Key + Owned>(
       unclaimed <= later.hit.start and is_sound(later, profiles, sequence, terms)
     }
 
-    invariant every i in 0..found.size {
-      every j in 0..i { found[i].hit.end <= found[j].hit.start }
-    }
+    invariant are_apart(found.reversed())
 
     // The hits that are left to find gain the total at the last rise that's still free.
     invariant every j in k..rises.size { rises[j].end > unclaimed }
