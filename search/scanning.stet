@@ -153,10 +153,9 @@ fn race<S: Key + Owned>(
     prove every rise in rises { rise.end <= at }
     spec (earlier_lanes, earlier_rises) = (lanes, rises)
 
-    highest = read_together(edit lanes, is_racing, at, total)
-    if highest > total {
-      total = highest
-      rises.push(Rise { end: at + 1, profile: winner(lanes, is_racing, at, total), total })
+    if read_together(edit lanes, is_racing, at, total) is some(leader) {
+      total = lanes[leader].row.total
+      rises.push(Rise { end: at + 1, profile: settle_tie(lanes, is_racing, at, leader), total })
       raise_totals(edit lanes, is_racing, total)
       prove rises[..rises.size - 1] == earlier_rises
     }
@@ -169,61 +168,62 @@ fn race<S: Key + Owned>(
   }
 }
 
-// Has the racing lanes read the symbol at `at`, from the total `before`. Returns the highest total
-// that any of them then has.
+// Has the racing lanes read the symbol at `at`, from the total `before`. If that raises any
+// of their totals, returns the first lane with the highest.
 fn read_together<S: Key + Owned>(
   edit lanes: [Lane<S>],
   is_racing: [Bool],
   at: Size,
   before: Int,
-) -> Int {
+) -> Size? {
   proved require lanes.size == is_racing.size and have_room(lanes, at + 1)
   proved require every p, lane in lanes {
     if is_racing[p] { lane.at() == at and lane.row.total == before }
   }
 
   claim every p, lane in lanes { has_stepped(lane, (old lanes)[p], is_racing[p]) }
+  claim if result is some(p) {
+    p < lanes.size and is_racing[p] and lanes[p].row.total > before
+  }
+
   claim every p, lane in lanes {
+    highest = if result is some(q) { lanes[q].row.total } else { before }
     if is_racing[p] {
-      lane.row.total == max(before, lane.best_end(at + 1)) <= result
+      lane.row.total == max(before, lane.best_end(at + 1)) <= highest
     }
   }
 
-  claim result == before or any p, lane in lanes { is_racing[p] and lane.row.total == result }
-
-  var highest = before
+  var leader: Size? = none, total = before
   for p in 0..lanes.size {
     invariant every q, lane in lanes { has_stepped(lane, (old lanes)[q], q < p and is_racing[q]) }
+    invariant if leader is some(q) {
+      q < p and is_racing[q] and before < total == lanes[q].row.total
+    } else {
+      total == before
+    }
 
     if not is_racing[p] { continue }
     lanes[p].read_symbol(at, before)
-    highest = max(highest, lanes[p].row.total)
+    if lanes[p].row.total > total { (leader, total) = (p, lanes[p].row.total) }
   }
 
-  highest
+  leader
 }
 
-// Returns the racing lane whose hit raised the total to `total` with the symbol at `at`. A tie goes
-// to the run that ends first, and then to the first profile.
-fn winner<S: Key + Owned>(lanes: [Lane<S>], is_racing: [Bool], at: Size, total: Int) -> Size {
-  proved require lanes.size == is_racing.size
-  proved require any p, lane in lanes { is_racing[p] and lane.row.total == total }
-  claim result < lanes.size and is_racing[result] and lanes[result].row.total == total
+// Returns the lane whose hit wins, of the leader and the later racers that reached the same total
+// with the symbol at `at`. A tie goes to the run that ends first, and then to the first profile.
+fn settle_tie<S: Key + Owned>(lanes: [Lane<S>], is_racing: [Bool], at: Size, leader: Size) -> Size {
+  proved require leader < lanes.size == is_racing.size and is_racing[leader]
+  claim result < lanes.size and is_racing[result]
+  claim lanes[result].row.total == lanes[leader].row.total
 
-  var best: Size? = none
-  for p, lane in lanes {
-    invariant if best is some(q) {
-      q < p and is_racing[q] and lanes[q].row.total == total
-    } else {
-      every q in 0..p { not is_racing[q] or lanes[q].row.total != total }
-    }
-
-    if not is_racing[p] or lane.row.total != total { continue }
-    if best is some(q) and lanes[q].run_end(at) <= lane.run_end(at) { continue }
-    best = p
+  var winner = leader
+  for p in leader + 1..lanes.size {
+    is_tied = is_racing[p] and lanes[p].row.total == lanes[leader].row.total
+    if is_tied and lanes[p].run_end(at) < lanes[winner].run_end(at) { winner = p }
   }
 
-  best else never
+  winner
 }
 
 // Raises every racing lane to the winner's total, so that its next hit can begin from there.
