@@ -1,7 +1,16 @@
 # kindred
-A Stet package that learns a family of sequences from aligned examples, such as variants of a tune, a gene or a work routine, and finds new members in longer sequences. It builds a profile hidden Markov model, which forgives changes at the positions where the examples varied.
+kindred is a Stet package that learns a family of sequences from a few examples, and then finds new members of that family in longer sequences. The examples can be variants of a gene, a tune or a work routine. You line them up in columns, with gaps, and it builds a *profile* (a profile hidden Markov model), which forgives changes at the positions where the examples varied. A search returns *hits*, which are scored stretches of the sequence, each aligned with the profile.
 
-Add it to your project with `stet add PATH/TO/THIS/FOLDER local/kindred`.
+## A first search
+Make a project, and add this folder to it.
+
+```sh
+stet new finder tool empty
+cd finder
+stet add PATH/TO/THIS/FOLDER local/kindred
+```
+
+Put this program in src/main.stet, and run it with `stet run src/main.stet`. It builds a profile from four variants of a gene's promoter, in which `-` is a gap, and searches some DNA with it.
 
 ```stet
 import local/kindred { Profile }
@@ -21,7 +30,22 @@ fn main() {
 28..43 14.4 TTGACAAA[A]TATGAT
 ```
 
-A symbol can be of any type that can be a Map's key and owns its data: a Char, an Int, a Text or a variant of your own. An example is a `List<S?>`, with `none` for each gap. [demo/main.stet](demo/main.stet) also has a tune, a routine, a member in pieces and a search of both strands. Build it with `stet build demo/main.stet -o tmp/demo`, and run `tmp/demo`.
+Each line gives a hit's stretch, its score in bits and its alignment. Neither hit is one of the examples, and the second has an inserted symbol, which is shown in brackets.
+
+A symbol can be of any type that can be a Map's key and owns its data, such as a Char, an Int, a Text or a variant of your own. An example is a `List<S?>`, with `none` for each gap. [demo/main.stet](demo/main.stet) also has a tune, a routine, a member in pieces and a search of both strands. To see them, run `stet run demo/main.stet` in this folder.
+
+The sections below cover [searching](#searching), [building a profile](#building-a-profile), [fragments](#finding-fragments), [joining](#joining-pieces), [several profiles](#searching-with-several-profiles), [weights](#how-examples-are-weighed) and [costs](#time-and-memory). The last three say [what's proved](#whats-proved), what's checked as it runs, and [what's only tested](#whats-only-tested).
+
+## Searching
+`profile.search(sequence)` returns hits from left to right. They never overlap, and where stretches compete for symbols, the hits are those that exceed the threshold by the most in total.
+- A hit's `start` and `end` give its stretch, `sequence[start..end]`.
+- Its `run_start` and `run_end` give the *run* of positions that it's aligned with, `profile.positions[run_start..run_end]`. That's all of them, unless you search for fragments.
+- Its `score` is in bits. At 10, the profile is 2^10 times as likely to produce this alignment as the *background*, which stands for unrelated material, is to produce the stretch. A search for fragments takes its prices off that.
+- Its `steps` are the alignment. Each is `:matched(position, at)`, `:inserted(at)` or `:omitted(position)`, where `at` is an index into the sequence. `hit.alignment_text(sequence)` shows them on one line.
+
+A hit has to score above a threshold, which you can set in bits, as in `search(sequence, threshold: 12.0)`. It can't be negative. The default is log2 of the sequence's size, at which random background symbols give at most one hit on average. For at most one in 100 searches, pass `kindred.chance_threshold(sequence.size, 0.01)`.
+
+**In a long sequence, the default threshold can exceed a short profile's best score,** and then the search finds nothing, with no warning. The profile of `QRSTUVWZ` gives its own example 16.80 bits, so by default it finds that before 100,000 other symbols, but not before 120,000. A search with several profiles has a higher default, and one for fragments has lower scores. To check, search an example alone with `threshold: 0.0`, and compare its score with `kindred.chance_threshold(sequence.size, 1.0)`. If it's too low, pass a threshold below that score and expect more chance hits, or build the profile from longer examples.
 
 ## Building a profile
 `Profile.new(examples)` takes three options.
@@ -29,29 +53,19 @@ A symbol can be of any type that can be a Map's key and owns its data: a Char, a
 | Option | Default | Meaning |
 |-|-|-|
 | `gap_limit` | 50 | A column becomes a position if its weighted share of gaps is below this percentage. The symbols in other columns are insertions. |
-| `near_identical` | 80 | Two examples are near if they agree in at least this percentage of the columns where either has a symbol. Near examples share their weight, as described below. |
-| `background` | `[]` | A sample of the material that you'll search. Without one, the examples' symbols are taken to be equally common. Give one if some symbols are much commoner than others, or the examples lack many. |
+| `near_identical` | 80 | Two examples are near if they agree in at least this percentage of the columns where either has a symbol. Near examples [share their weight](#how-examples-are-weighed), and exact repeats are dropped. |
+| `background` | `[]` | This is a sample of the material that you'll search. Without one, the examples' symbols are taken to be equally common. Give one if some symbols are much commoner than others, or the examples lack many. |
 
-Exact repeats are dropped, and then the examples are weighed. A crowd is an example and all those that are near it. An example whose own crowd has n members has a stake of 1/n, and a crowd's pot is the sum of its members' stakes. Each example weighs its stake's share of the largest pot that it's in. So n examples that are all near each other, and near no others, weigh 1/n each.
+`Profile.new` fails with a `Problem` if there are no examples, their lengths differ, no column is below the limit, or only one symbol is known.
 
-An example is *partial* if more than half of the different examples each have more than twice as many symbols as it has. The gaps at its ends are then taken for missing data. It *reaches* from its first symbol's column to its last, or nowhere if it has no symbol, while any other example reaches every column. A column's share of gaps is taken among the examples that reach it, and an example only counts toward the moves into a position if it reaches that position and the previous one, if any. Its weight and its symbols count like any other's, and a gap inside it is still a gap.
+To inspect the model, read `profile.positions[i].column`, `profile.symbol_odds(i, symbol)`, and `profile.positions[i].moves`, which has the odds of matching position i, of inserting a symbol before it, and of omitting it. `profile.effective_examples` is the sum of the examples' weights.
+
+**With an uneven background, a hit can lose more by a change where the examples varied.** A new symbol is always likelier there than where they agreed, but a hit also loses what the symbol that's replaced would have earned, and a rare symbol earns more.
+
+### Partial examples
+An example is *partial* if more than half of the different examples each have more than twice as many symbols as it has. The gaps at its ends are then taken for missing data, while those at any other example's ends are omissions. It *reaches* from its first symbol's column to its last, or nowhere if it has no symbol, while any other example reaches every column. A column's share of gaps is taken among the examples that reach it, and an example only counts toward the moves into a position if it reaches that position and the previous one, if any. Its weight and its symbols count like any other's, and a gap inside it is still a gap.
 
 **Longer pieces, or too many, can still shrink a profile.** A piece with at least half as many symbols as the complete examples isn't partial, and short pieces may not be once they're half of the different examples. Their end gaps then count as omissions, and one such piece can weigh as much as a whole crowd of near copies. So check `profile.positions.size`, and if it's too small, leave pieces out or raise `gap_limit`.
-
-It fails with a `Problem` if there are no examples, their lengths differ, no column is below the limit, or only one symbol is known.
-
-To inspect the model, read `profile.positions[i].column`, `profile.symbol_odds(i, symbol)`, and `profile.positions[i].moves`, which has the odds of matching position i, of inserting a symbol before it, and of omitting it. `profile.effective_examples` is the sum of the weights.
-
-## Searching
-`profile.search(sequence)` returns hits from left to right. Each has:
-- `start` and `end`, for the stretch `sequence[start..end]`.
-- `run_start` and `run_end`, for the run `profile.positions[run_start..run_end]` that it's aligned with. That's all of them, unless you search for fragments.
-- `score`, in bits. At 10, the profile is 2^10 times as likely to produce this alignment as the background is to produce the stretch. A search for fragments takes its prices off that.
-- `steps`, the alignment. Each is `:matched(position, at)`, `:inserted(at)` or `:omitted(position)`, where `at` is an index into the sequence.
-
-A hit has to score above a threshold, which you can set in bits, as in `search(sequence, threshold: 12.0)`. It can't be negative. The default is log2 of the sequence's size, at which random background symbols give at most one hit on average. For at most one in 100 searches, pass `kindred.chance_threshold(sequence.size, 0.01)`.
-
-**In a long sequence, the default threshold can exceed a short profile's best score,** and then the search finds nothing, with no warning. The profile of `QRSTUVWZ` gives its own example 16.80 bits, so by default it finds that before 100,000 other symbols, but not before 120,000. A search with several profiles has a higher default, and one for fragments has lower scores. To check, search an example alone with `threshold: 0.0`, and compare its score with `kindred.chance_threshold(sequence.size, 1.0)`. If it's too low, pass a threshold below that score and expect more chance hits, or build the profile from longer examples.
 
 ## Finding fragments
 A hit's beginning is *cut* if its run lacks the profile's first position, and its end is cut if the run lacks the last. A search's `kind` says where that may happen.
@@ -130,80 +144,99 @@ fn main() {
 28..43 by profile 1, 14.44 bits
 ```
 
-It takes one `threshold` and one `kind`, which apply to every profile. The default threshold is log2 of (the sequence's size × the number of profiles), so chance gives at most one hit on average, in all. No profiles, or an empty sequence, give no hits.
+**Give rival profiles one background.** Each hit is scored against its own profile's background, so the closest family may not win. Take a profile of `AATTATATTTAATA` and one of `AATTATGTTTAATC`. An exact copy of the first is listed under the second, because the first knows only two symbols and so earns less for each. To compare profiles fairly, give them all the same `background` sample, with every symbol in it. With `ACGT` as that sample, the first profile wins.
+
+`search_all` takes one `threshold` and one `kind`, which apply to every profile. The default threshold is log2 of (the sequence's size × the number of profiles), so chance gives at most one hit on average, in all. No profiles, or an empty sequence, give no hits.
 
 **Hits never overlap, even if different profiles found them.** All the hits that the kind of search allows, of all the profiles, compete, and the ones that exceed the threshold by the most in total are listed. Each is scored by its own profile. So members that stand side by side each get their own symbols, and a hit can be shorter than the one that its profile finds alone. If the profiles' own hits don't overlap, they're the answer.
 
 Of two members that really share symbols, one does without them, and a stretch that fits two related families, or both strands, is listed once. To see every profile's hits there, search with each alone. A member that's only just above the threshold can still be lost, if a neighbor gains more by taking in its symbols. A lower threshold keeps it.
 
-To get members, join the hits of one profile, as in `kindred.join_hits(found.filter(one => one.profile == 0).map(one => one.hit), distance: 20)`, where `found` is the whole list.
+To get members, join the hits of one profile, as in `kindred.join_hits(found.filter(one => one.profile == 0).map(one => one.hit), distance: 20)`, where `found` is the whole list. `join_hits` can't tell whether hits came from one profile and one sequence, and will join them even if they didn't. Members that you join separately, for different profiles, can overlap.
+
+## How examples are weighed
+Near copies share their influence, so that many of them can't drown out a different example. Exact repeats are dropped, and then the examples are weighed. A *crowd* is an example and all those that are near it. An example whose own crowd has n members has a *stake* of 1/n, and a crowd's *pot* is the sum of its members' stakes. Each example weighs its stake's share of the largest pot that it's in. So n examples that are all near each other, and near no others, weigh 1/n each.
+
+An example weighs more than 1/(2nk), if its own crowd has n members, and all that share any crowd with it fit into k groups of copies that are all near each other.
+
+**An example in between can still let variants drown out a different one.** Variants that aren't near each other need a group each, so many of those can drown out a different example, if some example is near both it and them. If that different example matters, leave out the one in between.
 
 ## Time and memory
-A whole search takes about 3 ns for each pair of a symbol and a position, so a second for a million symbols and 300 positions, and up to three times that where hits are dense. Besides its hits, it needs about 48 bytes for each position, times the square root of the sequence's size. Hits take about 35 to 50 bytes for each of their symbols, and up to 100 if each has only two.
+A whole search takes about 3 ns for each pair of a symbol and a position, which is a second for a million symbols and 300 positions. It takes up to three times that where hits are dense. Besides its hits, it needs about 48 bytes for each position, times the square root of the sequence's size. Hits take about 35 to 50 bytes for each of their symbols, and up to 100 if each has only two.
 
 The other kinds need the same memory, besides their hits. `:ends` is as quick as a whole search, and `:anywhere` typically takes 1.2 to 1.5 times as long. Where fragments fill a sequence in which a whole search finds nothing, it took 2.5 to 3 times as long, and 3.4 times with 8 positions and a hit at every second symbol.
 
-Searching with several profiles takes about as long as searching with each in turn where hits are rare, and up to three times as long where they're dense. It can take longer still if thousands of profiles all have hits within the same hundred or so symbols, since those no longer fit in the processor's cache. With 20,000 short DNA profiles and a threshold of 5, where nearly all had chance hits, it took 3 to 4 times as long. It needs about the memory that one profile with all their positions would, or less, though up to twice that if they have only a position or two each.
+Searching with several profiles takes about as long as searching with each in turn where hits are rare, and up to three times as long where they're dense. It can take longer still if thousands of profiles all have hits within the same hundred or so symbols, since those no longer fit in the processor's cache. With 20,000 short DNA profiles and a threshold of 5, where nearly all had chance hits, it took 3 to 4 times as long. That's the price of finding the best total, and a higher threshold leaves fewer profiles with hits in one place. A search with several profiles needs about the memory that one profile with all their positions would, or less, though up to twice that if they have only a position or two each.
 
-Building compares every pair of examples: with 300 columns, 5,000 examples took 1 to 3 s. 20,000 took 40 s, or 100 s with an alphabet of a million symbols. Exact repeats add next to nothing.
+Building compares every pair of examples: with 300 columns, 5,000 examples took 1 to 3 s. With 20,000, it took 40 s, or 100 s with an alphabet of a million symbols. Exact repeats add next to nothing.
 
 ## What's proved
-These hold for every call that returns. They're proved for Int symbols, and most also for the demo's Chars and chores.
+In short, it's proved that a profile follows the rules above, that a search returns a best choice of hits, scored rightly and never overlapping, and that joining loses no hit. Arithmetic on floats, the default threshold and the rules for ties are [only tested](#whats-only-tested). To run the proofs and the tests, use `stet prove` and `stet test --scripts` in this folder.
 
-A search counts in whole units of 2^-20 bits, and the rules about scores are proved in those units. Turning odds, thresholds and the price of a cut into units is only tested, and so is the default threshold's value.
+The proofs hold for every call that returns. They're made for Int symbols, and most also for the demo's Chars and chores. The rules about scores are proved in the whole units that a search counts in, which are 2^-20 bits each.
 
-**Building**
-- Each distinct example has just the weight that's described above, with stakes rounded down by less than 1/232,792,560. So one that has no near copy weighs 1, and no example and its near copies together weigh more than 1.
-- Copies that are all near each other can't drown out a different example, however many there are. To be exact, an example weighs more than 1/(2nk), if its own crowd has n members, and all that share any crowd with it fit into k groups of such copies. Variants that aren't near each other need a group each, so many of those can drown it out, if some example is near both it and them.
-- Each distinct example is partial, and reaches a column, just when the rule above says so.
-- The positions are exactly the columns whose weighted share of gaps, among the examples that reach them, is below the limit, in order. The shares are compared exactly.
-- A column is a position if its only gaps are beyond the ends of partial examples, whatever the options.
-- `effective_examples`, and each position's odds of symbols and moves, come from those weights and reaches, by the rules above and in NOTES.md. The background comes from the known symbols and the sample.
-- A new symbol is likelier at a position where the examples varied than at one where they all agreed, whatever gaps either has. That's proved of the exact fractions, before they're rounded to floats. With an uneven background, a hit can still lose more by a change where they varied, since it loses more for replacing a rare symbol.
-- Examples are only refused for the four reasons above.
-- Repeating an example, anywhere after the original, gives the very same profile (proved for Int symbols).
+### Building
 
-**Searching**, in every kind
-- A hit's steps assign each symbol of its stretch once, in order, and match or omit each position of its run once, in order.
-- A hit's run lies within the profile. It's cut only where its kind of search allows, and the step at a cut is a match.
-- Hits aren't empty, lie within the sequence, come in order and never overlap.
-- A hit's score is above the threshold. It's what its steps earn by the profile's own odds, less 2 bits in an `:ends` or `:anywhere` search, and less a price for each cut.
-- No other allowed choice of stretches, runs and alignments exceeds the threshold by more in total. So a search only finds nothing if no allowed hit scores above the threshold.
+| Subject | What's proved |
+|-|-|
+| Repeats | Repeating an example, anywhere after the original, gives the very same profile. This is proved for Int symbols. |
+| Weights | Each distinct example has just the weight that's described above, with stakes rounded down by less than 1/232,792,560. |
+| Crowds | An example that has no near copy weighs 1, and no example and its near copies together weigh more than 1. |
+| Drowning out | Copies that are all near each other can't drown out a different example, since it weighs more than the 1/(2nk) that's given above. |
+| Partial examples | Each distinct example is partial, and reaches a column, just when the rule above says so. |
+| Positions | The positions are exactly the columns whose weighted share of gaps, among the examples that reach them, is below the limit. They're in order, and the shares are compared exactly. |
+| Missing data | A column is a position if its only gaps are beyond the ends of partial examples, whatever the options. |
+| Odds | `effective_examples` and each position's odds come from those weights and reaches, and the background comes from the known symbols and the sample, by the rules above and in [NOTES.md](NOTES.md). |
+| Forgiveness | A new symbol is likelier where the examples varied than where they all agreed, whatever gaps either position has. This is proved of the exact fractions, before they're rounded to floats. |
+| Refusals | Examples are only refused for the four reasons above. |
 
-**Searching with several profiles**, in every kind (proved for Int and Char symbols)
-- Each hit is allowed for the profile with its number, and has the score that that profile gives it, as under Searching.
-- Hits come in order and never overlap.
-- No other allowed choice of profiles, stretches, runs and alignments exceeds the threshold by more in total. Each score is against its own profile's background, so the closest family may not win. To compare them fairly, give all the profiles the same background sample, with every symbol in it.
-- Whatever any of the profiles could find above the threshold has a symbol in common with a hit that's listed.
-- A list of one profile gives just the hits of that profile's own search, with a threshold or without.
+### Searching
+These hold in every kind of search, with one profile or several. With several, they're proved for Int and Char symbols, and each hit is judged by the profile with its number.
 
-**Joining**
-- The members' hits, taken in order, are exactly the hits that were given, so each is in just one member. No member is empty.
-- The members from one call come in order and never overlap. Members that you join separately, for different profiles, can overlap.
-- A hit is in the same member as the one before it exactly when the three conditions above hold.
-- A member's stretch, covered positions and score are as described above.
+| Subject | What's proved |
+|-|-|
+| Steps | A hit's steps assign each symbol of its stretch once, in order, and match or omit each position of its run once, in order. |
+| Cuts | A hit's run lies within the profile. It's cut only where its kind of search allows, and the step at a cut is a match. |
+| No overlap | Hits aren't empty, lie within the sequence, come in order and never overlap. |
+| Scores | A hit's score is above the threshold. It's what its steps earn by the profile's own odds, less 2 bits in an `:ends` or `:anywhere` search, and less a price for each cut. |
+| The best total | No other allowed choice of profiles, stretches, runs and alignments exceeds the threshold by more in total. |
+| Nothing missed | Whatever could be found above the threshold has a symbol in common with a hit that's listed. So a search only finds nothing if there's nothing to find. |
+| A list of one | A list of one profile gives just the hits of that profile's own search, with a threshold or without. |
 
-**Finishing**
-- Building, searching and joining always come to an end.
-- Given a valid threshold, a search with one profile or several can only panic at its check on the hits' total score, which is listed below. It isn't proved that this check lets every smaller total through.
-- Joining doesn't panic, if the distance isn't negative and the hits are in order and apart.
-- In the package's own code for building, no index, lookup or sum can fail, leaving aside counts that go up by one. That doesn't cover the insides of `big` and std, which it calls.
+### Joining
 
-`stet add` still counts some 110 unproved guards and one loop that may not end, since it doesn't use the claims that prove them. This project's `stet prove` does, and your own release needn't repeat that.
+| Subject | What's proved |
+|-|-|
+| No hit lost | The members' hits, taken in order, are exactly the hits that were given, so each is in just one member. No member is empty. |
+| No overlap | The members from one call come in order and never overlap. |
+| The rule | A hit is in the same member as the one before it exactly when the three conditions above hold. |
+| Totals | A member's stretch, covered positions and score are as described above. |
+
+### Finishing
+
+| Subject | What's proved |
+|-|-|
+| No endless loop | Building, searching and joining always come to an end. |
+| Building | In the package's own code, no index, lookup or sum can fail, leaving aside counts that go up by one. That doesn't cover the insides of `big` and std, which it calls. |
+| Searching | Given a valid threshold, a search can only panic at its check on the hits' total score, which is listed below. It isn't proved that this check lets every smaller total through. |
+| Joining | Joining doesn't panic, if the distance isn't negative and the hits are in order and apart. |
+
+`stet add` still counts some 110 unproved guards, since it doesn't use the claims that prove them. This project's `stet prove` does, and your own release needn't repeat that.
 
 ## What's checked as it runs
-These panic if they don't hold. Running out of memory isn't covered either.
+A call panics if one of these doesn't hold. Running out of memory isn't covered either.
 - The options are in range, and so are the arguments of `symbol_odds`, `alignment_text` and `chance_threshold`. A threshold isn't negative or NaN.
-- `join_hits` gets a distance that isn't negative, and hits that are in order and don't overlap. It can't tell whether they came from one profile and one sequence, and will join them even if they didn't.
+- `join_hits` gets a distance that isn't negative, and hits that are in order and don't overlap.
 - There are at most 232,792,560 different examples, with fewer than 2^32 different symbols, and a profile has at most 2^27 positions.
 - A search's hits, of all its profiles together, exceed the threshold by at most 2^41 bits in total.
 - Each ratio of weights is a finite float.
 
 ## What's only tested
-- The proofs take the arithmetic on floats as it comes. Tests show that the odds match cases worked by hand, add up to 1, and favor a new symbol where the examples varied once they're rounded too. They also cover `symbol_odds`, which reads them.
-- Turning odds, thresholds and the price of a cut into units. The tests compare scores with plain logarithms, and the hits with those of two plain searches, one of them also with several profiles, on families of up to 20 columns and with any options and kind of search.
-- The default threshold is log2 of the sequence's size, or of its product with the number of profiles, `chance_threshold` is right for any size and number of hits, and chance hits are as rare as stated, in every kind of search.
-- Which of two tied alignments or hits wins, within a profile or between profiles, and so that the profiles' own hits are the answer if they don't overlap.
-- The order of the examples doesn't change the profile.
-- `example_from_text` and `alignment_text` read and write what they should.
-- Large sizes finish, repeats take little time, and several profiles take at most three times as long together as in turn, plus a second, with up to 10,000 of them (test/large.stet, which prints each kind's time but doesn't compare them), and another project can add the package and be released (test/user.sh).
+- **Floats.** The proofs take the arithmetic on floats as it comes. Tests show that the odds match cases worked by hand, add up to 1, and favor a new symbol where the examples varied once they're rounded too. They also cover `symbol_odds`, which reads them.
+- **Units.** Odds, thresholds and the price of a cut are turned into the right number of units. The tests compare scores with plain logarithms, and the hits with those of two plain searches, one of them also with several profiles, on families of up to 20 columns and with any options and kind of search.
+- **Thresholds.** The default threshold is log2 of the sequence's size, or of its product with the number of profiles. `chance_threshold` is right for any size and number of hits, and chance hits are as rare as stated, in every kind of search.
+- **Ties.** Tied alignments and hits are settled as [NOTES.md](NOTES.md) says, within a profile and between profiles. So it's also only tested that the profiles' own hits are the answer if they don't overlap.
+- **Order.** The order of the examples doesn't change the profile.
+- **Text.** `example_from_text` and `alignment_text` read and write what they should, and each refusal has the right words.
+- **Size and speed.** test/large.stet shows that large sizes finish, that repeats take little time, and that up to 10,000 profiles take at most three times as long together as in turn, plus a second. It prints each kind of search's time, but doesn't compare them.
+- **Use from another project.** test/user.sh shows that a project can add the package and be released.
