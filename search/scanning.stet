@@ -109,6 +109,8 @@ fn try_leg<S: Key + Owned>(edit lanes: [Lane<S>], from: Size, to: Size) -> List<
   var has_hit = List.filled(lanes.size, false)
   for p in 0..lanes.size {
     invariant every q in p..lanes.size { identical(lanes[q], (old lanes)[q]) }
+
+    // A lane that has found no hit has read the whole leg, and still has the old total.
     invariant every q in 0..p { has_hit[q] or finds_nothing(lanes[q], from, to) }
 
     has_hit[p] = finds_hit(edit lanes[p], from, to)
